@@ -94,3 +94,87 @@ pub fn Roster.standings(self) -> List<Answer> {
 
   @names.map(name => by_card[name.card])
 }
+
+// The cards whose names don't all have the same answer.
+pub fn Roster.conflicts(self) -> Set<NameId> {
+  claim every first in @names {
+    every second in @names {
+      if first.card == second.card and first.answer != second.answer { result.has(first.card) }
+    }
+  }
+
+  claim every card in result {
+    any name in @names { name.card == card and name.answer != @names[card].answer }
+  }
+
+  var cards = Set<NameId>()
+  for at, name in @names {
+    invariant every seen in @names[..at] {
+      seen.answer == @names[seen.card].answer or cards.has(seen.card)
+    }
+
+    if name.answer != @names[name.card].answer { cards.add(name.card) }
+  }
+
+  cards
+}
+
+// Moves every name on the card of `other` to the card of `kept`. Returns false, and does nothing,
+// if they already share a card, or if one is a person and the other an employer.
+pub fn Roster.join(edit self, kept: NameId, other: NameId) -> Bool {
+  require kept < @names.size and other < @names.size
+  spec before = old @names
+  claim result
+    == (before[kept].card != before[other].card and before[kept].kind == before[other].kind)
+  claim if not result { identical(self, old self) }
+  claim @names.size == before.size
+  claim every id, was in before {
+    is_moved = result and was.card == before[other].card
+    @names[id] == Name { ..was, card: if is_moved { before[kept].card } else { was.card } }
+  }
+
+  // A join never makes a yes out of anything else, and never hides a no.
+  claim every id in 0..@names.size {
+    if @has_agreed(id) { (old self).has_agreed(id) }
+  }
+
+  claim every id in 0..@names.size {
+    if (old self).has_refused(id) { @has_refused(id) }
+  }
+
+  (to, from) = (@names[kept].card, @names[other].card)
+  if to == from or @names[kept].kind != @names[other].kind { return false }
+  @names = @names.map(name => Name { ..name, card: if name.card == from { to } else { name.card } })
+  true
+}
+
+pub fn Name.has_shared_agreement(self) -> Bool { @is_shared and @answer == :agreed }
+
+// Gives an alias a card of its own again. An agreement that was recorded for the whole card is
+// taken back, since nobody can tell which of two different people gave it. Returns false, and does
+// nothing, for the name that leads its card.
+pub fn Roster.separate(edit self, alias: NameId) -> Bool {
+  require alias < @names.size
+  spec before = old @names
+  claim result == (before[alias].card != alias)
+  claim @names.size == before.size
+  claim every id, was in before {
+    @names[id].card == if id == alias { alias } else { was.card }
+  }
+
+  claim every id, was in before {
+    is_doubtful =
+      result and was.card == before[alias].card and was.is_shared and was.answer == :agreed
+    @names[id].answer == if is_doubtful { :unasked } else { was.answer }
+  }
+
+  card = @names[alias].card
+  if card == alias { return false }
+  @names = @names.map(name => {
+    is_taken_back = name.card == card and name.has_shared_agreement()
+    if is_taken_back { Name { ..name, answer: :unasked, since: none } } else { name }
+  })
+
+  @names[alias].card = alias
+  true
+}

@@ -21,3 +21,53 @@ test "recording the same answer again keeps its date" {
   roster.record(0, :asked, time.Date.of(2027, 1, 8))
   expect roster.names[0].since == time.Date.of(2027, 1, 4)
 }
+
+test "joining flags every pair of answers that differ, and no others" {
+  (first, second) = (Answer.all[each(0..5)], Answer.all[each(0..5)])
+  var roster = people([first, second])
+  expect roster.join(0, 1)
+  expect roster.conflicts().has(0) == (first != second)
+}
+
+test "a card with a conflict sits under its most cautious answer" {
+  var roster = people([:agreed, :unreachable, :unasked, :asked, :refused])
+  for other in 1..5 {
+    expect roster.join(0, other)
+    expect roster.standings()[0] == roster.names[other].answer
+  }
+}
+
+test "recording an answer settles a conflict" {
+  var roster = people([:agreed, :refused, :asked])
+  expect roster.join(0, 1)
+  roster.record(0, :agreed, none)
+  expect roster.conflicts().size == 0
+  expect roster.standings() == [:agreed, :agreed, :asked]
+}
+
+test "joining by an alias brings its whole card" {
+  var roster = people([:asked, :asked, :asked, :asked])
+  expect roster.join(0, 1) and roster.join(2, 3) and roster.join(1, 3)
+  expect roster.names.map(name => name.card) == [0, 0, 0, 0]
+  expect not roster.join(3, 0)
+}
+
+test "a person can't be joined to an employer" {
+  var roster = people([:agreed])
+  acme = roster.add("Acme", :employer)
+  expect not roster.join(0, acme)
+}
+
+test "separated names keep the answers that were their own" {
+  var roster = people([:agreed, :refused])
+  expect roster.join(0, 1) and roster.separate(1)
+  expect roster.standings() == [:agreed, :refused]
+}
+
+test "a wrong join doesn't leave a stranger with someone else's yes" {
+  var roster = people([:unasked, :agreed])
+  expect roster.join(0, 1)
+  roster.record(0, :agreed, none)
+  expect roster.separate(1)
+  expect roster.standings() == [:unasked, :agreed]
+}
