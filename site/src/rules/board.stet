@@ -1,0 +1,108 @@
+// Who wrote how much of each file, together with the roster of their answers.
+import json { Json }
+import time
+import ./answer { Answer }
+import ./roster { Name, NameId, Roster }
+
+// One name's share of one file. It needs the consent of its author and of each of its employers.
+pub data Contribution {
+  author: NameId,
+  lines: u32,
+  employers: List<NameId> = [],
+  is_rewritten: Bool = false,
+}
+
+pub data SourceFile { path: Text, component: Text, contributions: List<Contribution> }
+
+// Where a contribution is: which file, and which of that file's contributions.
+pub data Place { file: Size, row: Size }
+
+fn are_all_known(files: [SourceFile], name_count: Size) -> Bool {
+  files.all(file => file.contributions.all(work => {
+    work.author < name_count and work.employers.all(id => id < name_count)
+  }))
+}
+
+pub type Board { pub readonly roster: Roster, pub readonly files: List<SourceFile> }
+  claim are_all_known(@files, @roster.names.size)
+
+pub Board is Json
+
+pub fn Board.new(take roster: Roster, take files: List<SourceFile>) -> Board {
+  require are_all_known(files, roster.names.size)
+
+  Board { roster, files }
+}
+
+pub fn Board.empty() -> Board { Board(Roster(), []) }
+
+pub fn Board.at(self, place: Place) -> read Contribution {
+  @files[place.file].contributions[place.row]
+}
+
+pub fn Board.name(self, id: NameId) -> read Name { @roster.names[id] }
+
+// The cards whose consent a contribution needs, each once, beginning with its author's.
+pub fn Board.cards_needed(self, work: Contribution) -> List<NameId> {
+  var cards: List<NameId> = [@name(work.author).card]
+  for id in work.employers {
+    if not cards.has(@name(id).card) { cards.push(@name(id).card) }
+  }
+
+  cards
+}
+
+spec fn lines_written(work: [Contribution], names: [Name], card: Int) -> Int {
+  work.sum(each => if names[each.author].card == card { Int(each.lines) } else { 0 })
+}
+
+fn Board.contributions(self) -> List<Contribution> { @files.flat_map(file => file.contributions) }
+
+// How many lines were written under the names on each card, by the card's id.
+pub fn Board.lines_by_author(self) -> List<Int> {
+  claim result.size == @roster.names.size
+  claim every card, lines in result {
+    lines == lines_written(@contributions(), @roster.names, card)
+  }
+
+  var totals = List.filled(@roster.names.size, 0)
+  for work in @contributions() { totals[@name(work.author).card] += work.lines }
+  totals
+}
+
+// Joins two cards, as `Roster.join` does.
+pub fn Board.join(edit self, kept: NameId, other: NameId) -> Bool {
+  require kept < @roster.names.size and other < @roster.names.size
+  claim @files == old @files
+
+  // The card that's kept has the lines of both, and no other card's lines change.
+  spec work = old @contributions()
+  spec before = old @roster.names
+  spec to = before[kept].card
+  spec from = before[other].card
+  claim every card in 0..before.size {
+    had = lines_written(work, before, card)
+    lines_written(work, @roster.names, card)
+      == if result and card == to {
+        had + lines_written(work, before, from)
+      } else if result and card == from {
+        0
+      } else {
+        had
+      }
+  }
+
+  @roster.join(kept, other)
+}
+
+pub fn Board.separate(edit self, alias: NameId) -> Bool { @roster.separate(alias) }
+
+pub fn Board.record(edit self, card: NameId, answer: Answer, today: time.Date?) {
+  @roster.record(card, answer, today)
+}
+
+pub fn Board.set_note(edit self, id: NameId, note: Str) { @roster.set_note(id, note) }
+
+pub fn Board.set_rewritten(edit self, place: Place, is_rewritten: Bool) {
+  @files[place.file].contributions[place.row].is_rewritten = is_rewritten
+}
