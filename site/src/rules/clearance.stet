@@ -1,0 +1,91 @@
+// Which files and components are cleared, blocked or cheaper to rewrite.
+import ./answer { Answer }
+import ./board { Board, SourceFile }
+import ./consent { consent_for, is_covered }
+import ./tally { Tally }
+
+pub table Status | label: Str {
+  cleared        | "Cleared"
+  cheap          | "Cheaper to rewrite"
+  waiting        | "Waiting"
+  blocked        | "Blocked"
+}
+
+pub data FileReport { path: Text, component: Text, tally: Tally, status: Status }
+pub data ComponentReport { name: Text, files: List<FileReport>, tally: Tally, status: Status }
+
+// `rewrite_limit` is the most lines that are cheaper to rewrite than to chase an answer for.
+fn open_status(tally: Tally, rewrite_limit: Int) -> Status {
+  if tally.open() <= rewrite_limit {
+    :cheap
+  } else if tally.refused > 0 or tally.unreachable > 0 {
+    :blocked
+  } else {
+    :waiting
+  }
+}
+
+fn report_on(file: SourceFile, standings: [Answer], rewrite_limit: Int) -> FileReport {
+  tally = Tally.of(file.contributions, standings)
+
+  // This doesn't go by the tally, since a contribution of no lines still needs consent.
+  is_cleared =
+    file.contributions.all(work => work.is_rewritten or consent_for(work, standings) == :given)
+  status = if is_cleared { Status.cleared } else { open_status(tally, rewrite_limit) }
+  FileReport { path: file.path, component: file.component, tally, status }
+}
+
+// A report on each of the board's files, in the same order.
+pub fn file_reports(board: Board, rewrite_limit: Int) -> List<FileReport> {
+  claim result.size == board.files.size
+  claim every at, file in board.files {
+    result[at].path == file.path and result[at].component == file.component
+  }
+
+  claim every at, file in board.files {
+    (result[at].status == :cleared)
+      == every work in file.contributions { is_covered(work, board.roster) }
+  }
+
+  // Nobody's work is left in a cleared file unless a yes is on record under their own name.
+  claim every at, file in board.files {
+    every work in file.contributions {
+      if result[at].status == :cleared and not work.is_rewritten {
+        board.name(work.author).answer == :agreed
+          and every id in work.employers { board.name(id).answer == :agreed }
+      }
+    }
+  }
+
+  // A file's total doesn't depend on anybody's answer or aliases.
+  claim every at, file in board.files {
+    result[at].tally.total() == file.contributions.sum(work => Int(work.lines))
+  }
+
+  standings = board.roster.standings()
+  board.files.map(file => report_on(file, standings, rewrite_limit))
+}
+
+fn component_report(name: Str, all_files: [FileReport], rewrite_limit: Int) -> ComponentReport {
+  files = all_files.filter(file => file.component == name)
+  tally = Tally.sum(files.map(file => file.tally))
+  is_cleared = files.all(file => file.status == :cleared)
+  status = if is_cleared { Status.cleared } else { open_status(tally, rewrite_limit) }
+  ComponentReport { name, files, tally, status }
+}
+
+// A report on each component, in the order that they first appear.
+pub fn component_reports(files: [FileReport], rewrite_limit: Int) -> List<ComponentReport> {
+  claim every component in result {
+    (component.status == :cleared) == every file in files {
+      if file.component == component.name { file.status == :cleared }
+    }
+  }
+
+  var reports = List<ComponentReport>()
+  for name in Set.of(files.map(file => file.component)) {
+    reports.push(component_report(name, files, rewrite_limit))
+  }
+
+  reports
+}
