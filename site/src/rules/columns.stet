@@ -1,0 +1,43 @@
+// Which cell of a pasted row means what.
+
+pub table Column | headings: [Str] {
+  file           | ["file", "path", "filename", "file name", "file path"]
+  author         | ["author", "contributor", "name", "person", "author name"]
+  lines          | ["lines", "loc", "line count", "lines written"]
+  employer       | ["employer", "company", "organization", "organisation", "employer name"]
+  component      | ["component", "module"]
+  email          | ["email", "e mail", "author email"]
+}
+
+// What each cell holds, from left to right. A column that isn't used is none.
+pub data Layout { columns: List<Column?> }
+
+// The order of a table that has no header.
+pub const plain_layout = Layout { columns: [:file, :author, :lines, :employer, :component] }
+
+pub const required_columns: List<Column> = [:file, :author, :lines]
+
+fn column_headed(cell: Str) -> Column? {
+  heading = cell.trim().lower_ascii().replace("_", " ").replace("-", " ")
+  Column.all.first_where(column => column.headings.any(known => known == heading))
+}
+
+// Returns none if the row isn't a header. One known word is too few, since a file may be called
+// that.
+pub fn Layout.from_header(cells: [Text]) -> Layout? {
+  columns = cells.map(cell => column_headed(cell))
+  if columns.count(column => column is not none) >= 2 { Layout { columns } } else { none }
+}
+
+// Says what's wrong with a header, if anything.
+pub fn Layout.fault(self) -> Text? {
+  for column in Column.all {
+    count = @columns.count(other => other == column)
+    if count > 1 { return "The header has more than one {column.name} column." }
+    if count == 0 and required_columns.has(column) {
+      return "The header has no {column.name} column."
+    }
+  }
+
+  none
+}

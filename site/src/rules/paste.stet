@@ -1,0 +1,140 @@
+// Reads the table that staff paste, from a spreadsheet or a CSV file.
+import csv
+import unicode
+import ./columns { Column, Layout, plain_layout }
+
+pub data Row {
+  path: Text,
+  author: Text,
+  lines: u32,
+  employer: Text? = none,
+  component: Text? = none,
+}
+
+pub data Problem { line: Int, message: Text }
+
+// A table with any problem mustn't be used, since leaving out a row could clear its file.
+pub data Table {
+  rows: List<Row> = [],
+  problems: List<Problem> = [],
+  unused_headings: List<Text> = [],
+}
+
+data BadRow { message: Text }
+
+// What people put in a spreadsheet's cell to say that there's nothing.
+const placeholders: List<Text> = ["", "-", "–", "—", "none", "n/a"]
+
+pub fn read_table(text: Str) -> Table {
+  var found = Table {}
+  read_rows(text, edit found) catch error {
+    found.problems.push(Problem {
+      line: error.line,
+      message: "This can't be read: {error.kind.message()}.",
+    })
+  }
+
+  found
+}
+
+fn read_rows(text: Str, edit found: Table) {
+  separator = csv.guess_separator(text)
+  leniency = csv.Leniency { quotes: :allow_bare, trim_around_quotes: separator != '\t' }
+  repaired = csv.repair(text, separator, leniency)
+  var reader = csv.reader(repaired, separator)
+  var layout = plain_layout, is_first = true, components = Map<Text, Text>()
+  while reader.next() {
+    cells = reader.row
+    if cells.all(cell => cell.is_blank()) { continue }
+    if replace(edit is_first, false) and Layout.from_header(cells) is some(header) {
+      if header.fault() is some(message) {
+        return found.problems.push(Problem { line: reader.line, message })
+      }
+
+      found.unused_headings = unused_headings(cells, header)
+      layout = header
+      continue
+    }
+
+    {
+      row = read_row(cells, layout)
+      note_component(row, edit components)
+      found.rows.push(row)
+    } catch bad {
+      found.problems.push(Problem { line: reader.line, message: bad.message })
+    }
+  }
+}
+
+fn unused_headings(cells: [Text], header: Layout) -> List<Text> {
+  var unused = List<Text>()
+  for at, cell in cells {
+    if header.columns[at] is none {
+      unused.push(if cell.is_blank() { "column {at + 1}" } else { cell.trim() })
+    }
+  }
+
+  unused
+}
+
+fn note_component(row: Row, edit components: Map<Text, Text>) {
+  component = row.component else return
+  first = components.get_or_insert(row.path, component)
+  if first != component {
+    fail BadRow { message: "An earlier row puts this file in “{first}”." }
+  }
+}
+
+fn read_row(cells: [Text], layout: Layout) -> Row {
+  if cells[min(layout.columns.size, cells.size)..].any(extra => not extra.is_blank()) {
+    fail BadRow { message: "There are too many cells. Put quotes around one that has a comma." }
+  }
+
+  path = cell_in(cells, layout, :file)
+  if path.is_empty() { fail BadRow { message: "The file is missing." } }
+  author = with_address(cell_in(cells, layout, :author), cell_in(cells, layout, :email))
+  if author.is_empty() { fail BadRow { message: "The author is missing." } }
+  Row {
+    path: path.strip_prefix("./") else path,
+    author,
+    lines: read_lines(cell_in(cells, layout, :lines)),
+    employer: read_employer(cell_in(cells, layout, :employer)),
+    component: unless_placeholder(cell_in(cells, layout, :component)),
+  }
+}
+
+// A cell that the row or the table doesn't have is empty.
+fn cell_in(cells: [Text], layout: Layout, column: Column) -> Text {
+  at = layout.columns.find(column) else return ""
+  unicode.trim(cells.get(at) else return "")
+}
+
+fn unless_placeholder(cell: Str) -> Text? {
+  if placeholders.has(cell.lower_ascii()) { none } else { cell }
+}
+
+// Two people can share a name, so an address is part of it, as it is in git.
+fn with_address(name: Str, address: Str) -> Text {
+  if name.is_empty() { return address }
+  if address.is_empty() or name.contains(address) { name } else { "{name} <{address}>" }
+}
+
+// Spreadsheets copy a count as they show it, so commas may set off its thousands.
+fn read_lines(cell: Str) -> u32 {
+  if cell.is_empty() { fail BadRow { message: "The number of lines is missing." } }
+  groups = cell.split(',').list()
+  if groups[1..].all(group => group.size == 3) and cell.replace(",", "").to_int() is some(number) {
+    if u32.of(number) is some(lines) { return lines }
+  }
+
+  fail BadRow { message: "“{cell}” isn't a number of lines." }
+}
+
+// An employer that's a number is the end of a count such as 1,200 that was split at its comma.
+fn read_employer(cell: Str) -> Text? {
+  if cell.to_int() is not none {
+    fail BadRow { message: "The employer is “{cell}”. Is that the end of the line count?" }
+  }
+
+  unless_placeholder(cell)
+}

@@ -1,0 +1,63 @@
+fn problems(text: Str) -> List<Text> {
+  read_table(text).problems.map(problem => "{problem.line}: {problem.message}")
+}
+
+test "a table with no header is file, author, lines, employer and component" {
+  expect read_table("./a.c, Ann, 10\n\nb.c, \"Li, Bo\", 0, Acme, core\n") == Table {
+    rows: [
+      Row { path: "a.c", author: "Ann", lines: 10 },
+      Row { path: "b.c", author: "Li, Bo", lines: 0, employer: "Acme", component: "core" },
+    ],
+  }
+}
+
+test "a spreadsheet's columns are found by their headings" {
+  text = "LOC\tCompany\tCommits\tName\tE-mail\tFile_path\r\n1,200\tN/A\t7\tAnn \"A\" Lee\tann@x.example\ta.c\r\n\t\t\t\t\t\r\n"
+  expect read_table(text) == Table {
+    rows: [Row { path: "a.c", author: "Ann \"A\" Lee <ann@x.example>", lines: 1200 }],
+    unused_headings: ["Commits"],
+  }
+}
+
+test "every bad row is reported with its line" {
+  text = """
+    file,author,lines,employer
+    a.c,Ann,ten
+
+    a.c,,5
+    ,Ann,5
+    a.c,Ann
+    a.c,Ann,-5
+    a.c,Ann,1,200
+    a.c,Ann,5,Acme, Inc
+    a.c,Ann,"1,5"
+    """
+  expect problems(text) == [
+    "2: “ten” isn't a number of lines.",
+    "4: The author is missing.",
+    "5: The file is missing.",
+    "6: The number of lines is missing.",
+    "7: “-5” isn't a number of lines.",
+    "8: The employer is “200”. Is that the end of the line count?",
+    "9: There are too many cells. Put quotes around one that has a comma.",
+    "10: “1,5” isn't a number of lines.",
+  ]
+}
+
+test "a header has to have each needed column once" {
+  expect problems("file,author\na.c,Ann") == ["1: The header has no lines column."]
+  expect problems("file,name,author,lines") == ["1: The header has more than one author column."]
+}
+
+test "a file can't be in two components" {
+  expect problems("a.c,Ann,1,,core\na.c,Bo,1,,cli")
+    == ["2: An earlier row puts this file in “core”."]
+}
+
+test "a quote that's never closed is a problem, and doesn't swallow rows" {
+  expect problems("a.c,Ann,1\na.c,\"Bo,2\na.c,Cy,3").size == 1
+}
+
+test "any text is read without a panic" (text: Text) {
+  expect read_table(text).rows.all(row => not row.author.is_empty())
+}
