@@ -1,0 +1,52 @@
+import ./board { Place }
+import ./fixtures { board_from, rows_from }
+
+fn describe(board: Board) -> List<Text> {
+  board.files.flat_map(file => file.contributions.map(work => {
+    employers = work.employers.map(id => " @{board.name(id).text}").join("")
+    mark = if work.is_rewritten { " rewritten" } else { "" }
+    "{file.path} {board.name(work.author).text} {work.lines}{employers}{mark}"
+  }))
+}
+
+expect component_of("src/storage/wal/log.c") == "storage"
+expect component_of(`cli\main.c`) == "cli"
+expect component_of("src/main.c") == "top level"
+
+test "rows add up by file, author and employer, whatever the name's case" {
+  board = board_from("a.c,Ann,10\nb.c,Ann,1\na.c,ANN,5\na.c,Ann,7,Acme")
+  expect describe(board) == ["a.c Ann 15", "a.c Ann 7 @Acme", "b.c Ann 1"]
+}
+
+test "the largest counts can be added up" {
+  expect board_from("a.c,Ann,4294967295\na.c,Ann,1").lines_by_author() == [4_294_967_296]
+}
+
+test "adding keeps other people's work, and replacing drops it" {
+  board = board_from("a.c,Ann,10\na.c,Bo,20\nb.c,Cy,30")
+  rows = rows_from("a.c,Ann,11\nc.c,Di,40")
+  expect describe(with_rows(board, rows, :add))
+    == ["a.c Bo 20", "a.c Ann 11", "b.c Cy 30", "c.c Di 40"]
+  expect describe(with_rows(board, rows, :replace)) == ["a.c Ann 11", "c.c Di 40"]
+}
+
+test "pasting the same table again changes nothing" {
+  text = "a.c,Ann,10\na.c,Ann,7,Acme\nb.c,Bo,20,,core"
+  var board = board_from(text)
+  board.record(0, :agreed, none)
+  board.set_rewritten(Place { file: 0, row: 1 }, true)
+  expect with_rows(board, rows_from(text), each(Mode.add, Mode.replace)) == board
+}
+
+test "a rewrite stops counting once the work has changed" {
+  var board = board_from("a.c,Ann,10")
+  board.set_rewritten(Place { file: 0, row: 0 }, true)
+  expect describe(with_rows(board, rows_from("a.c,Ann,12"), :add)) == ["a.c Ann 12"]
+}
+
+test "a paste that leaves out an employer or a component doesn't take it away" {
+  board = board_from("a.c,Ann,10,Acme,core")
+  later = with_rows(board, rows_from("a.c,Ann,12"), each(Mode.add, Mode.replace))
+  expect describe(later) == ["a.c Ann 12 @Acme"]
+  expect later.files[0].component == "core"
+}
