@@ -40,6 +40,15 @@ pub fn Board.at(self, place: Place) -> read Contribution {
   @files[place.file].contributions[place.row]
 }
 
+pub fn Board.places(self) -> List<Place> {
+  var places = List<Place>()
+  for file in 0..@files.size {
+    for row in 0..@files[file].contributions.size { places.push(Place { file, row }) }
+  }
+
+  places
+}
+
 pub fn Board.name(self, id: NameId) -> read Name { @roster.names[id] }
 
 // The cards whose consent a contribution needs, each once, beginning with its author's.

@@ -1,0 +1,32 @@
+// What the page tests share.
+import json
+import test_tabs { BrowserTab, css, open_blank_tab }
+import ./rules/fixtures { board_from }
+import ./rules/project { Project }
+
+// 1,500 lines: 900 in core, 560 in net and 40 in cli.
+pub const small_table = """
+  core/a.c,Ann <ann@x.example>,500
+  core/b.c,Ann <ann@x.example>,100
+  core/b.c,Bo,300,Acme
+  net/c.c,Bo,200
+  net/d.c,Cy,290
+  net/d.c,alee <ann@x.example>,70
+  cli/e.c,Di,40
+  """
+
+pub fn open_with(text: Str = small_table) -> BrowserTab {
+  tab = open_blank_tab()
+  tab.store(:local, "project", json.encode(Project { board: board_from(text) }))
+  tab.visit("/")
+  tab
+}
+
+// The titles of the cards in a column, such as "asked".
+pub fn column(tab: BrowserTab, answer: Str) -> List<Text> {
+  tab.texts(css(".lane.is-{answer} .title"))
+}
+
+pub fn drag_card(tab: BrowserTab, title: Str, answer: Str) {
+  tab.drag(css(".lane .title", text: title), css(".lane.is-{answer} ul"))
+}

@@ -1,0 +1,20 @@
+import ./fixtures { board_from, rows_from }
+import ./loading { with_rows }
+
+fn describe(board: Board) -> List<Text> {
+  cards_on(board).values().map(card => "{card.title} {card.lines} in {card.file_count()}")
+}
+
+test "a joined card counts a shared file once" {
+  var board = board_from("a.c,Ann,10\na.c,ann@old,5\nb.c,ann@old,1\nb.c,Bo,12,Acme\nc.c,Bo,1")
+  expect describe(board) == ["Bo 13 in 2", "Acme 12 in 1", "Ann 10 in 1", "ann@old 6 in 2"]
+  expect board.join(0, 1)
+  expect describe(board) == ["Ann 16 in 2", "Bo 13 in 2", "Acme 12 in 1"]
+}
+
+test "someone who leaves the table keeps a card only if they've been asked" {
+  var board = board_from("a.c,Ann,10\na.c,Bo,5\na.c,Cy,5")
+  board.record(1, :refused, none)
+  expect describe(with_rows(board, rows_from("a.c,Ann,10"), :replace))
+    == ["Ann 10 in 1", "Bo 0 in 0"]
+}

@@ -1,0 +1,25 @@
+// All that the page saves.
+import json { Json }
+import time
+import ./board { Board }
+import ./example { example_board }
+import ./roster { NameId }
+
+pub data Project {
+  title: Text = "Our license change",
+  board: Board,
+  is_example: Bool = false,
+  card_order: List<NameId> = [],
+  // The most lines that are cheaper to rewrite than to chase an answer for.
+  rewrite_limit: u32 = 50,
+}
+
+pub Project is Json
+
+pub fn Project.example(today: time.Date?) -> Project {
+  Project {
+    title: "Larkspur DB: from GPL to Apache 2.0",
+    board: example_board(today),
+    is_example: true,
+  }
+}

@@ -1,0 +1,94 @@
+// The board itself: a column of cards for each answer.
+import avatar { Avatar }
+import icons { Icon }
+import text_search
+import extra/sortable
+import ../commands
+import ../rules/answer { Answer }
+import ../rules/cards { Card, arranged }
+import ../rules/identity { display_name }
+import ../state
+import ../wording { counted, how_long_ago }
+
+// A sortable list draws all of its rows, so a long column is shown a part at a time.
+const cards_at_a_time = 30
+
+table hint(answer: Answer) -> Str {
+  :unasked     => "Everyone has been asked."
+  :asked       => "Drag a card here once you've written."
+  :agreed      => "Only a clear yes belongs here."
+  :refused     => "Nobody has refused."
+  :unreachable => "For those you can't find."
+}
+
+pub view Columns() {
+  var search = ""
+  var limit = cards_at_a_time
+
+  live found = arranged(state.cards.values(), state.project.card_order).filter(card => {
+    card.names.any(id => text_search.contains(state.board.name(id).text, @search.trim()))
+  })
+
+  live lists = Answer.all.map(answer => @found.filter(card => card.answer == answer))
+  live shown = @lists.map(list => list.first_items(@limit).list())
+  live board =
+    sortable.board(@shown, card => card.id, card => card.title, on.move: commands.move_card(value))
+
+  <div class="row toolbar">
+    <input type="search" aria-label="Find a card" placeholder="Find a card" value={edit @search}/>
+    <p class="muted">"Drag a card to record an answer, or click its name for more."</p>
+  </div>
+  <div class="lanes">
+    for at, answer in Answer.all key answer {
+      cards = @lists[at]
+      <section class="lane is-{answer.name}">
+        <header>
+          <h2>{answer.label} " " <span class="count">"{cards.size}"</span></h2>
+        </header>
+        if cards.is_empty() {
+          <p class="hint">
+            if @search.is_blank() { {hint(answer)} } else { "No matches." }
+          </p>
+        }
+        <sortable.Column board={@board} index={at} label={answer.label} class="cards">
+          view row(card) { <CardFace card={card}/> }
+        </sortable.Column>
+        if cards.size > @limit {
+          <button class="ghost small" on.click={@limit += cards_at_a_time}>
+            "Show more ({cards.size - @limit} left)"
+          </button>
+        }
+      </section>
+    }
+  </div>
+}
+
+pub view Portrait(card: Card) {
+  match card.kind {
+    :person => <Avatar name={card.title} aria-hidden="true"/>
+    :employer => <span class="avatar company"><Icon name={icons.building_2}/></span>
+  }
+}
+
+view CardFace(card: Card) {
+  <div class="face">
+    <Portrait card={card}/>
+    <div class="who">
+      <strong class="title">{card.title}</strong>
+      <small class="share">
+        "{counted(card.lines, "line")} · {counted(card.file_count(), "file")}"
+      </small>
+    </div>
+    <div class="flags">
+      if card.has_conflict { <span class="badge danger">"Answers conflict"</span> }
+      if card.kind == :employer { <span class="badge">"Employer"</span> }
+      if card.names.size > 1 { <span class="badge">"{card.names.size} names"</span> }
+      for id in card.missing_employers {
+        <span class="badge warning">"Needs {display_name(state.board.name(id).text)}"</span>
+      }
+      if card.answer == :asked and card.since is some(day) and state.today is some(today) {
+        <span class="badge">"Asked {how_long_ago(day, today)}"</span>
+      }
+    </div>
+  </div>
+}
