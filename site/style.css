@@ -22,3 +22,25 @@
   margin-inline: auto;
   padding: 1rem clamp(0.75rem, 2vw, 2rem) 4rem;
 }
+
+.dot::before {
+  content: "";
+  display: inline-block;
+  width: 0.5rem;
+  height: 0.5rem;
+  margin-inline-end: 0.375rem;
+  border-radius: 50%;
+  background: var(--tint);
+}
+
+.verdict {
+  display: inline-flex;
+  gap: 0.3125rem;
+  align-items: center;
+  color: color-mix(in oklab, var(--tint) 58%, var(--foreground));
+  font-size: 0.8125rem;
+  font-weight: 600;
+  white-space: nowrap;
+}
+
+.avatar.company { border-radius: 0.375rem; }

@@ -30,3 +30,6 @@ pub fn column(tab: BrowserTab, answer: Str) -> List<Text> {
 pub fn drag_card(tab: BrowserTab, title: Str, answer: Str) {
   tab.drag(css(".lane .title", text: title), css(".lane.is-{answer} ul"))
 }
+
+// The status of each component, from the largest to the smallest.
+pub fn verdicts(tab: BrowserTab) -> List<Text> { tab.texts(css(".component .verdict")) }

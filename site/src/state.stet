@@ -3,6 +3,7 @@ import locale
 import storage
 import time
 import ./rules/cards { cards_on }
+import ./rules/clearance { component_reports, file_reports }
 import ./rules/project { Project }
 
 pub var today: time.Date? = locale.local_date(Clock.now())
@@ -12,6 +13,10 @@ live slot = storage.slot("project", Project.example(@today))
 pub live project = @slot.value
 pub live board = @project.board
 pub live cards = cards_on(@board)
+pub live files = file_reports(@board, @project.rewrite_limit)
+
+pub live components =
+  component_reports(@files, @project.rewrite_limit).sorted_by(it => -it.tally.total())
 
 // The page may stay open for days.
 task follow_the_date {

@@ -40,4 +40,3 @@
 .flags { display: flex; flex-wrap: wrap; grid-column: 1 / -1; gap: 0.25rem; }
 .flags:not(:has(*)) { display: none; }
 .flags .badge { height: auto; white-space: normal; }
-.company { border-radius: 0.375rem; }

@@ -1,6 +1,4 @@
 // The board itself: a column of cards for each answer.
-import avatar { Avatar }
-import icons { Icon }
 import text_search
 import extra/sortable
 import ../commands
@@ -9,6 +7,7 @@ import ../rules/cards { Card, arranged }
 import ../rules/identity { display_name }
 import ../state
 import ../wording { counted, how_long_ago }
+import ./parts { Portrait }
 
 // A sortable list draws all of its rows, so a long column is shown a part at a time.
 const cards_at_a_time = 30
@@ -61,13 +60,6 @@ pub view Columns() {
       </section>
     }
   </div>
-}
-
-pub view Portrait(card: Card) {
-  match card.kind {
-    :person => <Avatar name={card.title} aria-hidden="true"/>
-    :employer => <span class="avatar company"><Icon name={icons.building_2}/></span>
-  }
 }
 
 view CardFace(card: Card) {

@@ -1,0 +1,34 @@
+import test_tabs { css, open_tab }
+import ../helpers { drag_card, open_with, verdicts }
+
+with test_tabs
+
+test "the example's figures match sums worked out from its table" {
+  tab = open_tab("/")
+  expect tab.texts(css(".headline")) == ["1 of 7 components cleared 9 of 26 files"]
+  expect tab.texts(css(".legend li")) == [
+    "28,835 lines:", "Agreed 16,650", "Rewritten 75", "Waiting 9,360", "Unreachable 772",
+    "Refused 1,978",
+  ]
+  expect tab.attribute(css(".bar .is-refused"), "style")?.contains("1978") == true
+}
+
+test "each component shows its status, its share and what's left" {
+  tab = open_with()
+  drag_card(tab, "Ann", "agreed")
+  drag_card(tab, "Cy", "refused")
+  expect tab.texts(css(".component h2")) == ["core", "net", "cli"]
+  expect verdicts(tab) == ["Waiting", "Blocked", "Cheaper to rewrite"]
+  expect tab.texts(css(".percent")) == ["66%", "0%", "0%"]
+  expect tab.texts(css(".component small"))
+    == ["300 lines to go", "290 lines stuck", "40 lines to go"]
+  expect tab.attribute(css(".tile.is-cleared"), "data-tip") == "core/a.c · 500 lines · Cleared"
+  expect tab.attribute(css(".tile.is-blocked"), "data-tip") == "net/d.c · 360 lines · Blocked"
+}
+
+test "only the largest components show at first" {
+  tab = open_with(List.filled_by(20, n => "part{n}/a.c,Ann,{n}").join("\n"))
+  expect tab.texts(css(".component h2")).last() == "part6"
+  tab.click("Show all 20 components")
+  expect tab.count(css(".component")) == 20
+}
