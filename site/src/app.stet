@@ -1,14 +1,34 @@
 // A board that tracks contributors' answers to a license change.
+import widgets/shortcuts
+import widgets/toasts
 import widgets/tooltips
 import ./state
-import ./views/overview { Overview }
 import ./views/columns { Columns }
+import ./views/masthead { Masthead }
+import ./views/overview { Overview }
+
+type Shortcut = undo | redo
+
+const keys: List<shortcuts.Command<Shortcut>> = [
+  shortcuts.Command { id: Shortcut.undo, label: "Undo", keys: "mod+z" },
+  shortcuts.Command { id: Shortcut.redo, label: "Redo", keys: "mod+shift+z" },
+]
 
 view Page() {
-  <main class="page">
-    <h1>{state.project.title}</h1>
+  var listener = shortcuts.Listener()
+
+  fn hear(key: KeyEvent) {
+    match @listener.press(key, keys) else return {
+      :undo => state.undo_change()
+      :redo => state.redo_change()
+    }
+  }
+
+  <main class="page" on.keydown={hear(event)}>
+    <Masthead/>
     <Overview/>
     <Columns/>
+    <toasts.ToastList/>
     <tooltips.Tooltips/>
   </main>
 }

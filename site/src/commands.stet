@@ -2,18 +2,27 @@
 import extra/sortable
 import ./rules/answer { Answer }
 import ./rules/cards { arranged }
+import ./rules/identity { display_name }
 import ./rules/roster { NameId }
 import ./state
+
+fn title_of(id: NameId) -> Text { display_name(state.board.name(id).text) }
+
+fn announcement(card: NameId, answer: Answer) -> Text {
+  "Moved {title_of(card)} to {answer.label}."
+}
 
 // A move within a column records nothing, so tidying the board can't settle a conflict.
 pub fn move_card(move: sortable.Move<NameId>) {
   var order = arranged(state.cards.values(), state.project.card_order).map(card => card.id)
   move.apply(edit order, id => id)
-  today = state.today
-  state.change(project => {
+  if move.to.list == move.from.list {
+    return state.change(none, project => project.card_order = order)
+  }
+
+  (answer, today) = (Answer.all[move.to.list], state.today)
+  state.change(announcement(move.id, answer), project => {
     project.card_order = order
-    if move.to.list != move.from.list {
-      project.board.record(move.id, Answer.all[move.to.list], today)
-    }
+    project.board.record(move.id, answer, today)
   })
 }

@@ -2,13 +2,22 @@
 import locale
 import storage
 import time
+import extra/undo
+import widgets/toasts
+import ./news { consequences }
 import ./rules/cards { cards_on }
 import ./rules/clearance { component_reports, file_reports }
 import ./rules/project { Project }
 
 pub var today: time.Date? = locale.local_date(Clock.now())
 
-live slot = storage.slot("project", Project.example(@today))
+// Each step is a whole project, which may be megabytes.
+var history = undo.History<Project>.new(max_steps: 50)
+
+live slot = storage.slot("project", Project.example(@today), on.outside_change: forget_history())
+
+pub live can_undo = @history.can_undo()
+pub live can_redo = @history.can_redo()
 
 pub live project = @slot.value
 pub live board = @project.board
@@ -26,4 +35,47 @@ task follow_the_date {
   }
 }
 
-pub fn change(make_change: pure fn(edit Project)) { @slot.change(make_change) }
+// Saves a change as one step that can be undone. A `message` is shown with what the change cleared.
+pub fn change(message: Str?, make_change: pure fn(edit Project)) {
+  reports_before = copy @components
+  before = @slot.change(newest => {
+    unchanged = copy newest
+    make_change(edit newest)
+    unchanged
+  })
+
+  if before == @project { return }
+  @history.record(before)
+  offer_undo.stop()
+  if message is some(text) {
+    offer_undo(([Text(text)] + consequences(reports_before, @components)).join(" "))
+  }
+}
+
+// Whatever else touches the history stops this, so that its button never undoes another change.
+action offer_undo(message: Text) {
+  restart if running
+
+  if await toasts.show_with_button(message, "Undo") { step_back() }
+}
+
+fn step_back() {
+  var restored = copy @project
+  if @history.undo(edit restored) { @slot.set(restored) }
+}
+
+pub fn undo_change() {
+  offer_undo.stop()
+  step_back()
+}
+
+pub fn redo_change() {
+  var restored = copy @project
+  if @history.redo(edit restored) { @slot.set(restored) }
+}
+
+// After another tab's change, Undo would erase that tab's work.
+fn forget_history() {
+  offer_undo.stop()
+  @history.clear()
+}

@@ -1,0 +1,28 @@
+// Says what a change has cleared, or opened again.
+import ./wording { counted }
+import ./rules/clearance { ComponentReport }
+
+pub fn consequences(before: [ComponentReport], after: [ComponentReport]) -> List<Text> {
+  var sentences = List<Text>()
+  if gains(before, after) is some(parts) { sentences.push("That clears {parts}.") }
+  if gains(after, before) is some(parts) { sentences.push("That reopens {parts}.") }
+  sentences
+}
+
+// What's open in `from` and cleared in `to`.
+fn gains(from: [ComponentReport], to: [ComponentReport]) -> Text? {
+  open_paths = Set.of(
+    from.flat_map(it => it.files.filter(file => file.status != :cleared).map(file => file.path))
+  )
+  files =
+    to.sum(it => it.files.count(file => file.status == :cleared and open_paths.has(file.path)))
+  if files == 0 { return none }
+
+  open_names = Set.of(from.filter(it => it.status != :cleared).map(it => it.name))
+  components = to.filter(it => it.status == :cleared and open_names.has(it.name))
+  match components {
+    [] => counted(files, "file")
+    [only] => "{counted(files, "file")} and the {only.name} component"
+    else => "{counted(files, "file")} and {components.size} components"
+  }
+}

@@ -1,0 +1,35 @@
+import test_tabs { css, open_tab, wait }
+import ./helpers { column, drag_card, open_with }
+
+with test_tabs
+
+test "a move says what it cleared, and its toast undoes it" {
+  tab = open_with()
+  drag_card(tab, "Ann", "agreed")
+  expect tab.has_text(css(".toast"), "Moved Ann to Agreed. That clears 1 file.")
+  drag_card(tab, "Di", "agreed")
+  expect tab.has_text(css(".toast"), "That clears 1 file and the cli component.")
+  drag_card(tab, "Di", "refused")
+  expect tab.has_text(css(".toast"), "That reopens 1 file and the cli component.")
+  tab.click("Undo")
+  expect column(tab, "agreed") == ["Ann", "Di"]
+}
+
+test "the keys undo and redo" {
+  tab = open_with()
+  drag_card(tab, "Ann", "asked")
+  tab.press("ctrl+z")
+  expect column(tab, "asked") == [] and tab.count(css(".toast")) == 0
+  tab.press("ctrl+shift+z")
+  expect column(tab, "asked") == ["Ann"]
+}
+
+test "undo can't erase another tab's work" {
+  first = open_with()
+  drag_card(first, "Ann", "asked")
+  expect first.is_enabled("Undo the last change")
+  second = open_tab("/")
+  drag_card(second, "Bo", "refused")
+  expect column(first, "refused") == ["Bo"] and column(second, "asked") == ["Ann"]
+  expect first.is_disabled("Undo the last change")
+}

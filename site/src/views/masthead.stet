@@ -1,0 +1,32 @@
+// The project's title, and the buttons that act on all of it.
+import icons { Icon }
+import ../state
+
+pub view Masthead() {
+  <header class="masthead">
+    <hgroup>
+      <p><Icon name={icons.scale}/>"Contributor Consent Board"</p>
+      <h1>{state.project.title}</h1>
+    </hgroup>
+    <div class="row">
+      <button
+        class="ghost icon"
+        aria-label="Undo the last change"
+        data-tip="Undo"
+        disabled={not state.can_undo}
+        on.click={state.undo_change()}
+      >
+        <Icon name={icons.undo_2}/>
+      </button>
+      <button
+        class="ghost icon"
+        aria-label="Redo"
+        data-tip="Redo"
+        disabled={not state.can_redo}
+        on.click={state.redo_change()}
+      >
+        <Icon name={icons.redo_2}/>
+      </button>
+    </div>
+  </header>
+}
