@@ -6,6 +6,7 @@ import ./state
 import ./views/columns { Columns }
 import ./views/masthead { Masthead }
 import ./views/overview { Overview }
+import ./views/paste_dialog { PasteDialog }
 
 type Shortcut = undo | redo
 
@@ -28,6 +29,7 @@ view Page() {
     <Masthead/>
     <Overview/>
     <Columns/>
+    <PasteDialog/>
     <toasts.ToastList/>
     <tooltips.Tooltips/>
   </main>

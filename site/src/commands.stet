@@ -5,6 +5,11 @@ import ./rules/cards { arranged }
 import ./rules/identity { display_name }
 import ./rules/roster { NameId }
 import ./state
+import ./rules/project { Project }
+import ./wording { counted }
+import ./rules/board { Board }
+import ./rules/loading { Mode, with_rows }
+import ./rules/paste { Row }
 
 fn title_of(id: NameId) -> Text { display_name(state.board.name(id).text) }
 
@@ -24,5 +29,13 @@ pub fn move_card(move: sortable.Move<NameId>) {
   state.change(announcement(move.id, answer), project => {
     project.card_order = order
     project.board.record(move.id, answer, today)
+  })
+}
+
+// With no mode, the rows start a new project.
+pub fn load_rows(rows: [Row], mode: Mode?) {
+  state.change("Loaded {counted(rows.size, "row")}.", project => {
+    if mode is none { project = Project { board: Board.empty() } }
+    project.board = with_rows(project.board, rows, mode else :add)
   })
 }

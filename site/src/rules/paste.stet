@@ -11,7 +11,7 @@ pub data Row {
   component: Text? = none,
 }
 
-pub data Problem { line: Int, message: Text }
+pub data Problem { line: Size, message: Text }
 
 // A table with any problem mustn't be used, since leaving out a row could clear its file.
 pub data Table {

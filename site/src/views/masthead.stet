@@ -1,11 +1,16 @@
 // The project's title, and the buttons that act on all of it.
 import icons { Icon }
 import ../state
+import ./paste_dialog
 
 pub view Masthead() {
   <header class="masthead">
     <hgroup>
-      <p><Icon name={icons.scale}/>"Contributor Consent Board"</p>
+      <p>
+        <Icon name={icons.scale}/>
+        "Contributor Consent Board"
+        if state.project.is_example { <span class="badge">"A made-up example"</span> }
+      </p>
       <h1>{state.project.title}</h1>
     </hgroup>
     <div class="row">
@@ -26,6 +31,9 @@ pub view Masthead() {
         on.click={state.redo_change()}
       >
         <Icon name={icons.redo_2}/>
+      </button>
+      <button class="primary" on.click={paste_dialog.open()}>
+        <Icon name={icons.clipboard_paste}/>"Paste a table"
       </button>
     </div>
   </header>

@@ -1,0 +1,146 @@
+// Where staff paste the table of who wrote what, and see what it would do first.
+import uploads
+import extra/code_view
+import widgets/dialog
+import widgets/toasts
+import ../commands
+import ../rules/board { Board }
+import ../rules/loading { Mode, with_rows }
+import ../rules/paste { Problem, Table, read_table }
+import ../state
+import ../wording { counted }
+
+const blame_script: Str = embed "blame.sh"
+const problems_shown = 5
+const sample_rows = """
+  file,author,lines,employer
+  storage/btree.c,Ann Lee <ann@example.com>,1200
+  storage/btree.c,Bo Chen,340,Acme
+  """
+
+table Destination | label: Str                                | mode: Mode? {
+  add             | "Add these rows, or update them"          | :add
+  replace         | "Replace the table, but keep the answers" | :replace
+  fresh           | "Start a new board, with no answers"      | none
+}
+
+var is_open = false
+
+// The text outlasts the dialog, so that closing it by mistake loses nothing.
+var text = ""
+
+pub fn open() { @is_open = true }
+
+action read_file(file: File) {
+  restart if running
+
+  if await Files.read_text(file) is some(contents) {
+    @text = contents
+  } else {
+    toasts.show("That file isn't UTF-8 text. Save it as CSV first.", kind: :error)
+  }
+}
+
+pub view PasteDialog() {
+  if @is_open {
+    <dialog.Dialog aria-label="Who wrote what" class="paste" on.close={@is_open = false}>
+      <PasteForm/>
+    </dialog.Dialog>
+  }
+}
+
+view PasteForm() {
+  var destination = Destination.add
+
+  live found = read_table(@text)
+  live is_usable = @found.problems.is_empty() and not @found.rows.is_empty()
+  live mode = if state.project.is_example { none } else { @destination.mode }
+
+  fn submit() {
+    if not @is_usable { return }
+    commands.load_rows(@found.rows, @mode)
+    (@text, @is_open) = ("", false)
+  }
+
+  <form on.submit={submit()}>
+    <h2>"Who wrote what"</h2>
+    <p class="muted">
+      "Paste from a spreadsheet, or drop a CSV file. Each row has a file, an author and a number of "
+      "lines, and may add an employer and a component. A file's folder is its component otherwise."
+    </p>
+    <uploads.DropZone class="drop" on.files={if value.first() is some(file) { read_file(file) }}>
+      <code_view.CodeField
+        aria-label="Table"
+        placeholder={sample_rows}
+        autofocus
+        marks={marks_on(@found.problems, @text)}
+        value={edit @text}
+      />
+    </uploads.DropZone>
+    <details>
+      <summary>"Make the table from a git repository"</summary>
+      <code_view.Code text={blame_script} language="sh" line_numbers={false}/>
+    </details>
+    if not state.project.is_example and not state.board.files.is_empty() {
+      <label>
+        "What to do with it"
+        <select value={edit @destination}>
+          for choice in Destination.all { <option value={choice.name}>{choice.label}</option> }
+        </select>
+      </label>
+    }
+    if @is_usable { <Preview found={@found} mode={@mode}/> }
+    if not @found.problems.is_empty() { <Problems problems={@found.problems}/> }
+    <footer>
+      <uploads.FileButton
+        class="choose"
+        accept=".csv,.tsv,.txt"
+        multiple={false}
+        on.files={for file in value { read_file(file) }}
+      >
+        "Choose a file"
+      </uploads.FileButton>
+      <button type="button" on.click={@is_open = false}>"Cancel"</button>
+      <button class="primary" disabled={not @is_usable}>"Use this table"</button>
+    </footer>
+  </form>
+}
+
+fn marks_on(problems: [Problem], pasted: Str) -> List<code_view.Mark> {
+  lines = pasted.lines()
+  problems.first_items(problems_shown).filter_map(problem => {
+    code_view.Mark { line: problem.line, start: 0, end: (try lines.get(problem.line - 1)).size }
+  })
+}
+
+fn size_of(board: Board) -> Text {
+  "{counted(board.lines_by_author().sum(), "line")} in {counted(board.files.size, "file")}"
+}
+
+view Preview(found: Table, mode: Mode?) {
+  live outcome = match mode {
+    some(chosen) => "The board will go from {size_of(state.board)} to {size_of(with_rows(state.board, found.rows, chosen))}."
+    none => "A new board of {size_of(with_rows(Board.empty(), found.rows, :add))} will take this one's place."
+  }
+
+  <p class="alert success" role="status">"Read {counted(found.rows.size, "row")}. {@outcome}"</p>
+  if not found.unused_headings.is_empty() {
+    <p class="alert warning">
+      "Not used: {found.unused_headings.join(", ")}. A column of employers has to be headed “employer”."
+    </p>
+  }
+}
+
+view Problems(problems: List<Problem>) {
+  <div class="alert danger" role="alert">
+    <div>
+      <strong>"Mend these first, since leaving out a row could clear its file by mistake."</strong>
+      <ul class="problems">
+        for at, problem in problems.first_items(problems_shown) key at {
+          <li>"Line {problem.line}: {problem.message}"</li>
+        }
+        if problems.size > problems_shown { <li>"And {problems.size - problems_shown} more."</li> }
+      </ul>
+    </div>
+  </div>
+}

@@ -1,0 +1,51 @@
+import test_tabs { css, open_tab }
+import ../helpers { column, drag_card, open_with }
+
+with test_tabs
+
+test "a first paste takes the example's place" {
+  tab = open_tab("/")
+  tab.click("Paste a table")
+  expect tab.is_disabled("Use this table")
+  tab.type("Table", "a.c\tAnn\t1,200\tAcme")
+  expect tab.is_visible(
+    "Read 1 row. A new board of 1,200 lines in 1 file will take this one's place."
+  )
+  tab.click("Use this table")
+  expect column(tab, "unasked") == ["Ann", "Acme"] and column(tab, "agreed") == []
+}
+
+test "a bad row stops the paste, and closing the dialog keeps the text" {
+  tab = open_with()
+  tab.click("Paste a table")
+  tab.type("Table", "a.c,Ann,5\na.c,Bo,lots")
+  expect tab.texts(css(".problems li")) == ["Line 2: “lots” isn't a number of lines."]
+  expect tab.is_disabled("Use this table")
+  tab.click("Cancel")
+  tab.click("Paste a table")
+  expect tab.value("Table") == "a.c,Ann,5\na.c,Bo,lots"
+}
+
+test "a new author reopens a cleared file" {
+  tab = open_with()
+  drag_card(tab, "Di", "agreed")
+  tab.click("Paste a table")
+  tab.type("Table", "cli/e.c,Ed,100")
+  expect tab.is_visible(
+    "Read 1 row. The board will go from 1,500 lines in 5 files to 1,600 lines in 5 files."
+  )
+  tab.click("Use this table")
+  expect tab.has_text(css(".toast"), "That reopens 1 file and the cli component.")
+  expect column(tab, "agreed") == ["Di"]
+}
+
+test "a dropped file can replace the table" {
+  tab = open_with()
+  tab.click("Paste a table")
+  tab.add_file("table.csv", "text/csv", "file,author,lines,firm\ncli/e.c,Di,45,Acme".bytes)
+  tab.drop_files("Table", ["table.csv"])
+  tab.type("What to do with it", "Replace the table, but keep the answers")
+  expect tab.has_text(css(".alert.warning"), "Not used: firm.")
+  tab.click("Use this table")
+  expect column(tab, "unasked") == ["Di"]
+}
