@@ -44,3 +44,11 @@
 }
 
 .avatar.company { border-radius: 0.375rem; }
+
+.page p { margin-block: 0; }
+.section { display: grid; grid-template-columns: minmax(0, 1fr); gap: 0.75rem; margin: 0; padding: 0; }
+
+.identity { display: flex; gap: 0.5rem; align-items: center; min-width: 0; }
+.identity > div { display: grid; justify-items: start; line-height: 1.3; }
+.identity small { color: var(--muted-foreground); }
+.name { font-weight: 600; text-align: start; }

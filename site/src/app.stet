@@ -3,7 +3,7 @@ import widgets/shortcuts
 import widgets/toasts
 import widgets/tooltips
 import ./state
-import ./views/columns { Columns }
+import ./views/sections { Sections }
 import ./views/masthead { Masthead }
 import ./views/overview { Overview }
 import ./views/paste_dialog { PasteDialog }
@@ -28,7 +28,7 @@ view Page() {
   <main class="page" on.keydown={hear(event)}>
     <Masthead/>
     <Overview/>
-    <Columns/>
+    <Sections/>
     <PasteDialog/>
     <toasts.ToastList/>
     <tooltips.Tooltips/>

@@ -17,6 +17,11 @@ fn announcement(card: NameId, answer: Answer) -> Text {
   "Moved {title_of(card)} to {answer.label}."
 }
 
+pub fn record(card: NameId, answer: Answer) {
+  today = state.today
+  state.change(announcement(card, answer), project => project.board.record(card, answer, today))
+}
+
 // A move within a column records nothing, so tidying the board can't settle a conflict.
 pub fn move_card(move: sortable.Move<NameId>) {
   var order = arranged(state.cards.values(), state.project.card_order).map(card => card.id)

@@ -33,3 +33,8 @@ pub fn drag_card(tab: BrowserTab, title: Str, answer: Str) {
 
 // The status of each component, from the largest to the smallest.
 pub fn verdicts(tab: BrowserTab) -> List<Text> { tab.texts(css(".component .verdict")) }
+
+// The cells of a table's column, counting from 1.
+pub fn cells(tab: BrowserTab, number: Int) -> List<Text> {
+  tab.texts(css("tbody tr > :nth-child({number})"))
+}

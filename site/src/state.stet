@@ -8,6 +8,7 @@ import ./news { consequences }
 import ./rules/cards { cards_on }
 import ./rules/clearance { component_reports, file_reports }
 import ./rules/project { Project }
+import ./rules/ranking { ranking }
 
 pub var today: time.Date? = locale.local_date(Clock.now())
 
@@ -22,6 +23,7 @@ pub live can_redo = @history.can_redo()
 pub live project = @slot.value
 pub live board = @project.board
 pub live cards = cards_on(@board)
+pub live prospects = ranking(@board)
 pub live files = file_reports(@board, @project.rewrite_limit)
 
 pub live components =

@@ -1,4 +1,5 @@
 // Boards for tests, written as the tables that someone would paste.
+import ./answer { Answer }
 import ./board { Board }
 import ./loading { with_rows }
 import ./paste { Row, read_table }
@@ -10,3 +11,32 @@ pub fn rows_from(text: Str) -> List<Row> {
 }
 
 pub fn board_from(text: Str) -> Board { with_rows(Board.empty(), rows_from(text), :add) }
+
+// These types have few values, so that generated rows and steps often meet.
+pub type Few = Int where 0 <= it <= 3
+pub data SmallRow { file: Few, author: Few, lines: u8, employer: Few? }
+pub type Step = record(u8, Answer) | join(u8, u8) | separate(u8) | rewrite(u8)
+
+pub fn generated_board(rows: [SmallRow], steps: [Step]) -> Board {
+  var board = board_from(
+    rows
+      .map(row => {
+        employer = row.employer.map(number => "Firm {number}") else ""
+        "part{row.file % 2}/{row.file}.c,Person {row.author},{row.lines},{employer}"
+      })
+      .join("\n")
+  )
+
+  (names, places) = (board.roster.names.size, board.places())
+  if names == 0 { return board }
+  for step in steps {
+    match step {
+      :record(id, given) => board.record(board.name(id % names).card, given, none)
+      :join(kept, other) => _ = board.join(kept % names, other % names)
+      :separate(id) => _ = board.separate(id % names)
+      :rewrite(at) => board.set_rewritten(places[at % places.size], true)
+    }
+  }
+
+  board
+}

@@ -73,6 +73,9 @@ view CardFace(card: Card) {
     </div>
     <div class="flags">
       if card.has_conflict { <span class="badge danger">"Answers conflict"</span> }
+      if state.prospects.first()?.card == card.id {
+        <span class="badge primary">"Unlocks the most"</span>
+      }
       if card.kind == :employer { <span class="badge">"Employer"</span> }
       if card.names.size > 1 { <span class="badge">"{card.names.size} names"</span> }
       for id in card.missing_employers {

@@ -1,8 +1,12 @@
 // Small views that are drawn in several places.
 import avatar { Avatar }
 import icons { Icon }
+import time
 import ../rules/cards { Card }
 import ../rules/clearance { Status }
+import ../rules/answer { Answer }
+import ../state
+import ../wording { how_long_ago }
 
 pub view Portrait(card: Card) {
   match card.kind {
@@ -21,5 +25,26 @@ pub view StatusLabel(status: Status) {
       :blocked => <Icon name={icons.ban}/>
     }
     {status.label}
+  </span>
+}
+
+pub view Who(card: Card) {
+  <div class="identity">
+    <Portrait card={card}/>
+    <div>
+      <strong class="name">{card.title}</strong>
+      <small>
+        if card.kind == :employer { "Employer" } else { {card.address else ""} }
+      </small>
+    </div>
+  </div>
+}
+
+pub view AnswerLabel(answer: Answer, since: time.Date? = none) {
+  <span class="dot is-{answer.name}">
+    {answer.label}
+    if answer != :unasked and since is some(day) and state.today is some(today) {
+      <span class="muted">" {how_long_ago(day, today)}"</span>
+    }
   </span>
 }
