@@ -52,3 +52,4 @@
 .identity > div { display: grid; justify-items: start; line-height: 1.3; }
 .identity small { color: var(--muted-foreground); }
 .name { font-weight: 600; text-align: start; }
+.name:hover, .title:hover { text-decoration: underline; }

@@ -6,6 +6,7 @@ import ./state
 import ./views/sections { Sections }
 import ./views/masthead { Masthead }
 import ./views/overview { Overview }
+import ./views/side_sheet { SideSheet }
 import ./views/paste_dialog { PasteDialog }
 
 type Shortcut = undo | redo
@@ -30,6 +31,7 @@ view Page() {
     <Overview/>
     <Sections/>
     <PasteDialog/>
+    <SideSheet/>
     <toasts.ToastList/>
     <tooltips.Tooltips/>
   </main>

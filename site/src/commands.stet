@@ -1,7 +1,7 @@
 // The things that staff can do to a project.
 import extra/sortable
 import ./rules/answer { Answer }
-import ./rules/cards { arranged }
+import ./rules/cards { Card, arranged }
 import ./rules/identity { display_name }
 import ./rules/roster { NameId }
 import ./state
@@ -42,5 +42,25 @@ pub fn load_rows(rows: [Row], mode: Mode?) {
   state.change("Loaded {counted(rows.size, "row")}.", project => {
     if mode is none { project = Project { board: Board.empty() } }
     project.board = with_rows(project.board, rows, mode else :add)
+  })
+}
+
+pub fn set_note(id: NameId, note: Str) {
+  state.change(none, project => project.board.set_note(id, note))
+}
+
+pub fn join(kept: Card, other: Card) {
+  has_conflict = kept.has_conflict or other.has_conflict or kept.answer != other.answer
+  warning = if has_conflict { " Their answers conflict." } else { "" }
+  state.change("Joined {other.title} to {kept.title}.{warning}", project => {
+    _ = project.board.join(kept.id, other.id)
+  })
+}
+
+pub fn separate(card: Card, alias: NameId) {
+  is_taken_back = card.names.any(id => state.board.name(id).has_shared_agreement())
+  warning = if is_taken_back { " The yes that they shared has to be recorded again." } else { "" }
+  state.change("Separated {title_of(alias)} from {card.title}.{warning}", project => {
+    _ = project.board.separate(alias)
   })
 }

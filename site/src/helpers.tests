@@ -38,3 +38,12 @@ pub fn verdicts(tab: BrowserTab) -> List<Text> { tab.texts(css(".component .verd
 pub fn cells(tab: BrowserTab, number: Int) -> List<Text> {
   tab.texts(css("tbody tr > :nth-child({number})"))
 }
+
+pub fn open_card(tab: BrowserTab, title: Str) { tab.click(css(".lane .title", text: title)) }
+
+// Records an answer such as "Agreed" without dragging, and so without needing a real browser.
+pub fn record(tab: BrowserTab, title: Str, answer: Str) {
+  open_card(tab, title)
+  tab.click(css(".answers button", text: answer))
+  tab.click("Close")
+}

@@ -1,5 +1,5 @@
 // Says what a change has cleared, or opened again.
-import ./wording { counted }
+import ./wording { files_and_components }
 import ./rules/clearance { ComponentReport }
 
 pub fn consequences(before: [ComponentReport], after: [ComponentReport]) -> List<Text> {
@@ -20,9 +20,5 @@ fn gains(from: [ComponentReport], to: [ComponentReport]) -> Text? {
 
   open_names = Set.of(from.filter(it => it.status != :cleared).map(it => it.name))
   components = to.filter(it => it.status == :cleared and open_names.has(it.name))
-  match components {
-    [] => counted(files, "file")
-    [only] => "{counted(files, "file")} and the {only.name} component"
-    else => "{counted(files, "file")} and {components.size} components"
-  }
+  files_and_components(files, components.map(it => it.name))
 }

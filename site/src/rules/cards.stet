@@ -1,4 +1,5 @@
 // What each card on the board says.
+import text_search
 import time
 import ./answer { Answer }
 import ./board { Board, Place }
@@ -22,6 +23,10 @@ pub data Card {
 }
 
 pub fn Card.file_count(self) -> Int { Set.of(@work.map(place => place.file)).size }
+
+pub fn Card.matches(self, search: Str, board: Board) -> Bool {
+  @names.any(id => text_search.contains(board.name(id).text, search.trim()))
+}
 
 // The cards by their ids, with the most lines first. One that has no work in the table is left out,
 // unless something has been recorded about it.

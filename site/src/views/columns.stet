@@ -1,7 +1,7 @@
 // The board itself: a column of cards for each answer.
-import text_search
 import extra/sortable
 import ../commands
+import ../details
 import ../rules/answer { Answer }
 import ../rules/cards { Card, arranged }
 import ../rules/identity { display_name }
@@ -24,9 +24,8 @@ pub view Columns() {
   var search = ""
   var limit = cards_at_a_time
 
-  live found = arranged(state.cards.values(), state.project.card_order).filter(card => {
-    card.names.any(id => text_search.contains(state.board.name(id).text, @search.trim()))
-  })
+  live found = arranged(state.cards.values(), state.project.card_order)
+    .filter(card => { card.matches(@search, state.board) })
 
   live lists = Answer.all.map(answer => @found.filter(card => card.answer == answer))
   live shown = @lists.map(list => list.first_items(@limit).list())
@@ -66,7 +65,7 @@ view CardFace(card: Card) {
   <div class="face">
     <Portrait card={card}/>
     <div class="who">
-      <strong class="title">{card.title}</strong>
+      <button class="plain title" on.click={details.open(:card(card.id))}>{card.title}</button>
       <small class="share">
         "{counted(card.lines, "line")} · {counted(card.file_count(), "file")}"
       </small>

@@ -6,6 +6,7 @@ import ../rules/cards { Card }
 import ../rules/clearance { Status }
 import ../rules/answer { Answer }
 import ../state
+import ../details
 import ../wording { how_long_ago }
 
 pub view Portrait(card: Card) {
@@ -32,7 +33,7 @@ pub view Who(card: Card) {
   <div class="identity">
     <Portrait card={card}/>
     <div>
-      <strong class="name">{card.title}</strong>
+      <button class="plain name" on.click={details.open(:card(card.id))}>{card.title}</button>
       <small>
         if card.kind == :employer { "Employer" } else { {card.address else ""} }
       </small>

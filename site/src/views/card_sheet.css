@@ -1,0 +1,10 @@
+.answers { display: flex; flex-wrap: wrap; gap: 0.25rem; }
+.answers button { flex: 1 0 auto; gap: 0; }
+
+.answers [aria-pressed="true"] {
+  background: color-mix(in oklab, var(--tint) 20%, var(--card));
+  box-shadow: inset 0 0 0 2px var(--tint);
+  color: var(--foreground);
+}
+
+.spelling { overflow-wrap: anywhere; }

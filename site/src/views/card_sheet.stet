@@ -1,0 +1,107 @@
+// All about one person or employer.
+import widgets/combobox
+import ../commands
+import ../details
+import ../rules/answer { Answer }
+import ../rules/cards { Card }
+import ../rules/ranking { Prospect }
+import ../state
+import ../wording { counted, files_and_components }
+import ./parts { AnswerLabel }
+
+const options_shown = 50
+
+pub view CardSheet(card: Card) {
+  <section>
+    <h3>"Answer"</h3>
+    if card.has_conflict {
+      <p class="alert danger" role="alert">
+        "These names have different answers, so none of them counts as agreed. Choose the one that stands."
+      </p>
+    }
+    <AnswerButtons card={card}/>
+    if state.prospects.first_where(prospect => prospect.card == card.id) is some(prospect) {
+      <p class="muted outlook">{outlook(prospect)}</p>
+    }
+  </section>
+  <Names card={card}/>
+  <label>
+    "Note"
+    <textarea
+      placeholder="Who wrote to them, and where their reply is kept"
+      value={details.unsaved_note?.1 else state.board.name(card.id).note}
+      on.input={details.type_note(card.id, value)}
+      on.blur={details.save_note()}
+    ></textarea>
+  </label>
+}
+
+fn outlook(prospect: Prospect) -> Text {
+  if prospect.files == 0 {
+    return "Their yes is needed, but wouldn't clear a file by itself."
+  }
+
+  "Their yes would clear {files_and_components(prospect.files, prospect.components)}."
+}
+
+view AnswerButtons(card: Card) {
+  <div class="answers" role="group" aria-label="Answer">
+    for answer in Answer.all {
+      <button
+        class="small dot is-{answer.name}"
+        aria-pressed={answer == card.answer and not card.has_conflict}
+        on.click={commands.record(card.id, answer)}
+      >
+        {answer.label}
+      </button>
+    }
+  </div>
+}
+
+view Names(card: Card) {
+  var search = ""
+
+  live others = state.cards.values().filter(other => {
+    other.id != card.id and other.kind == card.kind and other.matches(@search, state.board)
+  })
+
+  fn join(other: Card) {
+    commands.join(card, other)
+    @search = ""
+  }
+
+  <section>
+    <h3>"Names"</h3>
+    <ul class="list names" tabindex="-1">
+      for id in card.names {
+        name = state.board.name(id)
+        <li>
+          <div>
+            <span class="spelling">{name.text}</span>
+            <small><AnswerLabel answer={name.answer} since={name.since}/></small>
+            if id != card.id and not name.note.is_empty() { <small>{name.note}</small> }
+          </div>
+          if id != card.id {
+            <button
+              class="small ghost"
+              aria-label="Separate {name.text}"
+              on.click={commands.separate(card, id)}
+            >
+              "Separate"
+            </button>
+          }
+        </li>
+      }
+    </ul>
+    <combobox.Combobox
+      aria-label="Join an alias"
+      placeholder="Join an alias: type a name or an address"
+      text={@search}
+      options={@others.first_items(options_shown)}
+      on.input={@search = value}
+      on.pick={join(value)}
+    >
+      view row(other) { "{state.board.name(other.id).text} · {other.answer.label}" }
+    </combobox.Combobox>
+  </section>
+}

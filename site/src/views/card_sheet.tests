@@ -1,0 +1,73 @@
+import test_tabs { BrowserTab, css, role }
+import ../helpers { column, open_card, open_with, record }
+
+with test_tabs
+
+fn join_alee_to_ann(tab: BrowserTab) {
+  open_card(tab, "Ann")
+  tab.type("Join an alias", "alee")
+  tab.click(role(:option))
+}
+
+test "a sheet says what a yes would clear, and records it" {
+  tab = open_with()
+  open_card(tab, "Di")
+  expect tab.texts(css(".outlook")) == ["Their yes would clear 1 file and the cli component."]
+  tab.click(css(".answers button", text: "Agreed"))
+  expect tab.has_text(css(".toast"), "That clears 1 file and the cli component.")
+  expect tab.texts(css("[aria-pressed=true]")) == ["Agreed"]
+}
+
+test "a join keeps the totals and flags a conflict, until an answer is chosen" {
+  tab = open_with()
+  record(tab, "Ann", "Agreed")
+  record(tab, "alee", "Refused")
+  join_alee_to_ann(tab)
+  expect tab.has_text(css(".toast"), "Their answers conflict. That reopens 1 file.")
+  expect tab.texts(css(".subtitle")) == ["Wrote 670 lines in 3 files"]
+  expect tab.texts(css(".names .dot")) == ["Agreed today", "Refused today"]
+  tab.click("Close")
+  expect column(tab, "refused") == ["Ann"] and tab.is_visible("Answers conflict")
+  expect tab.is_visible("1,500 lines:")
+
+  record(tab, "Ann", "Refused")
+  expect not tab.is_visible("Answers conflict")
+}
+
+test "reordering a column doesn't settle a conflict" {
+  tab = open_with()
+  record(tab, "alee", "Agreed")
+  join_alee_to_ann(tab)
+  tab.click("Close")
+  tab.drag(css(".lane .title", text: "Ann"), css(".lane .title", text: "Cy"))
+  expect column(tab, "unasked")[0] == "Bo" and tab.is_visible("Answers conflict")
+}
+
+test "separating takes back a yes that the names shared" {
+  tab = open_with()
+  join_alee_to_ann(tab)
+  tab.click(css(".answers button", text: "Agreed"))
+  tab.click("Separate alee <ann@x.example>")
+  expect tab.has_text(css(".toast"), "has to be recorded again")
+  tab.click("Close")
+  expect column(tab, "agreed") == [] and column(tab, "unasked").size == 6
+}
+
+test "an employer isn't offered as a person's alias" {
+  tab = open_with()
+  open_card(tab, "Bo")
+  tab.type("Join an alias", "c")
+  expect tab.texts(role(:option)) == ["Cy · Unasked"]
+}
+
+test "a note is kept when Escape interrupts it" {
+  tab = open_with()
+  open_card(tab, "Bo")
+  tab.type("Note", "On leave until May")
+  tab.press("escape")
+  open_card(tab, "Cy")
+  expect tab.value("Note") == ""
+  tab.reload()
+  open_card(tab, "Bo")
+  expect tab.value("Note") == "On leave until May"
+}

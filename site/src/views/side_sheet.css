@@ -1,0 +1,8 @@
+.sheet { width: min(35rem, 100vw); max-width: none; }
+header { display: flex; gap: 1rem; align-items: start; justify-content: space-between; }
+h2 { font: 700 1.375rem var(--font-heading); overflow-wrap: anywhere; }
+
+.body, .body :global(section) { display: grid; grid-template-columns: minmax(0, 1fr); }
+.body { gap: 1.5rem; padding-block: 1rem 4rem; }
+.body :global(section) { gap: 0.5rem; }
+.body :global(h3) { margin: 0; font-size: 0.875rem; }
