@@ -52,4 +52,5 @@
 .identity > div { display: grid; justify-items: start; line-height: 1.3; }
 .identity small { color: var(--muted-foreground); }
 .name { font-weight: 600; text-align: start; }
-.name:hover, .title:hover { text-decoration: underline; }
+.path { font-family: var(--font-mono); font-size: 0.8125rem; font-weight: 600; overflow-wrap: anywhere; }
+.name:hover, .path:hover, .title:hover { text-decoration: underline; }

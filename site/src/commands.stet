@@ -7,7 +7,7 @@ import ./rules/roster { NameId }
 import ./state
 import ./rules/project { Project }
 import ./wording { counted }
-import ./rules/board { Board }
+import ./rules/board { Board, Place }
 import ./rules/loading { Mode, with_rows }
 import ./rules/paste { Row }
 
@@ -62,5 +62,28 @@ pub fn separate(card: Card, alias: NameId) {
   warning = if is_taken_back { " The yes that they shared has to be recorded again." } else { "" }
   state.change("Separated {title_of(alias)} from {card.title}.{warning}", project => {
     _ = project.board.separate(alias)
+  })
+}
+
+pub fn set_rewritten(place: Place, is_rewritten: Bool) {
+  lines = counted(state.board.at(place).lines, "line")
+  mark = if is_rewritten { "rewritten" } else { "not rewritten" }
+  state.change(
+    "Marked {lines} as {mark}.",
+    project => project.board.set_rewritten(place, is_rewritten),
+  )
+}
+
+pub fn set_employers(place: Place, employers: [Text]) {
+  path = state.board.files[place.file].path
+  state.change(
+    "Changed the employers for {path}.",
+    project => project.board.set_employers(place, employers),
+  )
+}
+
+pub fn add_employer(card: Card, employer: Str) {
+  state.change("All work by {card.title} now needs {employer} too.", project => {
+    project.board.add_employer(card.work, employer)
   })
 }

@@ -2,7 +2,7 @@
 import ./commands
 import ./rules/roster { NameId }
 
-pub type Subject = card(NameId)
+pub type Subject = card(NameId) | file(path: Text)
 
 pub var subject: Subject? = none
 pub var unsaved_note: (NameId, Text)? = none

@@ -115,3 +115,17 @@ pub fn Board.set_note(edit self, id: NameId, note: Str) { @roster.set_note(id, n
 pub fn Board.set_rewritten(edit self, place: Place, is_rewritten: Bool) {
   @files[place.file].contributions[place.row].is_rewritten = is_rewritten
 }
+
+// Says whose consent a contribution needs besides its author's. A new name begins unasked.
+pub fn Board.set_employers(edit self, place: Place, employers: [Text]) {
+  @files[place.file].contributions[place.row].employers.clear()
+  for employer in employers { @add_employer([place], employer) }
+}
+
+pub fn Board.add_employer(edit self, places: [Place], employer: Str) {
+  id = @roster.find(employer, :employer) else @roster.add(employer, :employer)
+  for place in places {
+    edit employers = @files[place.file].contributions[place.row].employers
+    if not employers.has(id) { employers.push(id) }
+  }
+}

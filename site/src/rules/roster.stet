@@ -2,6 +2,7 @@
 // the names that have been joined. So a join loses nothing, and a conflict can't go stale.
 import json { Json }
 import time
+import unicode
 import ./answer { Answer, weightier }
 
 pub type Kind = person | employer
@@ -42,6 +43,12 @@ pub spec fn Roster.has_agreed(self, id: NameId) -> Bool {
 pub spec fn Roster.has_refused(self, id: NameId) -> Bool {
   id < @names.size
     and any name in @names { name.card == @names[id].card and name.answer == :refused }
+}
+
+// Spellings that differ only in case, or in the spaces around them, are the same name.
+pub fn Roster.find(self, text: Str, kind: Kind) -> NameId? {
+  key = unicode.name_key(text)
+  @names.find_where(name => name.kind == kind and unicode.name_key(name.text) == key)
 }
 
 // Adds a name on a card of its own.

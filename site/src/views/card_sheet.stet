@@ -8,6 +8,7 @@ import ../rules/ranking { Prospect }
 import ../state
 import ../wording { counted, files_and_components }
 import ./parts { AnswerLabel }
+import ./work_list { EmployerForAll, WorkList }
 
 const options_shown = 50
 
@@ -34,6 +35,13 @@ pub view CardSheet(card: Card) {
       on.blur={details.save_note()}
     ></textarea>
   </label>
+  if not card.work.is_empty() {
+    <section>
+      <h3>"Work"</h3>
+      <WorkList places={card.work} shows_paths={true}/>
+      if card.kind == :person { <EmployerForAll card={card}/> }
+    </section>
+  }
 }
 
 fn outlook(prospect: Prospect) -> Text {

@@ -31,6 +31,7 @@ ul { margin: 0; padding: 0; list-style: none; }
 
 .mosaic { position: relative; height: 4.5rem; margin: 0.25rem -1px 0.375rem; }
 .tile { position: absolute; border: 1px solid var(--card); border-radius: 4px; background: var(--tint); }
+.tile.opens:hover { cursor: pointer; opacity: 0.75; }
 
 @media (prefers-reduced-motion: no-preference) {
   .tile, .component { transition: background-color 0.6s, opacity 0.15s; }

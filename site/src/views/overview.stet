@@ -3,6 +3,7 @@ import ../rules/clearance { ComponentReport }
 import ../rules/mosaic { Tile, mosaic_of }
 import ../rules/tally { Tally }
 import ../state
+import ../details
 import ../wording { counted }
 import ./parts { StatusLabel }
 
@@ -109,10 +110,12 @@ view FileTile(tile: Tile) {
 
   <div
     class="tile is-{tile.status.name}"
+    class.opens={tile.content is :file(_)}
     data-tip="{@name} · {counted(tile.lines, "line")} · {tile.status.label}"
     style.left="{tile.area.x}%"
     style.top="{tile.area.y}%"
     style.width="{tile.area.width}%"
     style.height="{tile.area.height}%"
+    on.click={if tile.content is :file(path) { details.open(:file(path)) }}
   ></div>
 }

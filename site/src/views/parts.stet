@@ -6,6 +6,9 @@ import ../rules/cards { Card }
 import ../rules/clearance { Status }
 import ../rules/answer { Answer }
 import ../state
+import ../commands
+import ../rules/board { Place }
+import ../rules/identity { display_name }
 import ../details
 import ../wording { how_long_ago }
 
@@ -33,7 +36,7 @@ pub view Who(card: Card) {
   <div class="identity">
     <Portrait card={card}/>
     <div>
-      <button class="plain name" on.click={details.open(:card(card.id))}>{card.title}</button>
+      <CardLink card={card}/>
       <small>
         if card.kind == :employer { "Employer" } else { {card.address else ""} }
       </small>
@@ -48,4 +51,24 @@ pub view AnswerLabel(answer: Answer, since: time.Date? = none) {
       <span class="muted">" {how_long_ago(day, today)}"</span>
     }
   </span>
+}
+
+pub view CardLink(card: Card) {
+  <button class="plain name" on.click={details.open(:card(card.id))}>{card.title}</button>
+}
+
+pub view FileLink(path: Str) {
+  <button class="plain path" on.click={details.open(:file(path))}>{path}</button>
+}
+
+pub view RewrittenBox(place: Place) {
+  work = state.board.at(place)
+  author = display_name(state.board.name(work.author).text)
+
+  <input
+    type="checkbox"
+    aria-label="Rewritten: {author} in {state.board.files[place.file].path}"
+    checked={work.is_rewritten}
+    on.change={commands.set_rewritten(place, checked)}
+  />
 }

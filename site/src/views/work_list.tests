@@ -1,0 +1,39 @@
+import test_tabs { css }
+import ../helpers { column, open_card, open_with, record, verdicts }
+
+with test_tabs
+
+test "a file's tile opens its contributions, and a rewrite clears it" {
+  tab = open_with()
+  record(tab, "Ann", "Agreed")
+  record(tab, "Acme", "Refused")
+  tab.click(css(".tile.is-blocked"))
+  expect tab.texts(css(".work .lines")) == ["300 lines", "100 lines"]
+  expect tab.texts(css(".need")) == ["Bo Unasked", "Acme Refused", "Ann Agreed"]
+  expect tab.texts(css(".subtitle")) == ["Blocked · 100 of 400 lines agreed or rewritten · core"]
+  tab.click("Rewritten: Bo in core/b.c")
+  tab.click("Close")
+  expect verdicts(tab)[0] == "Cleared"
+}
+
+test "naming an employer reopens a file, and removing them clears it again" {
+  tab = open_with()
+  record(tab, "Di", "Agreed")
+  open_card(tab, "Di")
+  tab.click("Employers")
+  tab.type("Employers who must consent", "Initech")
+  tab.press("enter")
+  expect tab.texts(css(".need")) == ["Di Agreed", "Initech Unasked"]
+  expect tab.has_text(css(".toast"), "That reopens 1 file")
+  tab.click(css(".chip-remove"))
+  tab.click("Close")
+  expect verdicts(tab)[2] == "Cleared" and not column(tab, "unasked").has("Initech")
+}
+
+test "an employer can be added to all of someone's work at once" {
+  tab = open_with()
+  open_card(tab, "Bo")
+  tab.type("Employer for all of this work", " acme ")
+  tab.click("Add to all")
+  expect tab.texts(css(".need .name")) == ["Bo", "Acme", "Bo", "Acme"]
+}
