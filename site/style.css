@@ -9,7 +9,7 @@
 /* An answer or a status has the same color wherever it's drawn. */
 .is-agreed, .is-cleared { --tint: light-dark(#2f9463, #46b57f); }
 .is-rewritten, .is-cheap { --tint: light-dark(#3f86cf, #62a3e6); }
-.is-asked, .is-waiting { --tint: light-dark(#e2a72e, #d9a63c); }
+.is-asked, .is-waiting, .is-optional { --tint: light-dark(#e2a72e, #d9a63c); }
 .is-refused, .is-blocked { --tint: light-dark(#d1503f, #e56f5f); }
 .is-unreachable { --tint: light-dark(#8a6cb3, #a68bd0); }
 .is-unasked { --tint: light-dark(#969087, #8d8880); }

@@ -47,3 +47,5 @@ pub fn record(tab: BrowserTab, title: Str, answer: Str) {
   tab.click(css(".answers button", text: answer))
   tab.click("Close")
 }
+
+pub fn open_section(tab: BrowserTab, label: Str) { tab.click(css("[role=tab] span", text: label)) }

@@ -5,10 +5,11 @@ import time
 import extra/undo
 import widgets/toasts
 import ./news { consequences }
-import ./rules/cards { cards_on }
+import ./rules/cards { Card, cards_on }
 import ./rules/clearance { component_reports, file_reports }
 import ./rules/project { Project }
 import ./rules/ranking { ranking }
+import ./rules/roster { NameId }
 
 pub var today: time.Date? = locale.local_date(Clock.now())
 
@@ -28,6 +29,11 @@ pub live files = file_reports(@board, @project.rewrite_limit)
 
 pub live components =
   component_reports(@files, @project.rewrite_limit).sorted_by(it => -it.tally.total())
+
+// The card that a name from the table is on.
+pub fn card_of(id: NameId) -> Card {
+  @cards.get(@board.name(id).card) else panic("everyone who has work has a card")
+}
 
 // The page may stay open for days.
 task follow_the_date {

@@ -34,7 +34,7 @@ fn names_in(rows: [Row]) -> List<(Kind, Text)> {
 }
 
 fn with_new_names(known: Roster, rows: [Row]) -> Roster {
-  var names = known, ids = ids_by_key(known)
+  var names = copy known, ids = ids_by_key(known)
   for (kind, text) in names_in(rows) {
     key = (kind, unicode.name_key(text))
     if not ids.has(key) { ids[key] = names.add(text, kind) }

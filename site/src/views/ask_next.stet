@@ -22,7 +22,7 @@ Row is fields.Fields
 pub view AskNext() {
   live rows = List.filled_by(state.prospects.size, at => {
     prospect = state.prospects[at]
-    card = state.cards.get(prospect.card) else panic("everyone with work has a card")
+    card = state.card_of(prospect.card)
     Row {
       card: card.id,
       rank: at + 1,
@@ -57,6 +57,7 @@ pub view AskNext() {
         "components" => if not row.components.is_empty() {
           <span class="badge success">{row.components}</span>
         }
+        "lines" => "{row.lines.with_commas()}"
         "answer" => <AnswerLabel answer={card.answer} since={card.since}/>
         "actions" => if card.has_conflict {
           <span class="badge danger">"Answers conflict"</span>

@@ -110,6 +110,7 @@ view FileTile(tile: Tile) {
 
   <div
     class="tile is-{tile.status.name}"
+    role="presentation"
     class.opens={tile.content is :file(_)}
     data-tip="{@name} · {counted(tile.lines, "line")} · {tile.status.label}"
     style.left="{tile.area.x}%"

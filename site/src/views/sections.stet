@@ -3,10 +3,12 @@ import widgets/tabs
 import ../state
 import ./ask_next { AskNext }
 import ./columns { Columns }
+import ./rewrite_list { RewriteList }
 
 table Section | label: Str {
   board       | "Board"
   ask_next    | "Ask next"
+  rewrites    | "Rewrites"
 }
 
 pub view Sections() {
@@ -19,12 +21,13 @@ pub view Sections() {
     selected={@selected}
     on.select={@selected = value}
   >
-    view label(section) { {section.label} }
+    view label(section) { <span>{section.label}</span> }
   </tabs.Tabs>
   <tabs.Panel id="sections" class="section">
     match @selected {
       :board => <Columns/>
       :ask_next => <AskNext/>
+      :rewrites => <RewriteList/>
     }
   </tabs.Panel>
 }

@@ -43,7 +43,7 @@ view WorkRow(place: Place, shows_path: Bool) {
     </div>
     <div class="needs">
       for id in state.board.cards_needed(work) {
-        card = state.cards.get(id) else continue
+        card = state.card_of(id)
         <span class="need"><CardLink card={card}/>" "<AnswerLabel answer={card.answer}/></span>
       }
     </div>
