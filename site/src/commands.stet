@@ -87,3 +87,7 @@ pub fn add_employer(card: Card, employer: Str) {
     project.board.add_employer(card.work, employer)
   })
 }
+
+pub fn set_rewrite_limit(lines: u32) {
+  state.change(none, project => project.rewrite_limit = lines)
+}

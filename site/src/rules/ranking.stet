@@ -51,7 +51,8 @@ fn with_waiting_lines(board: Board, standings: [Answer]) -> Map<NameId, Prospect
   prospects
 }
 
-fn missing_consents(board: Board, file: SourceFile, standings: [Answer]) -> Set<NameId> {
+// The cards that haven't agreed, and that a file needs.
+pub fn missing_consents(board: Board, file: SourceFile, standings: [Answer]) -> Set<NameId> {
   needed = file.contributions
     .filter(work => not work.is_rewritten)
     .flat_map(work => board.cards_needed(work))

@@ -3,6 +3,7 @@ import ../rules/clearance { ComponentReport }
 import ../rules/mosaic { Tile, mosaic_of }
 import ../rules/tally { Tally }
 import ../state
+import ../navigation
 import ../details
 import ../wording { counted }
 import ./parts { StatusLabel }
@@ -82,7 +83,11 @@ view Progress() {
 
 view Component(report: ComponentReport) {
   <li class="component is-{report.status.name}">
-    <h2>{report.name}</h2>
+    <h2>
+      <button class="plain name" on.click={navigation.show_component(report.name)}>
+        {report.name}
+      </button>
+    </h2>
     <span class="percent" data-tip="Lines that are agreed or rewritten">
       "{report.tally.percent_covered()}%"
     </span>

@@ -1,32 +1,27 @@
 // The tabs under the overview.
 import widgets/tabs
 import ../state
+import ../navigation { Section }
+import ./file_list { FileList }
 import ./ask_next { AskNext }
 import ./columns { Columns }
 import ./rewrite_list { RewriteList }
 
-table Section | label: Str {
-  board       | "Board"
-  ask_next    | "Ask next"
-  rewrites    | "Rewrites"
-}
-
 pub view Sections() {
-  var selected = Section.board
-
   <tabs.Tabs
     id="sections"
     aria-label="Sections"
     items={Section.all}
-    selected={@selected}
-    on.select={@selected = value}
+    selected={navigation.section}
+    on.select={navigation.show(value)}
   >
     view label(section) { <span>{section.label}</span> }
   </tabs.Tabs>
   <tabs.Panel id="sections" class="section">
-    match @selected {
+    match navigation.section {
       :board => <Columns/>
       :ask_next => <AskNext/>
+      :files => <FileList/>
       :rewrites => <RewriteList/>
     }
   </tabs.Panel>
