@@ -91,3 +91,9 @@ pub fn add_employer(card: Card, employer: Str) {
 pub fn set_rewrite_limit(lines: u32) {
   state.change(none, project => project.rewrite_limit = lines)
 }
+
+pub fn keep_apart(first: Card, second: Card) {
+  state.change("Kept {second.title} apart from {first.title}.", project => {
+    project.different_people.push((first.id, second.id))
+  })
+}

@@ -6,6 +6,7 @@ pub table Section | label: Str {
   ask_next        | "Ask next"
   files           | "Files"
   rewrites        | "Rewrites"
+  aliases         | "Aliases"
 }
 
 pub var section = Section.board

@@ -7,6 +7,7 @@ import widgets/toasts
 import ./news { consequences }
 import ./rules/cards { Card, cards_on }
 import ./rules/clearance { component_reports, file_reports }
+import ./rules/lookalikes { find_lookalikes }
 import ./rules/project { Project }
 import ./rules/ranking { ranking }
 import ./rules/roster { NameId }
@@ -24,6 +25,8 @@ pub live can_redo = @history.can_redo()
 pub live project = @slot.value
 pub live board = @project.board
 pub live cards = cards_on(@board)
+pub live conflicts = @cards.values().filter(card => card.has_conflict)
+pub live lookalikes = find_lookalikes(@board, @cards.values(), @project.different_people)
 pub live prospects = ranking(@board)
 pub live files = file_reports(@board, @project.rewrite_limit)
 

@@ -10,6 +10,8 @@ pub data Project {
   board: Board,
   is_example: Bool = false,
   card_order: List<NameId> = [],
+  // Pairs of names that look alike, and that staff have said aren't aliases.
+  different_people: List<(NameId, NameId)> = [],
   // The most lines that are cheaper to rewrite than to chase an answer for.
   rewrite_limit: u32 = 50,
 }

@@ -3,6 +3,8 @@ import widgets/tabs
 import ../state
 import ../navigation { Section }
 import ./file_list { FileList }
+import ../wording { counted }
+import ./aliases { Aliases }
 import ./ask_next { AskNext }
 import ./columns { Columns }
 import ./rewrite_list { RewriteList }
@@ -15,7 +17,10 @@ pub view Sections() {
     selected={navigation.section}
     on.select={navigation.show(value)}
   >
-    view label(section) { <span>{section.label}</span> }
+    view label(section) {
+      <span>{section.label}</span>
+      if section == :aliases { <AliasBadge/> }
+    }
   </tabs.Tabs>
   <tabs.Panel id="sections" class="section">
     match navigation.section {
@@ -23,6 +28,15 @@ pub view Sections() {
       :ask_next => <AskNext/>
       :files => <FileList/>
       :rewrites => <RewriteList/>
+      :aliases => <Aliases/>
     }
   </tabs.Panel>
+}
+
+view AliasBadge() {
+  if not state.conflicts.is_empty() {
+    <span class="badge danger">{counted(state.conflicts.size, "conflict")}</span>
+  } else if not state.lookalikes.is_empty() {
+    <span class="badge">"{state.lookalikes.size} to check"</span>
+  }
 }
