@@ -54,3 +54,5 @@
 .name { font-weight: 600; text-align: start; }
 .path { font-family: var(--font-mono); font-size: 0.8125rem; font-weight: 600; overflow-wrap: anywhere; }
 .name:hover, .path:hover, .title:hover { text-decoration: underline; }
+
+.one-line { display: grid; grid-template-columns: minmax(0, 1fr) auto; gap: 0.5rem; max-width: none; }

@@ -1,4 +1,5 @@
 // A board that tracks contributors' answers to a license change.
+import widgets/dialog
 import widgets/shortcuts
 import widgets/toasts
 import widgets/tooltips
@@ -32,6 +33,7 @@ view Page() {
     <Sections/>
     <PasteDialog/>
     <SideSheet/>
+    <dialog.ConfirmDialog/>
     <toasts.ToastList/>
     <tooltips.Tooltips/>
   </main>

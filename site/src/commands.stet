@@ -97,3 +97,5 @@ pub fn keep_apart(first: Card, second: Card) {
     project.different_people.push((first.id, second.id))
   })
 }
+
+pub fn rename(title: Str) { state.change(none, project => project.title = title) }

@@ -8,7 +8,7 @@ import ./news { consequences }
 import ./rules/cards { Card, cards_on }
 import ./rules/clearance { component_reports, file_reports }
 import ./rules/lookalikes { find_lookalikes }
-import ./rules/project { Project }
+import ./rules/project { Project, read_project }
 import ./rules/ranking { ranking }
 import ./rules/roster { NameId }
 
@@ -17,8 +17,16 @@ pub var today: time.Date? = locale.local_date(Clock.now())
 // Each step is a whole project, which may be megabytes.
 var history = undo.History<Project>.new(max_steps: 50)
 
-live slot = storage.slot("project", Project.example(@today), on.outside_change: forget_history())
+live slot = storage.slot(
+  "project",
+  Project.example(@today),
+  from_text: read_project,
+  shows_notice: false,
+  on.outside_change: forget_history(),
+)
 
+pub live is_unreadable = @slot.is_unreadable
+pub live has_save_failed = @slot.has_failed
 pub live can_undo = @history.can_undo()
 pub live can_redo = @history.can_redo()
 

@@ -2,6 +2,7 @@
 import icons { Icon }
 import ../state
 import ./paste_dialog
+import ./project_panel { ProjectPanel }
 
 pub view Masthead() {
   <header class="masthead">
@@ -32,9 +33,20 @@ pub view Masthead() {
       >
         <Icon name={icons.redo_2}/>
       </button>
+      <ProjectPanel/>
       <button class="primary" on.click={paste_dialog.open()}>
         <Icon name={icons.clipboard_paste}/>"Paste a table"
       </button>
     </div>
   </header>
+  if state.is_unreadable {
+    <p class="alert danger" role="alert">
+      "The saved board couldn't be read, so this is the example."
+    </p>
+  }
+  if state.has_save_failed {
+    <p class="alert danger" role="alert">
+      "This browser couldn't save the board. Save a backup, under Project, before you leave."
+    </p>
+  }
 }

@@ -13,5 +13,3 @@
 .what label, .what .link, .needs { font-size: 0.8125rem; }
 .need :global(.name) { margin-inline-end: 0.25rem; font-weight: 400; }
 .need :global(.dot) { color: var(--muted-foreground); }
-
-.for-all { display: grid; grid-template-columns: minmax(0, 1fr) auto; gap: 0.5rem; max-width: none; }

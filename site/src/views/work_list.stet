@@ -86,7 +86,7 @@ pub view EmployerForAll(card: Card) {
     @typed = ""
   }
 
-  <form class="for-all" on.submit={submit()}>
+  <form class="one-line" on.submit={submit()}>
     <input
       aria-label="Employer for all of this work"
       placeholder="An employer who must also consent"

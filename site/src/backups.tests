@@ -1,0 +1,59 @@
+import test_tabs { BrowserTab, css, open_blank_tab, open_tab, role }
+import ./helpers { column, open_with, record }
+
+with test_tabs
+
+fn choose_backup(tab: BrowserTab, contents: [u8]) {
+  tab.click("Project")
+  tab.add_file("backup.json", "application/json", contents)
+  tab.type(css("input[type=file]"), "backup.json")
+}
+
+test "a backup carries the title and the answers to another browser" {
+  set_time_limit(120s)
+  tab = open_with()
+  record(tab, "Bo", "Refused")
+  tab.click("Project")
+  tab.type("Title", "Heron 3")
+  tab.click("Rename")
+  tab.click("Save a backup")
+
+  other = open_tab("/", browser: "colleague")
+  choose_backup(other, tab.downloads()[0].body)
+  expect other.texts(css("h1")) == ["Heron 3"] and column(other, "refused") == ["Bo"]
+}
+
+test "a file that isn't a backup changes nothing" {
+  tab = open_with()
+  choose_backup(tab, "[1, 2]".bytes)
+  expect tab.has_text(css(".toast"), "isn't a backup") and tab.is_visible("1,500 lines:")
+}
+
+test "the example replaces a real board only after a yes" {
+  tab = open_with()
+  tab.click("Project")
+  tab.click("Open the example")
+  tab.click("Cancel")
+  expect tab.is_visible("1,500 lines:")
+  tab.click("Open the example")
+  tab.click("Replace")
+  expect tab.is_visible("28,835 lines:")
+}
+
+test "the page says so when what's saved can't be read" {
+  tab = open_blank_tab()
+  tab.store(:local, "project", "half a boar")
+  tab.visit("/")
+  expect tab.has_text(css(".alert"), "couldn't be read")
+}
+
+test "when the storage is full, changes stay on the page and go into a backup" {
+  tab = open_with()
+  tab.set_storage_full(true)
+  record(tab, "Bo", "Refused")
+  record(tab, "Cy", "Refused")
+  expect tab.has_text(css(".alert"), "couldn't save") and column(tab, "refused") == ["Bo", "Cy"]
+  tab.click("Project")
+  tab.click("Save a backup")
+  expect tab.downloads()[0].text().contains("refused")
+}

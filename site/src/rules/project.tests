@@ -1,0 +1,20 @@
+import ./fixtures { SmallRow, Step, board_from, generated_board }
+
+test "a project reads back as it was saved" (rows: List<SmallRow>, steps: List<Step>) {
+  project = Project { board: generated_board(rows, steps) }
+  expect read_project(json.encode(project)) == project
+}
+
+test "a project that's been damaged isn't read" {
+  text = json.encode(Project { board: board_from("a.c,Ann,5,Acme\nb.c,Ann,1") })
+  (whole, damaged) = each(
+    (`"author":0`, `"author":7`),
+    (`"card":1`, `"card":0`),
+    (`"card":1`, `"card":7`),
+    (`"unasked"`, `"maybe"`),
+    (`"b.c"`, `"a.c"`),
+    (`"different_people":[]`, `"different_people":[[0,7]]`),
+  )
+
+  expect read_project(text.replace(whole, damaged)) is none
+}
