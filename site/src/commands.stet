@@ -18,7 +18,7 @@ fn announcement(card: NameId, answer: Answer) -> Text {
 }
 
 pub fn record(card: NameId, answer: Answer) {
-  today = state.today
+  today = state.read_date()
   state.change(announcement(card, answer), project => project.board.record(card, answer, today))
 }
 
@@ -30,7 +30,7 @@ pub fn move_card(move: sortable.Move<NameId>) {
     return state.change(none, project => project.card_order = order)
   }
 
-  (answer, today) = (Answer.all[move.to.list], state.today)
+  (answer, today) = (Answer.all[move.to.list], state.read_date())
   state.change(announcement(move.id, answer), project => {
     project.card_order = order
     project.board.record(move.id, answer, today)

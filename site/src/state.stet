@@ -49,9 +49,15 @@ pub fn card_of(id: NameId) -> Card {
 // The page may stay open for days.
 task follow_the_date {
   loop {
-    await sleep(1m)
-    @today = locale.local_date(Clock.now())
+    await sleep(1h)
+    _ = read_date()
   }
+}
+
+// For a date that's about to be saved, since `today` can be an hour behind.
+pub fn read_date() -> time.Date? {
+  @today = locale.local_date(Clock.now())
+  @today
 }
 
 // Saves a change as one step that can be undone. A `message` is shown with what the change cleared.

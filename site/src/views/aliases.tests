@@ -26,3 +26,11 @@ test "a pair that's kept apart isn't suggested again" {
   open_section(tab, "Aliases")
   expect tab.count(css(".pairs li")) == 0
 }
+
+test "a double click joins one pair, and not the one that moves up into its place" {
+  tab = open_with("a.c,Ann Lee,9\na.c,ann.lee,8\na.c,Bo Li,7\na.c,bo.li,6")
+  open_section(tab, "Aliases")
+  tab.point_at("Join ann.lee to Ann Lee", 4.0, 4.0)
+  tab.double_click("Join ann.lee to Ann Lee")
+  expect tab.count(css(".pairs li")) == 1
+}

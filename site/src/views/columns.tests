@@ -31,3 +31,22 @@ test "a long column is shown a part at a time" {
   tab.click("Show more (5 left)")
   expect column(tab, "unasked").size == 35
 }
+
+test "a drag that's canceled over Agreed records nothing" {
+  tab = open_with()
+  tab.point_at(css(".lane .title", text: "Di"), 4.0, 4.0)
+  tab.pointer_down()
+  tab.point_at(css(".lane.is-asked ul"), 60.0, 40.0)
+  tab.point_at(css(".lane.is-agreed ul"), 60.0, 40.0)
+  tab.press("escape")
+  tab.pointer_up()
+  expect column(tab, "agreed") == [] and tab.is_disabled("Undo the last change")
+}
+
+test "the keys move a card" {
+  tab = open_with()
+  tab.press_in("Move Di", "space")
+  tab.press("right")
+  tab.press("space")
+  expect column(tab, "asked") == ["Di"] and tab.is_visible("Asked today")
+}
