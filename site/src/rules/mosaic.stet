@@ -13,7 +13,7 @@ pub data Tile { content: Content, status: Status, lines: Int, area: Area }
 const aspect_ratio = 2.0
 
 // Past the largest `max_files`, the files that have the same status share a tile.
-pub fn mosaic_of(files: [FileReport], max_files: Size = 40) -> List<Tile> {
+pub fn mosaic_of(files: [FileReport], max_files: Size = 24) -> List<Tile> {
   by_size = files.sorted_by(file => -file.tally.total())
   largest = by_size.first_items(max_files)
   var pieces = largest.map(file => Piece {
@@ -29,16 +29,22 @@ pub fn mosaic_of(files: [FileReport], max_files: Size = 40) -> List<Tile> {
     pieces.push(Piece { content: :smaller_files(rest.size), status, lines })
   }
 
-  lay_out(pieces, Area { x: 0.0, y: 0.0, width: 100.0, height: 100.0 })
+  lay_out(pieces.sorted_by(piece => -piece.lines), Area {
+    x: 0.0,
+    y: 0.0,
+    width: 100.0,
+    height: 100.0,
+  })
 }
 
-// Halves the pieces, and cuts the area across its longer side in proportion.
+// Halves the pieces by their weight, and cuts the area across its longer side in proportion.
 fn lay_out(pieces: [Piece], area: Area) -> List<Tile> {
   if pieces.size <= 1 {
     return pieces.map(it => Tile { content: it.content, status: it.status, lines: it.lines, area })
   }
 
-  middle = pieces.size / 2
+  var middle = 1
+  while weight(pieces[..middle + 1]) * 2.0 <= weight(pieces) { middle += 1 }
   (first, second) = area.cut(weight(pieces[..middle]) / weight(pieces))
   lay_out(pieces[..middle], first) + lay_out(pieces[middle..], second)
 }

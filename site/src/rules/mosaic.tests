@@ -15,5 +15,5 @@ test "tiles fill the mosaic in proportion to their lines" {
 test "small files share a tile for each status" {
   files = file_reports(board_from("a.c,Ann,900\nb.c,Ann,60\nc.c,Ann,70\nd.c,Ann,5"), 50)
   expect mosaic_of(files, max_files: 1).map(tile => "{tile.status.name} {tile.lines}")
-    == ["waiting 900", "cheap 5", "waiting 130"]
+    == ["waiting 900", "waiting 130", "cheap 5"]
 }

@@ -2,6 +2,7 @@
 import extra/sortable
 import ../commands
 import ../details
+import ../navigation
 import ../rules/answer { Answer }
 import ../rules/cards { Card, arranged }
 import ../rules/identity { display_name }
@@ -36,7 +37,9 @@ pub view Columns() {
     <input type="search" aria-label="Find a card" placeholder="Find a card" value={edit @search}/>
     <p class="muted">"Drag a card to record an answer, or click its name for more."</p>
   </div>
-  <div class="lanes">
+
+  // A card that's removed from under the pointer never hears it leave.
+  <div class="lanes" on.pointerleave={navigation.point_to(none)}>
     for at, answer in Answer.all key answer {
       cards = @lists[at]
       <section class="lane is-{answer.name}">
@@ -62,7 +65,11 @@ pub view Columns() {
 }
 
 view CardFace(card: Card) {
-  <div class="face">
+  <div
+    class="face"
+    on.pointerenter={if not event.touch { navigation.point_to(card.id) }}
+    on.pointerleave={navigation.point_to(none)}
+  >
     <Portrait card={card}/>
     <div class="who">
       <button class="plain title" on.click={details.open(:card(card.id))}>{card.title}</button>

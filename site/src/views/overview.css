@@ -30,11 +30,22 @@ ul { margin: 0; padding: 0; list-style: none; }
 .component small, .component :global(.verdict), .mosaic { grid-column: 1 / -1; }
 
 .mosaic { position: relative; height: 4.5rem; margin: 0.25rem -1px 0.375rem; }
-.tile { position: absolute; border: 1px solid var(--card); border-radius: 4px; background: var(--tint); }
+
+.tile {
+  position: absolute;
+  container-type: size;
+  border: 1px solid var(--card);
+  border-radius: 4px;
+  background: color-mix(in oklab, var(--tint) 80%, white);
+}
+
+.tile span { display: none; overflow: hidden; padding: 1px 3px; color: #17130c; font-size: 0.625rem; text-overflow: ellipsis; }
+@container (min-width: 34px) and (min-height: 16px) { .tile span { display: block; } }
+.tile.faded { opacity: 0.2; }
 .tile.opens:hover { cursor: pointer; opacity: 0.75; }
 
 @media (prefers-reduced-motion: no-preference) {
-  .tile, .component { transition: background-color 0.6s, opacity 0.15s; }
+  .tile, .component { transition: background-color 0.6s, opacity 0.2s 0.1s; }
   .bar div { transition: flex-grow 0.6s; }
 }
 

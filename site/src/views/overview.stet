@@ -116,6 +116,9 @@ view FileTile(tile: Tile) {
   <div
     class="tile is-{tile.status.name}"
     role="presentation"
+    class.faded={
+      navigation.lit_paths is some(lit) and tile.content is :file(path) and not lit.has(path)
+    }
     class.opens={tile.content is :file(_)}
     data-tip="{@name} · {counted(tile.lines, "line")} · {tile.status.label}"
     style.left="{tile.area.x}%"
@@ -123,5 +126,11 @@ view FileTile(tile: Tile) {
     style.width="{tile.area.width}%"
     style.height="{tile.area.height}%"
     on.click={if tile.content is :file(path) { details.open(:file(path)) }}
-  ></div>
+  >
+    <span>
+      {if tile.content is :file(path) { base_name(path) } else { @name }}
+    </span>
+  </div>
 }
+
+fn base_name(path: Str) -> Text { path.cut_last('/').1 else path }

@@ -32,3 +32,11 @@ test "only the largest components show at first" {
   tab.click("Show all 20 components")
   expect tab.count(css(".component")) == 20
 }
+
+test "pointing to a card lights up its files" {
+  tab = open_with()
+  tab.hover(css(".lane .title", text: "Bo"))
+  expect tab.texts(css(".tile:not(.faded)")) == ["b.c", "c.c"]
+  tab.hover(css("h1"))
+  expect tab.count(css(".tile.faded")) == 0
+}
