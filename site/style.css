@@ -40,6 +40,7 @@
   color: color-mix(in oklab, var(--tint) 58%, var(--foreground));
   font-size: 0.8125rem;
   font-weight: 600;
+  vertical-align: middle;
   white-space: nowrap;
 }
 
@@ -56,3 +57,5 @@
 .name:hover, .path:hover, .title:hover { text-decoration: underline; }
 
 .one-line { display: grid; grid-template-columns: minmax(0, 1fr) auto; gap: 0.5rem; max-width: none; }
+.project-panel { --popover-width: 24rem; }
+.stats > div { padding-top: 0; border: 0; }

@@ -1,5 +1,5 @@
-import test_tabs { open_tab, wait }
-import ./helpers { column, open_with, record }
+import test_tabs { css, open_tab, wait }
+import ./helpers { column, open_section, open_with, record }
 
 with test_tabs
 
@@ -15,6 +15,15 @@ test "a week of silence isn't a yes" {
   wait(24h * 7)
   expect tab.is_visible("Asked 7 days ago") and column(tab, "asked") == ["Di"]
   expect tab.is_visible("0 of 5 files")
+}
+
+test "every section fits a phone" {
+  tab = open_tab("/")
+  tab.resize(360, 740)
+  for label in ["Ask next", "Files", "Rewrites", "Aliases", "Board"] {
+    open_section(tab, label)
+    expect not tab.overflows_horizontally(css("html"))
+  }
 }
 
 test "random use never breaks the page" {

@@ -52,9 +52,13 @@ pub fn set_note(id: NameId, note: Str) {
 pub fn join(kept: Card, other: Card) {
   has_conflict = kept.has_conflict or other.has_conflict or kept.answer != other.answer
   warning = if has_conflict { " Their answers conflict." } else { "" }
-  state.change("Joined {other.title} to {kept.title}.{warning}", project => {
-    _ = project.board.join(kept.id, other.id)
-  })
+  cards = if other.title == kept.title {
+    "two cards for {kept.title}"
+  } else {
+    "{other.title} to {kept.title}"
+  }
+
+  state.change("Joined {cards}.{warning}", project => { _ = project.board.join(kept.id, other.id) })
 }
 
 pub fn separate(card: Card, alias: NameId) {

@@ -19,7 +19,7 @@ pub view Aliases() {
   <h2>"Possible aliases"</h2>
   <p class="muted">
     if state.lookalikes.is_empty() { "No more cards look alike. " }
-    "A join changes no line totals, and flags answers that differ. To join any two cards, open one."
+    "A join adds up their lines, and flags answers that differ. To join any two cards, open one."
   </p>
   <ul class="entries pairs" tabindex="-1">
     for pair in state.lookalikes.first_items(pairs_shown) key (pair.kept, pair.other) {

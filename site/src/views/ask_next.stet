@@ -35,10 +35,10 @@ pub view AskNext() {
   })
 
   live columns = [
-    column("rank", "Rank", width: 80, searchable: false),
-    column("name", "Who", cell_class: "card-top"),
-    column("components", "Would clear", cell_class: "wrap"),
-    column("files", "Files cleared", searchable: false),
+    column("rank", "Rank", width: 80, cell_class: "wide-only", searchable: false),
+    column("name", "Who"),
+    column("components", "Components unlocked", cell_class: "wrap"),
+    column("files", "Files unlocked", searchable: false),
     column("lines", "Lines waiting", searchable: false),
     column("answer", "So far"),
     data_table.actions_column("Next step", width: 140),

@@ -1,5 +1,5 @@
 .answers { display: flex; flex-wrap: wrap; gap: 0.25rem; }
-.answers button { flex: 1 0 auto; gap: 0; }
+.answers button { flex: 1 0 auto; gap: 0; min-width: 5.5rem; }
 
 .answers [aria-pressed="true"] {
   background: color-mix(in oklab, var(--tint) 20%, var(--card));
@@ -7,4 +7,5 @@
   color: var(--foreground);
 }
 
+.names { margin: 0; }
 .spelling { overflow-wrap: anywhere; }

@@ -6,7 +6,7 @@ import ../rules/answer { Answer }
 import ../rules/cards { Card }
 import ../rules/ranking { Prospect }
 import ../state
-import ../wording { counted, files_and_components }
+import ../wording { files_and_components }
 import ./parts { AnswerLabel }
 import ./work_list { EmployerForAll, WorkList }
 
@@ -27,7 +27,7 @@ pub view CardSheet(card: Card) {
   </section>
   <Names card={card}/>
   <label>
-    "Note"
+    <strong>"Note"</strong>
     <textarea
       placeholder="Who wrote to them, and where their reply is kept"
       value={details.unsaved_note?.1 else state.board.name(card.id).note}

@@ -1,9 +1,8 @@
-.toolbar { margin-bottom: 0.75rem; }
 .toolbar input { width: 15rem; }
 
 .lanes {
   display: grid;
-  grid-template-columns: repeat(5, minmax(13rem, 1fr));
+  grid-template-columns: repeat(5, minmax(14.5rem, 1fr));
   gap: 0.625rem;
   overflow-x: auto;
 }
@@ -33,10 +32,18 @@
 
 .cards { flex: 1; min-height: 8rem; }
 
-.face { display: grid; grid-template-columns: auto minmax(0, 1fr); gap: 0.375rem 0.5rem; align-items: center; }
+.face {
+  display: grid;
+  flex: 1;
+  grid-template-columns: auto minmax(0, 1fr);
+  gap: 0.375rem 0.5rem;
+  align-items: center;
+  padding-block: 0.1875rem;
+}
+
 .who { display: grid; justify-items: start; line-height: 1.3; }
 .title { max-width: 100%; font-weight: 600; overflow-wrap: anywhere; text-align: start; }
 .share { color: var(--muted-foreground); font-size: 0.75rem; }
 .flags { display: flex; flex-wrap: wrap; grid-column: 1 / -1; gap: 0.25rem; }
 .flags:not(:has(*)) { display: none; }
-.flags .badge { height: auto; white-space: normal; }
+.flags .badge { height: auto; font-size: 0.75rem; white-space: normal; }

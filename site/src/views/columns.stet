@@ -44,7 +44,7 @@ pub view Columns() {
       cards = @lists[at]
       <section class="lane is-{answer.name}">
         <header>
-          <h2>{answer.label} " " <span class="count">"{cards.size}"</span></h2>
+          <h2>{answer.label} " " <span class="count">{cards.size.with_commas()}</span></h2>
         </header>
         if cards.is_empty() {
           <p class="hint">

@@ -26,6 +26,7 @@ ul { margin: 0; padding: 0; list-style: none; }
 
 .component.is-cleared { border-color: var(--tint); background: color-mix(in oklab, var(--tint) 9%, var(--card)); }
 .component h2 { overflow: hidden; font: 600 0.875rem/1.5 var(--font-sans); text-overflow: ellipsis; white-space: nowrap; }
+.component .name { white-space: nowrap; }
 .component small, .percent { color: var(--muted-foreground); }
 .component small, .component :global(.verdict), .mosaic { grid-column: 1 / -1; }
 

@@ -68,7 +68,8 @@ view PasteForm() {
       "Paste from a spreadsheet, or drop a CSV file. Each row has a file, an author and a number of "
       "lines, and may add an employer and a component. A file's folder is its component otherwise."
     </p>
-    <uploads.DropZone class="drop" on.files={if value.first() is some(file) { read_file(file) }}>
+    // A DropZone takes pasted files too, and a spreadsheet copies a picture along with its cells.
+    <div class="drop" on.drop={if event.files.first() is some(file) { read_file(file) }}>
       <code_view.CodeField
         aria-label="Table"
         placeholder={sample_rows}
@@ -76,12 +77,12 @@ view PasteForm() {
         marks={marks_on(@found.problems, @text)}
         value={edit @text}
       />
-    </uploads.DropZone>
+    </div>
     <details>
       <summary>"Make the table from a git repository"</summary>
       <code_view.Code text={blame_script} language="sh" line_numbers={false}/>
     </details>
-    if not state.project.is_example and not state.board.files.is_empty() {
+    if not state.project.is_example {
       <label>
         "What to do with it"
         <select value={edit @destination}>

@@ -7,7 +7,7 @@ import ../commands
 import ../state
 
 pub view ProjectPanel() {
-  <menus.Popover class="ghost" popup_label="Title and backups">
+  <menus.Popover class="ghost" popup_class="project-panel" popup_label="Title and backups">
     view label() { <Icon name={icons.folder}/>"Project" }
     <div class="stack">
       <TitleForm key={state.project.title}/>

@@ -37,6 +37,6 @@ view AliasBadge() {
   if not state.conflicts.is_empty() {
     <span class="badge danger">{counted(state.conflicts.size, "conflict")}</span>
   } else if not state.lookalikes.is_empty() {
-    <span class="badge">"{state.lookalikes.size} to check"</span>
+    <span class="badge">"{state.lookalikes.size}" <span class="wide-only">" to check"</span></span>
   }
 }
