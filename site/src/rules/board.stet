@@ -2,6 +2,7 @@
 import json { Json }
 import time
 import ./answer { Answer }
+import ./consent { is_covered }
 import ./roster { Name, NameId, Roster }
 
 // One name's share of one file. It needs the consent of its author and of each of its employers.
@@ -83,6 +84,13 @@ pub fn Board.lines_by_author(self) -> List<Int> {
 pub fn Board.join(edit self, kept: NameId, other: NameId) -> Bool {
   require kept < @roster.names.size and other < @roster.names.size
   claim @files == old @files
+
+  // A join clears nothing by itself.
+  claim every file in @files {
+    every each in file.contributions {
+      if is_covered(each, @roster) { is_covered(each, old @roster) }
+    }
+  }
 
   // The card that's kept has the lines of both, and no other card's lines change.
   spec work = old @contributions()

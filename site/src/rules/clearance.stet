@@ -76,6 +76,10 @@ fn component_report(name: Str, all_files: [FileReport], rewrite_limit: Int) -> C
 
 // A report on each component, in the order that they first appear.
 pub fn component_reports(files: [FileReport], rewrite_limit: Int) -> List<ComponentReport> {
+  claim every file in files {
+    any component in result { component.name == file.component }
+  }
+
   claim every component in result {
     (component.status == :cleared) == every file in files {
       if file.component == component.name { file.status == :cleared }

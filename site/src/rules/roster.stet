@@ -69,6 +69,13 @@ pub fn Roster.record(edit self, card: NameId, answer: Answer, today: time.Date?)
       and @names[id].answer == if was.card == card { answer } else { was.answer }
   }
 
+  // An answer that's new to a name is marked as shared if any other name is on its card.
+  claim every id, was in old @names {
+    if @names[id].answer != was.answer {
+      @names[id].is_shared == ((old @names).count(name => name.card == card) > 1)
+    }
+  }
+
   is_shared = @names.count(name => name.card == card) > 1
   @names = @names.map(name => {
     is_news = name.card == card and name.answer != answer
