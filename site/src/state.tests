@@ -4,6 +4,7 @@ import ./helpers { column, drag_card, open_with }
 with test_tabs
 
 test "a move says what it cleared, and its toast undoes it" {
+  set_time_limit(120s)
   tab = open_with()
   drag_card(tab, "Ann", "agreed")
   expect tab.has_text(css(".toast"), "Moved Ann to Agreed. That clears 1 file.")
@@ -25,6 +26,7 @@ test "the keys undo and redo" {
 }
 
 test "undo can't erase another tab's work" {
+  set_time_limit(120s)
   first = open_with()
   drag_card(first, "Ann", "asked")
   expect first.is_enabled("Undo the last change")

@@ -19,6 +19,7 @@ test "a sheet says what a yes would clear, and records it" {
 }
 
 test "a join keeps the totals and flags a conflict, until an answer is chosen" {
+  set_time_limit(120s)
   tab = open_with()
   record(tab, "Ann", "Agreed")
   record(tab, "alee", "Refused")

@@ -49,3 +49,16 @@ test "a dropped file can replace the table" {
   tab.click("Use this table")
   expect column(tab, "unasked") == ["Di"]
 }
+
+test "a table of 20,000 rows loads, and is saved" {
+  set_time_limit(120s)
+  rows = List.filled_by(20_000, n => "part{n / 500}/file{n / 5}.c,Person {n % 1500},10")
+  tab = open_tab("/")
+  tab.click("Paste a table")
+  tab.add_file("table.csv", "text/csv", rows.join("\n").bytes)
+  tab.drop_files("Table", ["table.csv"])
+  tab.click("Use this table")
+  tab.reload()
+  expect tab.texts(css(".headline")) == ["0 of 40 components cleared 0 of 4,000 files"]
+  expect tab.is_visible("200,000 lines:")
+}
