@@ -18,3 +18,18 @@ test "someone who leaves the table keeps a card only if they've been asked" {
   expect describe(with_rows(board, rows_from("a.c,Ann,10"), :replace))
     == ["Ann 10 in 1", "Bo 0 in 0"]
 }
+
+test "rewritten work no longer needs its employer" {
+  var board = board_from("a.c,Ann,10,Acme")
+  expect cards_on(board).values()[0].missing_employers.has(1)
+  board.set_rewritten(Place { file: 0, row: 0 }, true)
+  expect cards_on(board).values()[0].missing_employers.size == 0
+}
+
+test "a joined card shows when it was last asked" {
+  var board = board_from("a.c,Ann,10\na.c,ann@old,5")
+  board.record(0, :asked, time.Date.of(2027, 1, 4))
+  board.record(1, :asked, time.Date.of(2027, 1, 8))
+  expect board.join(0, 1)
+  expect cards_on(board).values()[0].since == time.Date.of(2027, 1, 8)
+}

@@ -46,3 +46,9 @@ test "work that an employer has refused is no reason to ask its author" {
   board.record(2, :refused, none)
   expect ranked_names(board) == ["Ann 5"]
 }
+
+test "work that's been rewritten is no reason to ask its author" {
+  var board = board_from("a.c,Ann,900\nb.c,Ann,5")
+  board.set_rewritten(board.places()[0], true)
+  expect ranked_names(board) == ["Ann 5"]
+}

@@ -12,6 +12,7 @@ test "the ranking shows what each yes would clear" {
   tab.click("Ask next")
   expect tab.texts(css("tbody .name")) == ["Bo", "Di", "Cy"]
   expect tab.texts(css("tbody .badge")) == ["core", "cli"]
+  expect cells(tab, 1) == ["1", "2", "3"]
   expect cells(tab, 4) == ["2", "1", "0"]
   expect cells(tab, 5) == ["500", "40", "290"]
   tab.click("Mark as asked: Di")

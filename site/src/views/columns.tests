@@ -28,6 +28,7 @@ test "the search finds a card by its address" {
 test "a long column is shown a part at a time" {
   tab = open_with(List.filled_by(35, n => "a.c,Person {n},1").join("\n"))
   expect column(tab, "unasked").size == 30
+  expect tab.texts(css(".count")) == ["35", "0", "0", "0", "0"]
   tab.click("Show more (5 left)")
   expect column(tab, "unasked").size == 35
 }

@@ -40,3 +40,16 @@ test "pointing to a card lights up its files" {
   tab.hover(css("h1"))
   expect tab.count(css(".tile.faded")) == 0
 }
+
+test "stuck lines are those that are refused and those that are unreachable" {
+  tab = open_tab("/")
+  expect tab.texts(css(".component.is-blocked small"))
+    == ["1,270 lines stuck", "1,170 lines stuck", "280 lines stuck"]
+}
+
+test "a file with three times the lines has three times the tile" {
+  tab = open_with("core/a.c,Ann,100\ncore/b.c,Ann,300")
+  [large, small] = tab.bounding_boxes(css(".tile")) else panic("there are two files")
+  expect (large.width - 3.0 * small.width).abs() < 1.0 and large.height == small.height
+  expect (large.x + large.width - small.x).abs() < 1.0
+}
