@@ -73,6 +73,8 @@ pub fn Roster.record(edit self, card: NameId, answer: Answer, today: time.Date?)
   claim every id, was in old @names {
     if @names[id].answer != was.answer {
       @names[id].is_shared == ((old @names).count(name => name.card == card) > 1)
+    } else {
+      @names[id] == was
     }
   }
 
