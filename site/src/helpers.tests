@@ -1,6 +1,6 @@
 // What the page tests share.
 import json
-import test_tabs { BrowserTab, css, open_blank_tab }
+import test_tabs { BrowserTab, css, open_blank_tab, role }
 import ./rules/fixtures { board_from }
 import ./rules/project { Project }
 
@@ -49,3 +49,10 @@ pub fn record(tab: BrowserTab, title: Str, answer: Str) {
 }
 
 pub fn open_section(tab: BrowserTab, label: Str) { tab.click(css("[role=tab] span", text: label)) }
+
+// This leaves Ann's sheet open.
+pub fn join_alee_to_ann(tab: BrowserTab) {
+  open_card(tab, "Ann")
+  tab.type("Join an alias", "alee")
+  tab.click(role(:option))
+}

@@ -50,3 +50,22 @@ test "a paste that leaves out an employer or a component doesn't take it away" {
   expect describe(later) == ["a.c Ann 12 @Acme"]
   expect later.files[0].component == "core"
 }
+
+test "a paste that names another employer still needs the first" {
+  board = board_from("a.c,Ann,100,Acme")
+  later = with_rows(board, rows_from("a.c,Ann,100,Zed"), each(Mode.add, Mode.replace))
+  expect describe(later) == ["a.c Ann 100 @Zed @Acme"]
+}
+
+test "a Rewritten mark doesn't pass to other work of the same size" {
+  var board = board_from("a.c,Ann,100")
+  board.set_rewritten(Place { file: 0, row: 0 }, true)
+  (row, arrives_as) = each(
+    ("a.c,Bo,100", "a.c Bo 100"),
+    ("a.c,Ann,100,Acme", "a.c Ann 100 @Acme"),
+    ("b.c,Ann,100", "b.c Ann 100"),
+  )
+
+  later = with_rows(board, rows_from(row), each(Mode.add, Mode.replace))
+  expect describe(later).last() == arrives_as
+}

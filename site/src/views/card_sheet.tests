@@ -1,13 +1,7 @@
-import test_tabs { BrowserTab, css, role }
-import ../helpers { column, open_card, open_with, record }
+import test_tabs { css, role }
+import ../helpers { column, join_alee_to_ann, open_card, open_with, record }
 
 with test_tabs
-
-fn join_alee_to_ann(tab: BrowserTab) {
-  open_card(tab, "Ann")
-  tab.type("Join an alias", "alee")
-  tab.click(role(:option))
-}
 
 test "a sheet says what a yes would clear, and records it" {
   tab = open_with()

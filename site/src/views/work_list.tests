@@ -1,5 +1,5 @@
 import test_tabs { css }
-import ../helpers { column, open_card, open_with, record, verdicts }
+import ../helpers { column, join_alee_to_ann, open_card, open_with, record, verdicts }
 
 with test_tabs
 
@@ -36,4 +36,16 @@ test "an employer can be added to all of someone's work at once" {
   tab.type("Employer for all of this work", " acme ")
   tab.click("Add to all")
   expect tab.texts(css(".need .name")) == ["Bo", "Acme", "Bo", "Acme"]
+}
+
+test "Add to all reaches the work of an alias, and nobody else's" {
+  tab = open_with("core/a.c,Ann,300\nnet/b.c,alee,200\ncli/c.c,Bo,100")
+  record(tab, "Bo", "Agreed")
+  join_alee_to_ann(tab)
+  tab.click(css(".answers button", text: "Agreed"))
+  tab.type("Employer for all of this work", "Acme")
+  tab.click("Add to all")
+  expect tab.has_text(css(".toast"), "That reopens 2 files and 2 components.")
+  tab.click("Close")
+  expect verdicts(tab) == ["Waiting", "Waiting", "Cleared"]
 }
