@@ -103,24 +103,26 @@ fn merged_files(
 }
 
 // Gives a pasted contribution what staff had recorded about its author's work in the same file. An
-// employer whom the paste leaves out is still needed. A rewrite only counts if the work is
-// unchanged.
+// employer whom the paste leaves out of any of that work is needed for all of it, since nobody can
+// tell which lines were theirs. A rewrite only counts if the work is unchanged.
 fn carried_over(
   pasted: Contribution,
   all_pasted: [Contribution],
   earlier: [Contribution],
 ) -> Contribution {
+  before = earlier.filter(work => work.author == pasted.author)
+  now = all_pasted.filter(work => work.author == pasted.author)
   var work = pasted
-  still_named = employers_of(work.author, all_pasted)
-  for id in employers_of(work.author, earlier) {
-    if not still_named.has(id) { work.employers.push(id) }
+  for id in before.flat_map(was => was.employers) {
+    is_left_out = times_named(id, now) < times_named(id, before)
+    if is_left_out and not work.employers.has(id) { work.employers.push(id) }
   }
 
-  Contribution { ..work, is_rewritten: earlier.has(Contribution { ..work, is_rewritten: true }) }
+  Contribution { ..work, is_rewritten: before.has(Contribution { ..work, is_rewritten: true }) }
 }
 
-fn employers_of(author: NameId, contributions: [Contribution]) -> Set<NameId> {
-  Set.of(contributions.filter(work => work.author == author).flat_map(work => work.employers))
+fn times_named(employer: NameId, contributions: [Contribution]) -> Int {
+  contributions.count(work => work.employers.has(employer))
 }
 
 // The component of a file for which the table names none.

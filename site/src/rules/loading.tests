@@ -69,3 +69,11 @@ test "a Rewritten mark doesn't pass to other work of the same size" {
   later = with_rows(board, rows_from(row), each(Mode.add, Mode.replace))
   expect describe(later).last() == arrives_as
 }
+
+test "an employer that staff added outlasts a paste that names it for other work" {
+  text = "a.c,Ann,100\na.c,Ann,5,Acme"
+  var board = board_from(text)
+  board.set_employers(Place { file: 0, row: 0 }, ["Acme"])
+  later = with_rows(board, rows_from(text), each(Mode.add, Mode.replace))
+  expect describe(later) == ["a.c Ann 100 @Acme", "a.c Ann 5 @Acme"]
+}
