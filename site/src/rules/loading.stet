@@ -104,7 +104,8 @@ fn merged_files(
 
 // Gives a pasted contribution what staff had recorded about its author's work in the same file. An
 // employer whom the paste leaves out of any of that work is needed for all of it, since nobody can
-// tell which lines were theirs. A rewrite only counts if the work is unchanged.
+// tell which lines were theirs. A rewrite only counts if the work is unchanged, and can't be
+// mistaken for work that's still open.
 fn carried_over(
   pasted: Contribution,
   all_pasted: [Contribution],
@@ -118,7 +119,17 @@ fn carried_over(
     if is_left_out and not work.employers.has(id) { work.employers.push(id) }
   }
 
-  Contribution { ..work, is_rewritten: before.has(Contribution { ..work, is_rewritten: true }) }
+  may_be_open = before.any(was => {
+    not was.is_rewritten and has_employers_of(was, pasted) and has_employers_of(work, was)
+  })
+
+  is_unchanged =
+    before.has(Contribution { ..work, is_rewritten: true }) and now.count(it => it == pasted) == 1
+  Contribution { ..work, is_rewritten: is_unchanged and not may_be_open }
+}
+
+fn has_employers_of(work: Contribution, other: Contribution) -> Bool {
+  other.employers.all(id => work.employers.has(id))
 }
 
 fn times_named(employer: NameId, contributions: [Contribution]) -> Int {

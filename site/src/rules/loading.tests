@@ -77,3 +77,34 @@ test "an employer that staff added outlasts a paste that names it for other work
   later = with_rows(board, rows_from(text), each(Mode.add, Mode.replace))
   expect describe(later) == ["a.c Ann 100 @Acme", "a.c Ann 5 @Acme"]
 }
+
+test "open work doesn't arrive marked by taking on the employer of rewritten work" {
+  var board = board_from("a.c,Ann,{each(100, 50)}\na.c,Ann,100,Acme")
+  board.set_rewritten(Place { file: 0, row: 1 }, true)
+  later = with_rows(board, rows_from("a.c,Ann,100"), each(Mode.add, Mode.replace))
+  expect describe(later) == ["a.c Ann 100 @Acme"]
+}
+
+test "one mark isn't given to two contributions that have come to look alike" {
+  text = "a.c,Ann,100\na.c,Ann,100,Acme"
+  var board = board_from(text)
+  board.set_employers(Place { file: 0, row: 0 }, ["Acme"])
+  board.set_rewritten(Place { file: 0, row: each(0, 1) }, true)
+  expect describe(with_rows(board, rows_from(text), :add))
+    == ["a.c Ann 100 @Acme", "a.c Ann 100 @Acme"]
+}
+
+test "one mark isn't given to both halves of a sum that's too large to add up" {
+  row = "a.c,Ann,3000000000\n"
+  var board = board_from(row)
+  board.set_rewritten(Place { file: 0, row: 0 }, true)
+  expect describe(with_rows(board, rows_from(row + row), :add))
+    == ["a.c Ann 3000000000", "a.c Ann 3000000000"]
+}
+
+test "contributions of the same size keep their own marks, if their employers tell them apart" {
+  text = "a.c,Ann,100\na.c,Ann,100,Acme"
+  var board = board_from(text)
+  board.set_rewritten(Place { file: 0, row: each(0, 1) }, true)
+  expect with_rows(board, rows_from(text), :add) == board
+}
