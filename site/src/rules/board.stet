@@ -2,7 +2,7 @@
 import json { Json }
 import time
 import ./answer { Answer }
-import ./consent { is_covered }
+import ./consent { is_covered, is_refused }
 import ./roster { Name, NameId, Roster }
 
 // One name's share of one file. It needs the consent of its author and of each of its employers.
@@ -92,11 +92,26 @@ pub fn Board.join(edit self, kept: NameId, other: NameId) -> Bool {
     }
   }
 
-  // The card that's kept has the lines of both, and no other card's lines change.
-  spec work = old @contributions()
+  // Nor does it hide a refusal.
+  claim every file in @files {
+    every each in file.contributions {
+      if is_refused(each, old @roster) { is_refused(each, @roster) }
+    }
+  }
+
+  // Each name keeps its own answer, so that any difference between them is a conflict.
   spec before = old @roster.names
   spec to = before[kept].card
   spec from = before[other].card
+  claim result == (to != from and before[kept].kind == before[other].kind)
+  claim @roster.names.size == before.size
+  claim every id, was in before {
+    @roster.names[id]
+      == Name { ..was, card: if result and was.card == from { to } else { was.card } }
+  }
+
+  // The card that's kept has the lines of both, and no other card's lines change.
+  spec work = old @contributions()
   claim every card in 0..before.size {
     had = lines_written(work, before, card)
     lines_written(work, @roster.names, card)
@@ -112,13 +127,62 @@ pub fn Board.join(edit self, kept: NameId, other: NameId) -> Bool {
   @roster.join(kept, other)
 }
 
-pub fn Board.separate(edit self, alias: NameId) -> Bool { @roster.separate(alias) }
+// Gives an alias a card of its own again, as `Roster.separate` does.
+pub fn Board.separate(edit self, alias: NameId) -> Bool {
+  require alias < @roster.names.size
+  spec before = old @roster.names
+  claim result == (before[alias].card != alias)
+  claim @files == old @files and @roster.names.size == before.size
+
+  // Only the alias moves, and the only answer to change is a yes that its card's names shared.
+  claim every id, was in before {
+    card = if id == alias { alias } else { was.card }
+    is_doubtful =
+      result and was.card == before[alias].card and was.is_shared and was.answer == :agreed
+    @roster.names[id]
+      == if is_doubtful {
+        Name { ..was, card, answer: :unasked, since: none }
+      } else {
+        Name { ..was, card }
+      }
+  }
+
+  @roster.separate(alias)
+}
 
 pub fn Board.record(edit self, card: NameId, answer: Answer, today: time.Date?) {
+  spec before = old @roster.names
+  claim @files == old @files and @roster.names.size == before.size
+
+  // Each name on the card gets the answer. One that had it already, or is elsewhere, is untouched.
+  claim every id, was in before {
+    is_shared = before.count(name => name.card == card) > 1
+    is_news = was.card == card and was.answer != answer
+    @roster.names[id] == if is_news { Name { ..was, answer, is_shared, since: today } } else { was }
+  }
+
+  // Work is only cleared by a yes, and only by one from its author or one of its employers.
+  claim every file in @files {
+    every work in file.contributions {
+      if is_covered(work, @roster) and not is_covered(work, old @roster) {
+        answer == :agreed
+          and (before[work.author].card == card
+            or any id in work.employers { before[id].card == card })
+      }
+    }
+  }
+
   @roster.record(card, answer, today)
 }
 
-pub fn Board.set_note(edit self, id: NameId, note: Str) { @roster.set_note(id, note) }
+pub fn Board.set_note(edit self, id: NameId, note: Str) {
+  require id < @roster.names.size
+  spec before = old @roster.names
+  claim @files == old @files
+  claim @roster.names == before.with_item_at(id, Name { ..before[id], note })
+
+  @roster.set_note(id, note)
+}
 
 pub fn Board.set_rewritten(edit self, place: Place, is_rewritten: Bool) {
   @files[place.file].contributions[place.row].is_rewritten = is_rewritten
