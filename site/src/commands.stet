@@ -88,7 +88,7 @@ pub fn set_employers(place: Place, employers: [Text]) {
 
 pub fn add_employer(card: Card, employer: Str) {
   state.change("All work by {card.title} now needs {employer} too.", project => {
-    project.board.add_employer(card.work, employer)
+    project.board.add_employer(card.id, employer)
   })
 }
 

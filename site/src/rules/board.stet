@@ -24,8 +24,25 @@ fn are_all_known(files: [SourceFile], name_count: Size) -> Bool {
   }))
 }
 
+spec fn has_same_authors(files: [SourceFile], before: [SourceFile]) -> Bool {
+  files.size == before.size and every at, was in before {
+    file = files[at]
+    file.path == was.path
+      and file.component == was.component
+      and file.contributions.size == was.contributions.size
+      and every row, work in was.contributions {
+        file.contributions[row].author == work.author
+          and file.contributions[row].lines == work.lines
+      }
+  }
+}
+
 pub type Board { pub readonly roster: Roster, pub readonly files: List<SourceFile> }
   claim are_all_known(@files, @roster.names.size)
+  // No edit changes who wrote how much of which file, even one that's added later.
+  claim every method { has_same_authors(@files, old @files) }
+  // The only way to a yes is to record one.
+  claim every method except [record] { @roster.has_no_new_yes(old @roster) }
 
 pub Board is Json
 
@@ -185,19 +202,80 @@ pub fn Board.set_note(edit self, id: NameId, note: Str) {
 }
 
 pub fn Board.set_rewritten(edit self, place: Place, is_rewritten: Bool) {
+  claim @roster == old @roster
+  claim every file, was in old @files {
+    every row, work in was.contributions {
+      @files[file].contributions[row]
+        == if place == Place { file, row } { Contribution { ..work, is_rewritten } } else { work }
+    }
+  }
+
   @files[place.file].contributions[place.row].is_rewritten = is_rewritten
 }
 
 // Says whose consent a contribution needs besides its author's. A new name begins unasked.
 pub fn Board.set_employers(edit self, place: Place, employers: [Text]) {
-  @files[place.file].contributions[place.row].employers.clear()
-  for employer in employers { @add_employer([place], employer) }
+  claim @roster.only_adds_to(old @roster)
+
+  // The contribution needs each of those employers, and no other.
+  claim every text in employers {
+    any id in @files[place.file].contributions[place.row].employers {
+      @roster.is_called(id, text, :employer)
+    }
+  }
+
+  claim every id in @files[place.file].contributions[place.row].employers {
+    any text in employers { @roster.is_called(id, text, :employer) }
+  }
+
+  // No mark changes, and nor does any other contribution.
+  claim every file, was in old @files {
+    every row, work in was.contributions {
+      now = @files[file].contributions[row]
+      now.is_rewritten == work.is_rewritten and (place == Place { file, row } or now == work)
+    }
+  }
+
+  var ids = List<NameId>()
+  for text in employers {
+    id = @roster.find_or_add(text, :employer)
+    if not ids.has(id) { ids.push(id) }
+  }
+
+  @files[place.file].contributions[place.row].employers = ids
 }
 
-pub fn Board.add_employer(edit self, places: [Place], employer: Str) {
-  id = @roster.find(employer, :employer) else @roster.add(employer, :employer)
-  for place in places {
-    edit employers = @files[place.file].contributions[place.row].employers
-    if not employers.has(id) { employers.push(id) }
+// Has all the work that was written under any of a card's names need an employer too.
+pub fn Board.add_employer(edit self, card: NameId, employer: Str) {
+  claim @roster.only_adds_to(old @roster)
+  claim every file, was in old @files {
+    every row, work in was.contributions {
+      now = @files[file].contributions[row]
+      if (old @roster).names[work.author].card == card {
+        any id in now.employers {
+          @roster.is_called(id, employer, :employer) and only_adds(id, work, now)
+        }
+      } else {
+        now == work
+      }
+    }
   }
+
+  id = @roster.find_or_add(employer, :employer)
+  @files = @files.map(file => SourceFile {
+    ..file,
+    contributions: file.contributions.map(work => {
+      is_missing = @roster.names[work.author].card == card and not work.employers.has(id)
+      if is_missing { Contribution { ..work, employers: work.employers + [id] } } else { work }
+    }),
+  })
+}
+
+spec fn only_adds(employer: NameId, was: Contribution, now: Contribution) -> Bool {
+  now.is_rewritten == was.is_rewritten
+    and if was.employers.has(employer) {
+      now.employers == was.employers
+    } else {
+      now.employers == was.employers + [employer]
+    }
 }

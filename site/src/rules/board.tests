@@ -27,3 +27,19 @@ test "an employer that's named twice is needed once after a join" {
   expect board.join(3, 4)
   expect board.cards_needed(board.at(place)) == [2, 3]
 }
+
+test "an employer is added once to the work of each name on a card" {
+  var board = small_board()
+  expect board.join(0, 1)
+  for spelling in ["acme", "ACME"] { board.add_employer(0, spelling) }
+  expect board.contributions().map(work => work.employers) == [[3], [3], [3, 4]]
+}
+
+test "an employer who's called the same as a person doesn't get that person's yes" {
+  var board = small_board()
+  board.record(0, :agreed, none)
+  place = Place { file: 0, row: 2 }
+  board.set_employers(place, ["Ann", "Acme Inc", "ann"])
+  expect board.at(place).employers == [5, 4]
+  expect board.name(5) == Name { text: "Ann", kind: :employer, card: 5, answer: :unasked }
+}

@@ -45,8 +45,38 @@ pub spec fn Roster.has_refused(self, id: NameId) -> Bool {
     and any name in @names { name.card == @names[id].card and name.answer == :refused }
 }
 
+pub spec fn Roster.has_no_new_yes(self, before: Roster) -> Bool {
+  every id, name in @names {
+    if name.answer == :agreed {
+      id < before.names.size and before.names[id].answer == :agreed
+    }
+  }
+}
+
+// Each earlier name is as it was, and each new one is unasked, on a card of its own.
+pub spec fn Roster.only_adds_to(self, before: Roster) -> Bool {
+  @names.size >= before.names.size and every id, name in @names {
+    if id < before.names.size {
+      name == before.names[id]
+    } else {
+      name.answer == :unasked and name.card == id
+    }
+  }
+}
+
 // Spellings that differ only in case, or in the spaces around them, are the same name.
+pub spec fn Roster.is_called(self, id: NameId, text: Str, kind: Kind) -> Bool {
+  id < @names.size
+    and @names[id].kind == kind
+    and unicode.name_key(@names[id].text) == unicode.name_key(text)
+}
+
 pub fn Roster.find(self, text: Str, kind: Kind) -> NameId? {
+  claim if result is some(id) { @is_called(id, text, kind) }
+  claim if result is none {
+    every id in 0..@names.size { not @is_called(id, text, kind) }
+  }
+
   key = unicode.name_key(text)
   @names.find_where(name => name.kind == kind and unicode.name_key(name.text) == key)
 }
@@ -59,6 +89,12 @@ pub fn Roster.add(edit self, text: Str, kind: Kind) -> NameId {
   id = @names.size
   @names.push(Name { text, kind, card: id })
   id
+}
+
+pub fn Roster.find_or_add(edit self, text: Str, kind: Kind) -> NameId {
+  claim @is_called(result, text, kind) and @only_adds_to(old self)
+
+  @find(text, kind) else @add(text, kind)
 }
 
 // Records an answer for every name on a card, which settles any conflict among them.
