@@ -8,7 +8,8 @@ import ./state
 import ./rules/project { Project }
 import ./wording { counted }
 import ./rules/board { Board, Place }
-import ./rules/loading { Mode, with_rows }
+import ./rules/loading { with_rows }
+import ./rules/merging { Mode }
 import ./rules/paste { Row }
 
 fn title_of(id: NameId) -> Text { display_name(state.board.name(id).text) }

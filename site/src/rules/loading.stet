@@ -1,11 +1,9 @@
 // Brings pasted rows onto a board, without losing what staff have already recorded.
 import unicode
 import ./board { Board, Contribution, SourceFile }
+import ./merging { Mode, merged_work }
 import ./paste { Row }
 import ./roster { Kind, NameId, Roster }
-
-// `:add` keeps the work that the paste doesn't mention, and `:replace` drops it.
-pub type Mode = add | replace
 
 // Folders that hold a whole product, and so don't name a component.
 const general_folders: List<Text> = ["", "src", "lib", "pkg", "packages", "crates", "internal"]
@@ -45,7 +43,7 @@ fn with_new_names(known: Roster, rows: [Row]) -> Roster {
 
 data PastedFile { component: Text? = none, contributions: List<Contribution> = [] }
 
-// Gathers rows by their paths. Those with the same author and employer are added up.
+// Gathers rows by their paths.
 fn pasted_files(rows: [Row], ids: Map<(Kind, Text), NameId>) -> Map<Text, PastedFile> {
   var files = Map<Text, PastedFile>()
   for row in rows {
@@ -54,22 +52,10 @@ fn pasted_files(rows: [Row], ids: Map<(Kind, Text), NameId>) -> Map<Text, Pasted
     if row.employer is some(text) { employers.push(id_of(ids, :employer, text)) }
     edit file = files.get_or_insert(row.path, PastedFile {})
     if row.component is not none { file.component = row.component }
-    add_up(edit file.contributions, Contribution { author, lines: row.lines, employers })
+    file.contributions.push(Contribution { author, lines: row.lines, employers })
   }
 
   files
-}
-
-// A sum that's too large for one contribution stays as two.
-fn add_up(edit contributions: List<Contribution>, take more: Contribution) {
-  for edit work in contributions {
-    if work.author == more.author and work.employers == more.employers {
-      work.lines = work.lines.checked_add(more.lines) else continue
-      return
-    }
-  }
-
-  contributions.push(more)
 }
 
 fn id_of(ids: Map<(Kind, Text), NameId>, kind: Kind, text: Str) -> NameId {
@@ -91,49 +77,10 @@ fn merged_files(
     })
 
     if fresh.component is some(name) { file.component = name }
-    kept = file.contributions.filter(work => {
-      mode == :add and fresh.contributions.all(other => other.author != work.author)
-    })
-
-    file.contributions = kept
-      + fresh.contributions.map(work => carried_over(work, fresh.contributions, file.contributions))
+    file.contributions = merged_work(file.contributions, fresh.contributions, mode)
   }
 
   files.values()
-}
-
-// Gives a pasted contribution what staff had recorded about its author's work in the same file. An
-// employer whom the paste leaves out of any of that work is needed for all of it, since nobody can
-// tell which lines were theirs. A rewrite only counts if the work is unchanged, and can't be
-// mistaken for work that's still open.
-fn carried_over(
-  pasted: Contribution,
-  all_pasted: [Contribution],
-  earlier: [Contribution],
-) -> Contribution {
-  before = earlier.filter(work => work.author == pasted.author)
-  now = all_pasted.filter(work => work.author == pasted.author)
-  var work = pasted
-  for id in before.flat_map(was => was.employers) {
-    is_left_out = times_named(id, now) < times_named(id, before)
-    if is_left_out and not work.employers.has(id) { work.employers.push(id) }
-  }
-
-  may_be_open = before.any(was => {
-    not was.is_rewritten and has_employers_of(was, pasted) and has_employers_of(work, was)
-  })
-
-  is_unchanged =
-    before.has(Contribution { ..work, is_rewritten: true }) and now.count(it => it == pasted) == 1
-  Contribution { ..work, is_rewritten: is_unchanged and not may_be_open }
-}
-
-fn has_employers_of(work: Contribution, other: Contribution) -> Bool {
-  other.employers.all(id => work.employers.has(id))
-}
-
-fn times_named(employer: NameId, contributions: [Contribution]) -> Int {
-  contributions.count(work => work.employers.has(employer))
 }
 
 // The component of a file for which the table names none.

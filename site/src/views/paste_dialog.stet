@@ -5,7 +5,8 @@ import widgets/dialog
 import widgets/toasts
 import ../commands
 import ../rules/board { Board }
-import ../rules/loading { Mode, with_rows }
+import ../rules/loading { with_rows }
+import ../rules/merging { Mode }
 import ../rules/paste { Problem, Table, read_table }
 import ../state
 import ../wording { counted }

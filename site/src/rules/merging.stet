@@ -1,0 +1,286 @@
+// Merges the work that a paste lists for one file with the work that the file had.
+import ./board { Contribution }
+import ./roster { NameId }
+
+// `:add` keeps the work that the paste doesn't mention, and `:replace` drops it.
+pub type Mode = add | replace
+
+spec fn lines_by(author: NameId, contributions: [Contribution]) -> Int {
+  contributions.sum(work => if work.author == author { Int(work.lines) } else { 0 })
+}
+
+spec fn lines_for(author: NameId, employer: NameId, contributions: [Contribution]) -> Int {
+  contributions.sum(work => if is_for(author, employer, work) { Int(work.lines) } else { 0 })
+}
+
+spec fn is_for(author: NameId, employer: NameId, work: Contribution) -> Bool {
+  work.author == author and work.employers.has(employer)
+}
+
+// Whether `work` needs every consent that `other` does.
+spec fn needs_all_of(work: Contribution, other: Contribution) -> Bool {
+  work.author == other.author and every id in other.employers { work.employers.has(id) }
+}
+
+// Each pasted row, even one of no lines, is part of a contribution that needs its consents.
+pub spec fn has_each_row(now: [Contribution], pasted: [Contribution]) -> Bool {
+  every row in pasted {
+    any work in now { needs_all_of(work, row) and work.lines >= row.lines }
+  }
+}
+
+// A pasted author has just the lines of their rows, and an employer is needed for all of theirs.
+pub spec fn has_pasted_lines(now: [Contribution], pasted: [Contribution]) -> Bool {
+  every row in pasted {
+    lines_by(row.author, now) == lines_by(row.author, pasted) and every id in row.employers {
+      lines_for(row.author, id, now) >= lines_for(row.author, id, pasted)
+    }
+  }
+}
+
+spec fn others_in(contributions: [Contribution], pasted: [Contribution]) -> [Contribution] {
+  contributions.filter(work => pasted.all(row => row.author != work.author))
+}
+
+// Adding leaves everyone else's work just as it was, and replacing leaves none of it.
+pub spec fn has_others_work(
+  now: [Contribution],
+  earlier: [Contribution],
+  pasted: [Contribution],
+  mode: Mode,
+) -> Bool {
+  match mode {
+    :add => others_in(now, pasted) == others_in(earlier, pasted)
+    :replace => others_in(now, pasted).is_empty()
+  }
+}
+
+// An employer is still needed for all of a pasted author's contributions, or for as many as before.
+pub spec fn keeps_employers(now: [Contribution], earlier: [Contribution]) -> Bool {
+  every was in earlier {
+    every id in was.employers {
+      (every work in now {
+        if work.author == was.author { work.employers.has(id) }
+      }) or times_named(was.author, id, now) >= times_named(was.author, id, earlier)
+    }
+  }
+}
+
+// No employer is needed unless a row or the earlier work named them for that author.
+pub spec fn has_no_stray_employer(
+  now: [Contribution],
+  earlier: [Contribution],
+  pasted: [Contribution],
+) -> Bool {
+  every work in now {
+    every id in work.employers {
+      (any was in earlier { is_for(work.author, id, was) })
+        or any row in pasted { is_for(work.author, id, row) }
+    }
+  }
+}
+
+// Work is only marked if the same author, lines and employers were marked before.
+pub spec fn has_no_new_mark(now: [Contribution], earlier: [Contribution]) -> Bool {
+  every work in now {
+    if work.is_rewritten { earlier.has(work) }
+  }
+}
+
+// Open work that's pasted again stays open, whatever its size is now.
+pub spec fn keeps_work_open(
+  now: [Contribution],
+  earlier: [Contribution],
+  pasted: [Contribution],
+) -> Bool {
+  every was in earlier {
+    every row in pasted {
+      if not was.is_rewritten and row.author == was.author and row.employers == was.employers {
+        any work in now { needs_all_of(work, was) and not work.is_rewritten }
+      }
+    }
+  }
+}
+
+// `pasted` has a contribution for each of the file's rows.
+pub fn merged_work(
+  earlier: [Contribution],
+  pasted: [Contribution],
+  mode: Mode,
+) -> List<Contribution> {
+  claim has_each_row(result, pasted)
+  claim has_pasted_lines(result, pasted)
+  claim has_others_work(result, earlier, pasted, mode)
+  claim keeps_employers(result, earlier)
+  claim has_no_stray_employer(result, earlier, pasted)
+  claim has_no_new_mark(result, earlier)
+  claim keeps_work_open(result, earlier, pasted)
+
+  fresh = added_up(pasted)
+  kept = earlier.filter(work => mode == :add and fresh.all(other => other.author != work.author))
+  carried = fresh.map(work => carried_over(work, fresh, earlier))
+  prove every at, work in fresh {
+    needs_all_of(carried[at], work) and carried[at].lines == work.lines
+  }
+
+  prove every row in pasted {
+    every work in kept { work.author != row.author }
+  }
+
+  prove every work in carried {
+    any row in pasted { work.author == row.author }
+  }
+
+  prove every row in pasted {
+    lines_by(row.author, kept + carried) == lines_by(row.author, pasted)
+  } by {
+    more_employers(carried, fresh, row.author, 0)
+    prove lines_by(row.author, kept) == 0
+  }
+
+  prove every row in pasted {
+    every id in row.employers {
+      lines_for(row.author, id, kept + carried) >= lines_for(row.author, id, pasted)
+    }
+  } by {
+    more_employers(carried, fresh, row.author, id)
+    prove lines_for(row.author, id, kept) >= 0
+  }
+
+  prove others_in(carried, pasted) == []
+  prove others_in(kept, pasted) == kept
+  prove if mode == :add { kept == others_in(earlier, pasted) }
+  prove every was in earlier {
+    every id in was.employers {
+      times_named(was.author, id, carried) >= times_named(was.author, id, fresh)
+    }
+  } by {
+    more_employers(carried, fresh, was.author, id)
+  }
+
+  prove every was in earlier {
+    every id in was.employers {
+      if any work in kept { work.author == was.author } {
+        times_named(was.author, id, kept) == times_named(was.author, id, earlier)
+      }
+    }
+  }
+
+  prove every at, work in fresh {
+    every was in earlier {
+      if is_alike(was, work) and not was.is_rewritten {
+        not carried[at].is_rewritten and needs_all_of(carried[at], was)
+      }
+    }
+  }
+
+  kept + carried
+}
+
+// Giving contributions more employers takes no work away from an author or an employer.
+proof fn more_employers(
+  now: [Contribution],
+  before: [Contribution],
+  author: NameId,
+  employer: NameId,
+) {
+  require now.size == before.size
+  require every at, was in before { needs_all_of(now[at], was) and now[at].lines == was.lines }
+  claim lines_by(author, now) == lines_by(author, before)
+  claim lines_for(author, employer, now) >= lines_for(author, employer, before)
+  claim times_named(author, employer, now) >= times_named(author, employer, before)
+
+  if now.size > 0 { more_employers(now[1..], before[1..], author, employer) }
+}
+
+fn is_alike(first: Contribution, second: Contribution) -> Bool {
+  first.author == second.author and first.employers == second.employers
+}
+
+spec fn adds_up(totals: [Contribution], rows: [Contribution]) -> Bool {
+  (every row in rows {
+    any work in totals { is_alike(work, row) and work.lines >= row.lines }
+  })
+    and (every work in totals {
+      any row in rows { is_alike(work, row) }
+    })
+    and (every author: NameId { lines_by(author, totals) == lines_by(author, rows) })
+    and every author: NameId {
+      every id: NameId { lines_for(author, id, totals) == lines_for(author, id, rows) }
+    }
+}
+
+// Adds up the rows that have the same author and employer. A sum that's too large for one
+// contribution stays as two.
+fn added_up(rows: [Contribution]) -> List<Contribution> {
+  claim adds_up(result, rows)
+
+  var totals = List<Contribution>()
+  for done, row in rows {
+    invariant adds_up(totals, rows[..done])
+
+    match totals.find_where(
+      work => is_alike(work, row) and work.lines <= u32.max_value() - row.lines
+    ) {
+      some(at) => totals[at].lines += row.lines
+      none => totals.push(row)
+    }
+  }
+
+  totals
+}
+
+// Gives a pasted contribution what staff had recorded about its author's work in the same file. An
+// employer whom the paste leaves out of any of that work is needed for all of it, since nobody can
+// tell which lines were theirs. A rewrite only counts if the work is unchanged, and can't be
+// mistaken for work that's still open.
+fn carried_over(
+  pasted: Contribution,
+  all_pasted: [Contribution],
+  earlier: [Contribution],
+) -> Contribution {
+  claim needs_all_of(result, pasted) and result.lines == pasted.lines
+  claim every id: NameId {
+    result.employers.has(id)
+      == (pasted.employers.has(id)
+        or times_named(pasted.author, id, all_pasted) < times_named(pasted.author, id, earlier))
+  }
+
+  claim if result.is_rewritten {
+    earlier.has(result) and every was in earlier { was.is_rewritten or not is_alike(was, pasted) }
+  }
+
+  before = earlier.filter(was => was.author == pasted.author)
+  var work = pasted
+  named = before.flat_map(was => was.employers)
+  prove every id: NameId {
+    if times_named(pasted.author, id, earlier) > 0 { named.has(id) }
+  }
+
+  left_out = named.filter(
+    id => times_named(pasted.author, id, all_pasted) < times_named(pasted.author, id, earlier)
+  )
+  for at, id in left_out {
+    invariant every other: NameId {
+      work.employers.has(other) == (pasted.employers.has(other) or left_out[..at].has(other))
+    }
+
+    if not work.employers.has(id) { work.employers.push(id) }
+  }
+
+  may_be_open = before.any(was => {
+    not was.is_rewritten and has_employers_of(was, pasted) and has_employers_of(work, was)
+  })
+
+  is_unchanged = before.has(Contribution { ..work, is_rewritten: true })
+    and all_pasted.count(it => it == pasted) == 1
+  Contribution { ..work, is_rewritten: is_unchanged and not may_be_open }
+}
+
+fn has_employers_of(work: Contribution, other: Contribution) -> Bool {
+  other.employers.all(id => work.employers.has(id))
+}
+
+fn times_named(author: NameId, employer: NameId, contributions: [Contribution]) -> Int {
+  contributions.count(work => work.author == author and work.employers.has(employer))
+}
