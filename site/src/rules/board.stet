@@ -24,6 +24,10 @@ fn are_all_known(files: [SourceFile], name_count: Size) -> Bool {
   }))
 }
 
+fn has_distinct_paths(files: [SourceFile]) -> Bool {
+  Set.of(files.map(file => file.path)).size == files.size
+}
+
 spec fn has_same_authors(files: [SourceFile], before: [SourceFile]) -> Bool {
   files.size == before.size and every at, was in before {
     file = files[at]
@@ -39,6 +43,8 @@ spec fn has_same_authors(files: [SourceFile], before: [SourceFile]) -> Bool {
 
 pub type Board { pub readonly roster: Roster, pub readonly files: List<SourceFile> }
   claim are_all_known(@files, @roster.names.size)
+  // A file is listed once, so no part of it can be cleared by itself.
+  claim has_distinct_paths(@files)
   // No edit changes who wrote how much of which file, even one that's added later.
   claim every method { has_same_authors(@files, old @files) }
   // The only way to a yes is to record one.
@@ -47,7 +53,7 @@ pub type Board { pub readonly roster: Roster, pub readonly files: List<SourceFil
 pub Board is Json
 
 pub fn Board.new(take roster: Roster, take files: List<SourceFile>) -> Board {
-  require are_all_known(files, roster.names.size)
+  require are_all_known(files, roster.names.size) and has_distinct_paths(files)
 
   Board { roster, files }
 }
@@ -243,6 +249,7 @@ pub fn Board.set_employers(edit self, place: Place, employers: [Text]) {
   }
 
   @files[place.file].contributions[place.row].employers = ids
+  prove @files.map(file => file.path) == (old @files).map(file => file.path)
 }
 
 // Has all the work that was written under any of a card's names need an employer too.
@@ -269,6 +276,8 @@ pub fn Board.add_employer(edit self, card: NameId, employer: Str) {
       if is_missing { Contribution { ..work, employers: work.employers + [id] } } else { work }
     }),
   })
+
+  prove @files.map(file => file.path) == (old @files).map(file => file.path)
 }
 
 spec fn only_adds(employer: NameId, was: Contribution, now: Contribution) -> Bool {

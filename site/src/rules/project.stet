@@ -29,8 +29,7 @@ pub fn Project.example(today: time.Date?) -> Project {
 // Returns none for a text that's damaged, or that isn't a project at all.
 pub fn read_project(text: Str) -> Project? {
   project = try json.try_decode<Project>(text)
-  (files, name_count) = (project.board.files, project.board.roster.names.size)
-  if Set.of(files.map(file => file.path)).size != files.size { return none }
+  name_count = project.board.roster.names.size
   if project.different_people.any(((first, second)) => max(first, second) >= name_count) {
     return none
   }
