@@ -1,28 +1,124 @@
 // Brings pasted rows onto a board, without losing what staff have already recorded.
 import unicode
 import ./board { Board, Contribution, SourceFile }
-import ./merging { Mode, merged_work }
+import ./merging { Mode, is_merge, merged_work }
 import ./paste { Row }
 import ./roster { Kind, NameId, Roster }
 
 // Folders that hold a whole product, and so don't name a component.
 const general_folders: List<Text> = ["", "src", "lib", "pkg", "packages", "crates", "internal"]
 
+// The contribution that a row stands for.
+spec fn work_of(row: Row, names: Roster) -> Contribution {
+  Contribution {
+    author: names.id_of(row.author, :person),
+    lines: row.lines,
+    employers: if row.employer is some(text) { [names.id_of(text, :employer)] } else { [] },
+  }
+}
+
+spec fn pasted_to(path: Str, rows: [Row], names: Roster) -> [Contribution] {
+  rows.filter(row => row.path == path).map(row => work_of(row, names))
+}
+
+spec fn work_in(path: Str, files: [SourceFile]) -> [Contribution] {
+  if files.find_where(file => file.path == path) is some(at) { files[at].contributions } else { [] }
+}
+
+spec fn has_row(contributions: [Contribution], row: Row, names: Roster) -> Bool {
+  any work in contributions {
+    names.is_called(work.author, row.author, :person)
+      and work.lines >= row.lines
+      and if row.employer is some(text) {
+        any id in work.employers { names.is_called(id, text, :employer) }
+      }
+  }
+}
+
 pub fn with_rows(board: Board, rows: [Row], mode: Mode) -> Board {
   // A paste changes nobody's answer or card, and each new name begins unasked.
-  spec known = board.roster.names
-  claim result.roster.names.size >= known.size
-  claim every id, name in result.roster.names {
-    if id < known.size { name == known[id] } else { name.answer == :unasked and name.card == id }
+  claim result.roster.only_adds_to(board.roster)
+
+  // No row is lost: its author, its employer and its lines all reach its file.
+  claim every row in rows {
+    any file in result.files {
+      file.path == row.path and has_row(file.contributions, row, result.roster)
+    }
+  }
+
+  // Each file has its rows merged with the work that it had, and no other file appears.
+  claim every file in result.files {
+    if any row in rows { row.path == file.path } {
+      is_merge(
+        file.contributions,
+        work_in(file.path, board.files),
+        pasted_to(file.path, rows, result.roster),
+        mode,
+      )
+    } else {
+      mode == :add and board.files.has(file)
+    }
+  }
+
+  // Adding keeps each file that no row mentions, just as it was.
+  claim every was in board.files {
+    if mode == :add and every row in rows { row.path != was.path } { result.files.has(was) }
   }
 
   names = with_new_names(board.roster, rows)
-  Board(names, merged_files(board.files, pasted_files(rows, ids_by_key(names)), mode))
+  pasted = pasted_files(rows, names)
+  files = merged_files(board.files, pasted, mode)
+  prove every row in rows { pasted.has(row.path) }
+  prove every row in rows {
+    any file in files { file.path == row.path }
+  }
+
+  prove every row in rows {
+    every file in files {
+      if file.path == row.path { has_row(file.contributions, row, names) }
+    }
+  } by {
+    merge_has_row(file.contributions, work_in(file.path, board.files), rows, row, names, mode)
+  }
+
+  Board(names, files)
+}
+
+spec fn has_names_of(row: Row, names: Roster) -> Bool {
+  names.is_called(names.id_of(row.author, :person), row.author, :person)
+    and if row.employer is some(text) {
+      names.is_called(names.id_of(text, :employer), text, :employer)
+    }
+}
+
+proof fn merge_has_row(
+  now: [Contribution],
+  earlier: [Contribution],
+  rows: [Row],
+  row: Row,
+  names: Roster,
+  mode: Mode,
+) {
+  require rows.has(row) and has_names_of(row, names)
+  require is_merge(now, earlier, pasted_to(row.path, rows, names), mode)
+  claim has_row(now, row, names)
+
+  prove pasted_to(row.path, rows, names).has(work_of(row, names))
 }
 
 fn ids_by_key(names: Roster) -> Map<(Kind, Text), NameId> {
+  claim every key, id in result {
+    names.names.find_where(name => name.kind == key.0 and unicode.name_key(name.text) == key.1)
+      == id
+  }
+
   var ids = Map<(Kind, Text), NameId>()
-  for id, name in names.names { ids[(name.kind, unicode.name_key(name.text))] = id }
+  for id, name in names.names {
+    invariant every seen in names.names[..id] { ids.has((seen.kind, unicode.name_key(seen.text))) }
+
+    _ = ids.get_or_insert((name.kind, unicode.name_key(name.text)), id)
+  }
+
   ids
 }
 
@@ -32,6 +128,8 @@ fn names_in(rows: [Row]) -> List<(Kind, Text)> {
 }
 
 fn with_new_names(known: Roster, rows: [Row]) -> Roster {
+  claim result.only_adds_to(known)
+
   var names = copy known, ids = ids_by_key(known)
   for (kind, text) in names_in(rows) {
     key = (kind, unicode.name_key(text))
@@ -44,12 +142,28 @@ fn with_new_names(known: Roster, rows: [Row]) -> Roster {
 data PastedFile { component: Text? = none, contributions: List<Contribution> = [] }
 
 // Gathers rows by their paths.
-fn pasted_files(rows: [Row], ids: Map<(Kind, Text), NameId>) -> Map<Text, PastedFile> {
+fn pasted_files(rows: [Row], names: Roster) -> Map<Text, PastedFile> {
+  claim every row in rows { has_names_of(row, names) }
+  claim every path: Text {
+    result.has(path) == any row in rows { row.path == path }
+  }
+
+  claim every path, file in result { file.contributions == pasted_to(path, rows, names) }
+
+  ids = ids_by_key(names)
   var files = Map<Text, PastedFile>()
-  for row in rows {
+  for at, row in rows {
+    invariant every seen in rows[..at] { has_names_of(seen, names) }
+    invariant every path: Text {
+      files.has(path) == any seen in rows[..at] { seen.path == path }
+    }
+
+    invariant every path, file in files { file.contributions == pasted_to(path, rows[..at], names) }
+
     author = id_of(ids, :person, row.author)
     var employers = List<NameId>()
     if row.employer is some(text) { employers.push(id_of(ids, :employer, text)) }
+    prove Contribution { author, lines: row.lines, employers } == work_of(row, names)
     edit file = files.get_or_insert(row.path, PastedFile {})
     if row.component is not none { file.component = row.component }
     file.contributions.push(Contribution { author, lines: row.lines, employers })
@@ -67,20 +181,79 @@ fn merged_files(
   pasted: Map<Text, PastedFile>,
   mode: Mode,
 ) -> List<SourceFile> {
-  var files = Map.of(earlier, file => (file.path, file))
-  if mode == :replace { files.retain((path, _) => pasted.has(path)) }
-  for path, fresh in pasted {
-    edit file = files.get_or_insert(path, SourceFile {
-      path,
-      component: component_of(path),
-      contributions: [],
-    })
-
-    if fresh.component is some(name) { file.component = name }
-    file.contributions = merged_work(file.contributions, fresh.contributions, mode)
+  proved require earlier.all_distinct(file => file.path)
+  claim every path, _ in pasted {
+    any file in result { file.path == path }
   }
 
-  files.values()
+  claim every was in earlier {
+    if mode == :add and not pasted.has(was.path) { result.has(was) }
+  }
+
+  claim every file in result {
+    match pasted.get(file.path) {
+      some(fresh) =>
+        is_merge(file.contributions, work_in(file.path, earlier), fresh.contributions, mode)
+      none => mode == :add and earlier.has(file)
+    }
+  }
+
+  files = listed_files(earlier, pasted, mode)
+  prove every file in files { file.contributions == work_in(file.path, earlier) }
+  merged = files.map(file => match pasted.get(file.path) {
+    some(fresh) => SourceFile {
+      path: file.path,
+      component: fresh.component else file.component,
+      contributions: merged_work(file.contributions, fresh.contributions, mode),
+    }
+    none => file
+  })
+
+  prove every at, file in files {
+    merged[at].path == file.path and (pasted.has(file.path) or merged[at] == file)
+  }
+
+  merged
+}
+
+// The earlier files that stay, and then an empty one for each new path.
+fn listed_files(
+  earlier: [SourceFile],
+  pasted: Map<Text, PastedFile>,
+  mode: Mode,
+) -> List<SourceFile> {
+  claim every path, _ in pasted {
+    any file in result { file.path == path }
+  }
+
+  claim every was in earlier {
+    if mode == :add { result.has(was) }
+  }
+
+  claim every file in result {
+    (earlier.has(file) and (mode == :add or pasted.has(file.path)))
+      or (pasted.has(file.path)
+        and file.contributions.is_empty()
+        and every was in earlier { was.path != file.path })
+  }
+
+  kept = earlier.filter(file => mode == :add or pasted.has(file.path))
+  known_paths = Set.of(earlier.map(file => file.path))
+  new_paths = pasted.keys().filter(path => not known_paths.has(path))
+  added =
+    new_paths.map(path => SourceFile { path, component: component_of(path), contributions: [] })
+  prove every was in earlier { known_paths.has(was.path) }
+  prove every path, _ in pasted {
+    if known_paths.has(path) {
+      any file in kept { file.path == path }
+    } else {
+      new_paths.has(path)
+    }
+  }
+
+  prove every at, path in new_paths { (kept + added)[kept.size + at].path == path }
+  prove every at, file in kept { (kept + added)[at] == file }
+  kept + added
 }
 
 // The component of a file for which the table names none.

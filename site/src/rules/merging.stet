@@ -23,14 +23,14 @@ spec fn needs_all_of(work: Contribution, other: Contribution) -> Bool {
 }
 
 // Each pasted row, even one of no lines, is part of a contribution that needs its consents.
-pub spec fn has_each_row(now: [Contribution], pasted: [Contribution]) -> Bool {
+spec fn has_each_row(now: [Contribution], pasted: [Contribution]) -> Bool {
   every row in pasted {
     any work in now { needs_all_of(work, row) and work.lines >= row.lines }
   }
 }
 
 // A pasted author has just the lines of their rows, and an employer is needed for all of theirs.
-pub spec fn has_pasted_lines(now: [Contribution], pasted: [Contribution]) -> Bool {
+spec fn has_pasted_lines(now: [Contribution], pasted: [Contribution]) -> Bool {
   every row in pasted {
     lines_by(row.author, now) == lines_by(row.author, pasted) and every id in row.employers {
       lines_for(row.author, id, now) >= lines_for(row.author, id, pasted)
@@ -43,7 +43,7 @@ spec fn others_in(contributions: [Contribution], pasted: [Contribution]) -> [Con
 }
 
 // Adding leaves everyone else's work just as it was, and replacing leaves none of it.
-pub spec fn has_others_work(
+spec fn has_others_work(
   now: [Contribution],
   earlier: [Contribution],
   pasted: [Contribution],
@@ -56,7 +56,7 @@ pub spec fn has_others_work(
 }
 
 // An employer is still needed for all of a pasted author's contributions, or for as many as before.
-pub spec fn keeps_employers(now: [Contribution], earlier: [Contribution]) -> Bool {
+spec fn keeps_employers(now: [Contribution], earlier: [Contribution]) -> Bool {
   every was in earlier {
     every id in was.employers {
       (every work in now {
@@ -67,7 +67,7 @@ pub spec fn keeps_employers(now: [Contribution], earlier: [Contribution]) -> Boo
 }
 
 // No employer is needed unless a row or the earlier work named them for that author.
-pub spec fn has_no_stray_employer(
+spec fn has_no_stray_employer(
   now: [Contribution],
   earlier: [Contribution],
   pasted: [Contribution],
@@ -81,14 +81,14 @@ pub spec fn has_no_stray_employer(
 }
 
 // Work is only marked if the same author, lines and employers were marked before.
-pub spec fn has_no_new_mark(now: [Contribution], earlier: [Contribution]) -> Bool {
+spec fn has_no_new_mark(now: [Contribution], earlier: [Contribution]) -> Bool {
   every work in now {
     if work.is_rewritten { earlier.has(work) }
   }
 }
 
 // Open work that's pasted again stays open, whatever its size is now.
-pub spec fn keeps_work_open(
+spec fn keeps_work_open(
   now: [Contribution],
   earlier: [Contribution],
   pasted: [Contribution],
@@ -102,19 +102,31 @@ pub spec fn keeps_work_open(
   }
 }
 
+// All that a paste promises about a file's work.
+pub spec fn is_merge(
+  now: [Contribution],
+  earlier: [Contribution],
+  pasted: [Contribution],
+  mode: Mode,
+) -> Bool {
+  opaque
+
+  has_each_row(now, pasted)
+    and has_pasted_lines(now, pasted)
+    and has_others_work(now, earlier, pasted, mode)
+    and keeps_employers(now, earlier)
+    and has_no_stray_employer(now, earlier, pasted)
+    and has_no_new_mark(now, earlier)
+    and keeps_work_open(now, earlier, pasted)
+}
+
 // `pasted` has a contribution for each of the file's rows.
 pub fn merged_work(
   earlier: [Contribution],
   pasted: [Contribution],
   mode: Mode,
 ) -> List<Contribution> {
-  claim has_each_row(result, pasted)
-  claim has_pasted_lines(result, pasted)
-  claim has_others_work(result, earlier, pasted, mode)
-  claim keeps_employers(result, earlier)
-  claim has_no_stray_employer(result, earlier, pasted)
-  claim has_no_new_mark(result, earlier)
-  claim keeps_work_open(result, earlier, pasted)
+  claim is_merge(result, earlier, pasted, mode)
 
   fresh = added_up(pasted)
   kept = earlier.filter(work => mode == :add and fresh.all(other => other.author != work.author))

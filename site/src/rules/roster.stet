@@ -71,6 +71,13 @@ pub spec fn Roster.is_called(self, id: NameId, text: Str, kind: Kind) -> Bool {
     and unicode.name_key(@names[id].text) == unicode.name_key(text)
 }
 
+// The first name that's called this, or an id past the end if there's none.
+pub spec fn Roster.id_of(self, text: Str, kind: Kind) -> NameId {
+  @names.find_where(
+    name => name.kind == kind and unicode.name_key(name.text) == unicode.name_key(text)
+  ) else @names.size
+}
+
 pub fn Roster.find(self, text: Str, kind: Kind) -> NameId? {
   claim if result is some(id) { @is_called(id, text, kind) }
   claim if result is none {
