@@ -14,6 +14,7 @@ pub table Answer | label: Str    | weight: Int {
 pub fn weightier(first: Answer, second: Answer) -> Answer {
   claim (result == :agreed) == (first == :agreed and second == :agreed)
   claim (result == :refused) == (first == :refused or second == :refused)
+  claim result == first or result == second
 
   if second.weight > first.weight { second } else { first }
 }

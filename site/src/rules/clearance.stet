@@ -1,7 +1,7 @@
 // Which files and components are cleared, blocked or cheaper to rewrite.
 import ./answer { Answer }
 import ./board { Board, SourceFile }
-import ./consent { consent_for, is_covered }
+import ./consent { consent_for, is_covered, recorded_consent }
 import ./tally { Tally }
 
 pub table Status | label: Str {
@@ -13,6 +13,18 @@ pub table Status | label: Str {
 
 pub data FileReport { path: Text, component: Text, tally: Tally, status: Status }
 pub data ComponentReport { name: Text, files: List<FileReport>, tally: Tally, status: Status }
+
+// What isn't cleared is cheaper to rewrite up to the limit. Past that, any stuck line blocks it.
+spec fn suits(status: Status, tally: Tally, rewrite_limit: Int) -> Bool {
+  is_small = tally.waiting + tally.unreachable + tally.refused <= rewrite_limit
+  is_stuck = tally.unreachable > 0 or tally.refused > 0
+  match status {
+    :cleared => true
+    :cheap => is_small
+    :blocked => not is_small and is_stuck
+    :waiting => not is_small and not is_stuck
+  }
+}
 
 // `rewrite_limit` is the most lines that are cheaper to rewrite than to chase an answer for.
 fn open_status(tally: Tally, rewrite_limit: Int) -> Status {
@@ -61,6 +73,10 @@ pub fn file_reports(board: Board, rewrite_limit: Int) -> List<FileReport> {
   claim every at, file in board.files {
     result[at].tally.total() == file.contributions.sum(work => Int(work.lines))
   }
+
+  // Each line is counted under what holds it up.
+  claim every at, file in board.files { result[at].tally.counts(file.contributions, board.roster) }
+  claim every report in result { suits(report.status, report.tally, rewrite_limit) }
 
   standings = board.roster.standings()
   board.files.map(file => report_on(file, standings, rewrite_limit))

@@ -186,6 +186,8 @@ pub fn merged_work(
     }
   }
 
+  prove has_no_stray_employer(kept, earlier, pasted)
+  prove has_no_stray_employer(carried, earlier, pasted)
   kept + carried
 }
 
@@ -256,6 +258,10 @@ fn carried_over(
     result.employers.has(id)
       == (pasted.employers.has(id)
         or times_named(pasted.author, id, all_pasted) < times_named(pasted.author, id, earlier))
+  }
+
+  claim every id in result.employers {
+    pasted.employers.has(id) or any was in earlier { is_for(pasted.author, id, was) }
   }
 
   claim if result.is_rewritten {

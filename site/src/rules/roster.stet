@@ -45,6 +45,13 @@ pub spec fn Roster.has_refused(self, id: NameId) -> Bool {
     and any name in @names { name.card == @names[id].card and name.answer == :refused }
 }
 
+// Someone is unreachable if that's true of each of their names that hasn't agreed, and one hasn't.
+pub spec fn Roster.is_unreachable(self, id: NameId) -> Bool {
+  id < @names.size and not @has_agreed(id) and every name in @names {
+    if name.card == @names[id].card { name.answer is :agreed | :unreachable }
+  }
+}
+
 pub spec fn Roster.has_no_new_yes(self, before: Roster) -> Bool {
   every id, name in @names {
     if name.answer == :agreed {
@@ -130,11 +137,17 @@ pub fn Roster.record(edit self, card: NameId, answer: Answer, today: time.Date?)
 
 pub fn Roster.set_note(edit self, id: NameId, note: Str) { @names[id].note = note }
 
+pub spec fn Roster.has_standings(self, standings: [Answer]) -> Bool {
+  standings.size == @names.size and every id in 0..@names.size {
+    (standings[id] == :agreed) == @has_agreed(id)
+      and (standings[id] == :refused) == @has_refused(id)
+      and (standings[id] == :unreachable) == @is_unreachable(id)
+  }
+}
+
 // The column that each name's card is in, by the name's id.
 pub fn Roster.standings(self) -> List<Answer> {
-  claim result.size == @names.size
-  claim every id in 0..@names.size { (result[id] == :agreed) == @has_agreed(id) }
-  claim every id in 0..@names.size { (result[id] == :refused) == @has_refused(id) }
+  claim @has_standings(result)
 
   var by_card = List.filled(@names.size, Answer.agreed)
   for at, name in @names {
@@ -146,6 +159,11 @@ pub fn Roster.standings(self) -> List<Answer> {
     invariant every card in 0..@names.size {
       (by_card[card] == :refused)
         == any seen in @names[..at] { seen.card == card and seen.answer == :refused }
+    }
+
+    invariant every card in 0..@names.size {
+      (by_card[card] is :agreed | :unreachable)
+        == every seen in @names[..at] { seen.card != card or seen.answer is :agreed | :unreachable }
     }
 
     by_card[name.card] = weightier(by_card[name.card], name.answer)

@@ -1,7 +1,8 @@
 // Lines, counted by what holds them up. Each line is in just one of the counts.
 import ./answer { Answer }
 import ./board { Contribution }
-import ./consent { consent_for }
+import ./consent { Consent, consent_for, recorded_consent }
+import ./roster { Roster }
 
 pub data Tally {
   agreed: Int = 0,
@@ -20,11 +21,35 @@ pub fn Tally.percent_covered(self) -> Int {
   if @total() == 0 { 0 } else { @covered() * 100 / @total() }
 }
 
+// The lines with this consent, apart from those that have been rewritten.
+pub spec fn lines_with(consent: Consent, contributions: [Contribution], names: Roster) -> Int {
+  contributions.sum(work => if not work.is_rewritten and recorded_consent(work, names) == consent {
+    Int(work.lines)
+  } else {
+    0
+  })
+}
+
+pub spec fn Tally.counts(self, contributions: [Contribution], names: Roster) -> Bool {
+  @rewritten == contributions.sum(work => if work.is_rewritten { Int(work.lines) } else { 0 })
+    and @agreed == lines_with(:given, contributions, names)
+    and @waiting == lines_with(:waiting, contributions, names)
+    and @unreachable == lines_with(:unreachable, contributions, names)
+    and @refused == lines_with(:refused, contributions, names)
+}
+
 pub fn Tally.of(contributions: [Contribution], standings: [Answer]) -> Tally {
   claim result.total() == contributions.sum(work => Int(work.lines))
+  claim every names: Roster {
+    if names.has_standings(standings) { result.counts(contributions, names) }
+  }
 
   var tally = Tally {}
-  for work in contributions {
+  for at, work in contributions {
+    invariant every names: Roster {
+      if names.has_standings(standings) { tally.counts(contributions[..at], names) }
+    }
+
     match consent_for(work, standings) {
       _ if work.is_rewritten => tally.rewritten += work.lines
       :given => tally.agreed += work.lines
