@@ -82,9 +82,26 @@ pub fn file_reports(board: Board, rewrite_limit: Int) -> List<FileReport> {
   board.files.map(file => report_on(file, standings, rewrite_limit))
 }
 
+spec fn is_sum_of(tally: Tally, files: [FileReport]) -> Bool {
+  tally.agreed == files.sum(file => file.tally.agreed)
+    and tally.rewritten == files.sum(file => file.tally.rewritten)
+    and tally.waiting == files.sum(file => file.tally.waiting)
+    and tally.unreachable == files.sum(file => file.tally.unreachable)
+    and tally.refused == files.sum(file => file.tally.refused)
+}
+
+pub fn total_tally(files: [FileReport]) -> Tally {
+  claim is_sum_of(result, files)
+
+  Tally.sum(files.map(file => file.tally))
+}
+
 fn component_report(name: Str, all_files: [FileReport], rewrite_limit: Int) -> ComponentReport {
+  claim result.name == name and result.files == all_files.filter(file => file.component == name)
+  claim is_sum_of(result.tally, result.files) and suits(result.status, result.tally, rewrite_limit)
+
   files = all_files.filter(file => file.component == name)
-  tally = Tally.sum(files.map(file => file.tally))
+  tally = total_tally(files)
   is_cleared = files.all(file => file.status == :cleared)
   status = if is_cleared { Status.cleared } else { open_status(tally, rewrite_limit) }
   ComponentReport { name, files, tally, status }
@@ -100,6 +117,15 @@ pub fn component_reports(files: [FileReport], rewrite_limit: Int) -> List<Compon
     (component.status == :cleared) == every file in files {
       if file.component == component.name { file.status == :cleared }
     }
+  }
+
+  // A component's lines are those of its files, and it's listed once.
+  claim result.all_distinct(component => component.name)
+  claim every component in result {
+    component.files == files.filter(file => file.component == component.name)
+      and not component.files.is_empty()
+      and is_sum_of(component.tally, component.files)
+      and suits(component.status, component.tally, rewrite_limit)
   }
 
   var reports = List<ComponentReport>()

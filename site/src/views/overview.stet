@@ -1,5 +1,5 @@
 // How much of the product is cleared, in all and by component.
-import ../rules/clearance { ComponentReport }
+import ../rules/clearance { ComponentReport, total_tally }
 import ../rules/mosaic { Tile, mosaic_of }
 import ../rules/tally { Tally }
 import ../state
@@ -52,7 +52,7 @@ pub view Overview() {
 }
 
 view Progress() {
-  live tally = Tally.sum(state.components.map(component => component.tally))
+  live tally = total_tally(state.files)
   live files = state.files.count(file => file.status == :cleared)
   live components = state.components.count(component => component.status == :cleared)
 

@@ -4,7 +4,7 @@ import icons { Icon }
 import extra/data_table { DataTable, FilterOption, column }
 import ../downloads { download_table }
 import ../rules/board { Contribution, Place }
-import ../rules/rewrites { Reason, rewrite_reasons }
+import ../rules/rewrites { Reason, lines_to_rewrite, rewrite_reasons }
 import ../state
 import ../wording { counted }
 import ./parts { FileLink, RewrittenBox }
@@ -94,7 +94,7 @@ pub view RewriteList() {
 
   <dl class="stats">
     for reason in Reason.all {
-      left = @rows.sum(row => if row.reason == reason and not row.is_done { row.lines } else { 0 })
+      left = lines_to_rewrite(state.board, @reasons, reason)
       <div>
         <dt class="dot is-{reason.name}">{heading(reason)}</dt><dd>{counted(left, "line")}</dd>
       </div>

@@ -26,6 +26,8 @@ test "ticking a rewrite moves its lines, on the page and in the download" {
   tab.click("Rewritten: Bo in core/b.c")
   tab.click("Rewritten: Di in cli/e.c")
   expect tab.texts(css(".stats dd")) == ["70 lines", "290 lines", "0 lines", "340 lines"]
+  expect tab.texts(css(".legend li"))[2..]
+    == ["Rewritten 340", "Waiting 800", "Unreachable 290", "Refused 70"]
   expect verdicts(tab) == ["Waiting", "Blocked", "Cleared"]
   tab.click("Download CSV")
   expect tab.downloads()[0].text().lines()[1..3] == [
