@@ -65,9 +65,25 @@ pub fn Board.at(self, place: Place) -> read Contribution {
 }
 
 pub fn Board.places(self) -> List<Place> {
+  claim every place: Place {
+    result.has(place)
+      == (place.file < @files.size and place.row < @files[place.file].contributions.size)
+  }
+
   var places = List<Place>()
   for file in 0..@files.size {
-    for row in 0..@files[file].contributions.size { places.push(Place { file, row }) }
+    invariant every place: Place {
+      places.has(place) == (place.file < file and place.row < @files[place.file].contributions.size)
+    }
+
+    spec earlier = places
+    for row in 0..@files[file].contributions.size {
+      invariant every place: Place {
+        places.has(place) == (earlier.has(place) or (place.file == file and place.row < row))
+      }
+
+      places.push(Place { file, row })
+    }
   }
 
   places
@@ -77,6 +93,15 @@ pub fn Board.name(self, id: NameId) -> read Name { @roster.names[id] }
 
 // The cards whose consent a contribution needs, each once, beginning with its author's.
 pub fn Board.cards_needed(self, work: Contribution) -> List<NameId> {
+  spec names = @roster.names
+  claim work.author < names.size
+    and result.first() == names[work.author].card
+    and result.all_distinct(card => card)
+  claim every id in work.employers { id < names.size and result.has(names[id].card) }
+  claim every at in 1..result.size {
+    any id in work.employers { id < names.size and names[id].card == result[at] }
+  }
+
   var cards: List<NameId> = [@name(work.author).card]
   for id in work.employers {
     if not cards.has(@name(id).card) { cards.push(@name(id).card) }

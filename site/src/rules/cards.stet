@@ -4,7 +4,7 @@ import time
 import ./answer { Answer }
 import ./board { Board, Place }
 import ./identity { address_in, display_name }
-import ./roster { Kind, NameId }
+import ./roster { Kind, NameId, Roster }
 
 pub data Card {
   key id: NameId,
@@ -28,11 +28,25 @@ pub fn Card.matches(self, search: Str, board: Board) -> Bool {
   @names.any(id => text_search.contains(board.name(id).text, search.trim()))
 }
 
+// A card is under Agreed or Refused, and is flagged, just when its names' answers say so.
+spec fn Card.agrees_with(self, names: Roster) -> Bool {
+  (@answer == :agreed) == names.has_agreed(@id)
+    and (@answer == :refused) == names.has_refused(@id)
+    and @has_conflict == names.has_conflict(@id)
+}
+
 // The cards by their ids, with the most lines first. One that has no work in the table is left out,
 // unless something has been recorded about it.
 pub fn cards_on(board: Board) -> Map<NameId, Card> {
+  claim every id, card in result { card.id == id and card.agrees_with(board.roster) }
+
   var cards = named_cards(board)
-  for place in board.places() { add_work(edit cards, board, place) }
+  for place in board.places() {
+    invariant every card in cards { card.agrees_with(board.roster) }
+
+    add_work(edit cards, board, place)
+  }
+
   cards.retain(card => not card.work.is_empty() or card.names.any(id => has_record(board, id)))
   cards.sort_by(card => -card.lines)
   Map.of(cards, card => (card.id, card))
@@ -44,6 +58,8 @@ fn has_record(board: Board, id: NameId) -> Bool {
 
 // A card for each id. That of an alias has no names.
 fn named_cards(board: Board) -> List<Card> {
+  claim every card in result { card.agrees_with(board.roster) }
+
   standings = board.roster.standings()
   conflicts = board.roster.conflicts()
   lines = board.lines_by_author()
@@ -69,6 +85,13 @@ fn named_cards(board: Board) -> List<Card> {
 }
 
 fn add_work(edit cards: List<Card>, board: Board, place: Place) {
+  claim cards.size == old cards.size
+  claim every at, was in old cards {
+    cards[at].id == was.id
+      and cards[at].answer == was.answer
+      and cards[at].has_conflict == was.has_conflict
+  }
+
   work = board.at(place)
   needed = board.cards_needed(work)
   for id in needed { cards[id].work.push(place) }

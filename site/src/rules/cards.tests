@@ -1,4 +1,4 @@
-import ./fixtures { board_from, rows_from }
+import ./fixtures { SmallRow, Step, board_from, generated_board, rows_from }
 import ./loading { with_rows }
 
 fn describe(board: Board) -> List<Text> {
@@ -32,4 +32,23 @@ test "a joined card shows when it was last asked" {
   board.record(1, :asked, time.Date.of(2027, 1, 8))
   expect board.join(0, 1)
   expect cards_on(board).values()[0].since == time.Date.of(2027, 1, 8)
+}
+
+test "each card has the lines and the files of the rows that name it, however it's joined" (
+  rows: List<SmallRow>,
+  steps: List<Step>,
+) {
+  board = generated_board(rows, steps)
+  cards = cards_on(board)
+  for id in 0..board.roster.names.size {
+    texts = board.roster.names.filter(name => name.card == id).map(name => name.text)
+    own = rows.filter(
+      row => texts.has("Person {row.author}")
+        or (row.employer is some(firm) and texts.has("Firm {firm}"))
+    )
+    expect cards.has(id) == not own.is_empty()
+    card = cards.get(id) else continue
+    expect card.lines == own.sum(row => Int(row.lines))
+    expect card.file_count() == Set.of(own.map(row => row.file)).size
+  }
 }

@@ -52,6 +52,14 @@ pub spec fn Roster.is_unreachable(self, id: NameId) -> Bool {
   }
 }
 
+pub spec fn Roster.has_conflict(self, card: NameId) -> Bool {
+  any first in @names {
+    any second in @names {
+      first.card == card and second.card == card and first.answer != second.answer
+    }
+  }
+}
+
 pub spec fn Roster.has_no_new_yes(self, before: Roster) -> Bool {
   every id, name in @names {
     if name.answer == :agreed {
@@ -174,15 +182,7 @@ pub fn Roster.standings(self) -> List<Answer> {
 
 // The cards whose names don't all have the same answer.
 pub fn Roster.conflicts(self) -> Set<NameId> {
-  claim every first in @names {
-    every second in @names {
-      if first.card == second.card and first.answer != second.answer { result.has(first.card) }
-    }
-  }
-
-  claim every card in result {
-    any name in @names { name.card == card and name.answer != @names[card].answer }
-  }
+  claim every card: NameId { result.has(card) == @has_conflict(card) }
 
   var cards = Set<NameId>()
   for at, name in @names {
