@@ -3,12 +3,21 @@ import widgets/dialog
 import widgets/shortcuts
 import widgets/toasts
 import widgets/tooltips
+import ./commands
+import ./rules/board { Board }
+import ./rules/example { example_board }
+import ./rules/roster { Roster }
 import ./state
 import ./views/sections { Sections }
 import ./views/masthead { Masthead }
 import ./views/overview { Overview }
 import ./views/side_sheet { SideSheet }
 import ./views/paste_dialog { PasteDialog }
+
+// Only the commands that are there for it record an answer or mark a rewrite.
+claim never uses Board.record except [commands.record, commands.move_card, example_board]
+claim never uses Roster.record except [Board.record]
+claim never uses Board.set_rewritten except [commands.set_rewritten, example_board]
 
 type Shortcut = undo | redo
 
