@@ -17,16 +17,17 @@ pub type Few = Int where 0 <= it <= 3
 pub data SmallRow { file: Few, author: Few, lines: u8, employer: Few? }
 pub type Step = record(u8, Answer) | join(u8, u8) | separate(u8) | rewrite(u8)
 
-pub fn generated_board(rows: [SmallRow], steps: [Step]) -> Board {
-  var board = board_from(
-    rows
-      .map(row => {
-        employer = row.employer.map(number => "Firm {number}") else ""
-        "part{row.file % 2}/{row.file}.c,Person {row.author},{row.lines},{employer}"
-      })
-      .join("\n")
-  )
+pub fn table_of(rows: [SmallRow]) -> Text {
+  rows
+    .map(row => {
+      employer = row.employer.map(number => "Firm {number}") else ""
+      "part{row.file % 2}/{row.file}.c,Person {row.author},{row.lines},{employer}"
+    })
+    .join("\n")
+}
 
+pub fn generated_board(rows: [SmallRow], steps: [Step]) -> Board {
+  var board = board_from(table_of(rows))
   (names, places) = (board.roster.names.size, board.places())
   if names == 0 { return board }
   for step in steps {

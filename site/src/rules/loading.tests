@@ -1,5 +1,6 @@
 import ./board { Place }
-import ./fixtures { board_from, rows_from }
+import ./fixtures { Few, SmallRow, Step, board_from, generated_board, rows_from, table_of }
+import ./clearance { file_reports }
 
 fn describe(board: Board) -> List<Text> {
   board.files.flat_map(file => file.contributions.map(work => {
@@ -107,4 +108,59 @@ test "contributions of the same size keep their own marks, if their employers te
   var board = board_from(text)
   board.set_rewritten(Place { file: 0, row: each(0, 1) }, true)
   expect with_rows(board, rows_from(text), :add) == board
+}
+
+test "a later table can move a file to another component, and a row with none doesn't move it back" {
+  board = board_from("net/a.c,Ann,10\nnet/b.c,Ann,10")
+  later = with_rows(board, rows_from("net/a.c,Ann,10,,core\nnet/a.c,Bo,5"), :add)
+  expect later.files.map(file => file.component) == ["core", "net"]
+}
+
+test "a pasted employer doesn't get the yes of a person who's called the same" {
+  var board = board_from("a.c,Acme,10")
+  board.record(0, :agreed, none)
+  later = with_rows(board, rows_from("b.c,acme,100,Acme"), :add)
+  expect file_reports(later, 50).map(file => file.status) == [:cleared, :waiting]
+}
+
+test "pasting the same table again takes away no employer that staff added, and clears nothing" (
+  drawn: List<SmallRow>,
+  steps: List<Step>,
+  added: List<(u8, Few)>,
+  mode: Mode,
+) {
+  // With one file and two authors, an author usually has several contributions to it.
+  rows = drawn.map(row => SmallRow { ..row, file: 0, author: row.author % 2, lines: row.lines % 3 })
+  var board = generated_board(rows, steps)
+  places = board.places()
+  if places.is_empty() { return }
+  for (at, firm) in added {
+    place = places[at % places.size]
+    named = board.at(place).employers.map(id => board.name(id).text)
+    board.set_employers(place, named + ["Firm {firm}"])
+  }
+
+  later = with_rows(board, rows_from(table_of(rows)), mode)
+  expect later.roster == board.roster and later.places() == places
+  for place in places {
+    (was, now) = (board.at(place), later.at(place))
+    expect now.author == was.author and now.lines == was.lines
+    expect was.employers.all(id => now.employers.has(id))
+    expect was.is_rewritten or not now.is_rewritten
+  }
+}
+
+// The claims on `with_rows` are about calls that return, so this checks that it does.
+test "any table can be pasted over any other" (
+  first: List<SmallRow>,
+  steps: List<Step>,
+  second: List<SmallRow>,
+  mode: Mode,
+) {
+  later = with_rows(generated_board(first, steps), rows_from(table_of(second)), mode)
+  kept = first.filter(was => {
+    mode == :add and second.all(row => row.file != was.file or row.author != was.author)
+  })
+
+  expect later.lines_by_author().sum() == (kept + second).sum(row => Int(row.lines))
 }

@@ -61,3 +61,44 @@ test "a quote that's never closed is a problem, and doesn't swallow rows" {
 test "any text is read without a panic" (text: Text) {
   expect read_table(text).rows.all(row => not row.author.is_empty())
 }
+
+// Cells that a reader could mistake for a separator, a quote or the end of a row.
+const awkward_cells: List<Text> = [
+  "a.c", "Li, Bo", "Ann \"A\" Lee", "x;y", "Zoë", "two\nlines", "#1",
+]
+
+type Cell = Int where 0 <= it < 7
+data DrawnRow { path: Cell, author: Cell, lines: u32, employer: Cell? }
+
+test "each row reads back as it was written, whatever the separator and the order of the columns" (
+  drawn: List<DrawnRow>,
+  turn: u8,
+) {
+  rows = drawn.map(row => Row {
+    path: awkward_cells[row.path],
+    author: awkward_cells[row.author],
+    lines: row.lines,
+    employer: row.employer.map(cell => awkward_cells[cell]),
+  })
+
+  var table: List<List<Text>> = [["file", "author", "lines", "employer"]]
+  for row in rows {
+    table.push([row.path, row.author, "{row.lines}", row.employer else ""])
+  }
+
+  for separator in ",;\t".bytes {
+    var writer = csv.Writer.for_people(separator)
+    for cells in table { writer.write_row(cells[turn % 4..] + cells[..turn % 4]) }
+    expect read_table(writer.take_text()) == Table { rows }
+  }
+}
+
+test "a first row isn't taken for a header because of one word" {
+  expect read_table("module,Ann,5").rows == [Row { path: "module", author: "Ann", lines: 5 }]
+}
+
+test "two people with one name are told apart by their addresses" {
+  text = "file,name,email,lines\na.c,Al,a@x.example,1\na.c,Al,b@x.example,1\na.c,,c@x.example,1"
+  expect read_table(text).rows.map(row => row.author)
+    == ["Al <a@x.example>", "Al <b@x.example>", "c@x.example"]
+}
