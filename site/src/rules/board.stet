@@ -72,10 +72,6 @@ pub fn Board.places(self) -> List<Place> {
 
   var places = List<Place>()
   for file in 0..@files.size {
-    invariant every place: Place {
-      places.has(place) == (place.file < file and place.row < @files[place.file].contributions.size)
-    }
-
     spec earlier = places
     for row in 0..@files[file].contributions.size {
       invariant every place: Place {

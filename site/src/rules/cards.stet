@@ -41,12 +41,7 @@ pub fn cards_on(board: Board) -> Map<NameId, Card> {
   claim every id, card in result { card.id == id and card.agrees_with(board.roster) }
 
   var cards = named_cards(board)
-  for place in board.places() {
-    invariant every card in cards { card.agrees_with(board.roster) }
-
-    add_work(edit cards, board, place)
-  }
-
+  for place in board.places() { add_work(edit cards, board, place) }
   cards.retain(card => not card.work.is_empty() or card.names.any(id => has_record(board, id)))
   cards.sort_by(card => -card.lines)
   Map.of(cards, card => (card.id, card))

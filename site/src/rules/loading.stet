@@ -69,9 +69,6 @@ pub fn with_rows(board: Board, rows: [Row], mode: Mode) -> Board {
   pasted = pasted_files(rows, names)
   files = merged_files(board.files, pasted, mode)
   prove every row in rows { pasted.has(row.path) }
-  prove every row in rows {
-    any file in files { file.path == row.path }
-  }
 
   prove every row in rows {
     every file in files {
@@ -198,9 +195,7 @@ fn merged_files(
     }
   }
 
-  files = listed_files(earlier, pasted, mode)
-  prove every file in files { file.contributions == work_in(file.path, earlier) }
-  merged = files.map(file => match pasted.get(file.path) {
+  listed_files(earlier, pasted, mode).map(file => match pasted.get(file.path) {
     some(fresh) => SourceFile {
       path: file.path,
       component: fresh.component else file.component,
@@ -208,12 +203,6 @@ fn merged_files(
     }
     none => file
   })
-
-  prove every at, file in files {
-    merged[at].path == file.path and (pasted.has(file.path) or merged[at] == file)
-  }
-
-  merged
 }
 
 // The earlier files that stay, and then an empty one for each new path.
@@ -242,17 +231,8 @@ fn listed_files(
   new_paths = pasted.keys().filter(path => not known_paths.has(path))
   added =
     new_paths.map(path => SourceFile { path, component: component_of(path), contributions: [] })
-  prove every was in earlier { known_paths.has(was.path) }
-  prove every path, _ in pasted {
-    if known_paths.has(path) {
-      any file in kept { file.path == path }
-    } else {
-      new_paths.has(path)
-    }
-  }
 
   prove every at, path in new_paths { (kept + added)[kept.size + at].path == path }
-  prove every at, file in kept { (kept + added)[at] == file }
   kept + added
 }
 

@@ -131,6 +131,8 @@ pub fn merged_work(
   fresh = added_up(pasted)
   kept = earlier.filter(work => mode == :add and fresh.all(other => other.author != work.author))
   carried = fresh.map(work => carried_over(work, fresh, earlier))
+
+  // The two parts have no author in common, and carrying over only adds employers.
   prove every at, work in fresh {
     needs_all_of(carried[at], work) and carried[at].lines == work.lines
   }
@@ -143,6 +145,7 @@ pub fn merged_work(
     any row in pasted { work.author == row.author }
   }
 
+  // So a pasted author's lines are all in the second part.
   prove every row in pasted {
     lines_by(row.author, kept + carried) == lines_by(row.author, pasted)
   } by {
@@ -159,6 +162,7 @@ pub fn merged_work(
     prove lines_for(row.author, id, kept) >= 0
   }
 
+  // Everyone else's work is all in the first.
   prove others_in(carried, pasted) == []
   prove others_in(kept, pasted) == kept
   prove if mode == :add { kept == others_in(earlier, pasted) }
