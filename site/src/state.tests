@@ -1,5 +1,5 @@
 import test_tabs { css, open_tab, wait }
-import ./helpers { column, drag_card, open_with }
+import ./helpers { column, drag_card, open_with, record }
 
 with test_tabs
 
@@ -34,4 +34,15 @@ test "undo can't erase another tab's work" {
   drag_card(second, "Bo", "refused")
   expect column(first, "refused") == ["Bo"] and column(second, "asked") == ["Ann"]
   expect first.is_disabled("Undo the last change")
+}
+
+test "several changes are undone, the latest first" {
+  tab = open_with()
+  record(tab, "Ann", "Agreed")
+  record(tab, "Bo", "Agreed")
+  tab.click("Undo the last change")
+  expect column(tab, "agreed") == ["Ann"]
+  tab.click("Undo the last change")
+  tab.reload()
+  expect column(tab, "agreed") == []
 }

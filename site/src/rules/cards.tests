@@ -52,3 +52,17 @@ test "each card has the lines and the files of the rows that name it, however it
     expect card.file_count() == Set.of(own.map(row => row.file)).size
   }
 }
+
+test "a note keeps the card of someone who leaves the table" {
+  var board = board_from("a.c,Ann,10\na.c,Bo,5")
+  board.set_note(1, "On leave until May")
+  expect describe(with_rows(board, rows_from("a.c,Ann,10"), :replace))
+    == ["Ann 10 in 1", "Bo 0 in 0"]
+}
+
+test "an employer is missing until they've agreed" {
+  answer = Answer.all[each(0..5)]
+  var board = board_from("a.c,Ann,10,Acme")
+  board.record(1, answer, none)
+  expect cards_on(board).values()[0].missing_employers.has(1) == (answer != :agreed)
+}

@@ -52,3 +52,9 @@ test "work that's been rewritten is no reason to ask its author" {
   board.set_rewritten(board.places()[0], true)
   expect ranked_names(board) == ["Ann 5"]
 }
+
+test "work whose employer is unreachable still waits for its author" {
+  var board = board_from("a.c,Ann,900,Acme\nb.c,Ann,5")
+  board.record(1, :unreachable, none)
+  expect ranked_names(board) == ["Ann 905"]
+}

@@ -29,6 +29,7 @@ test "the limit decides what's cheaper to rewrite, and clears nothing" {
   tab.type("Most lines that are cheaper to rewrite", "560")
   tab.press("enter")
   expect verdicts(tab) == ["Waiting", "Cheaper to rewrite", "Cheaper to rewrite"]
+  expect cells(tab, 3).count(status => status == "Cheaper to rewrite") == 5
   tab.type("Most lines that are cheaper to rewrite", "-1")
   tab.press("enter")
   expect verdicts(tab) == ["Waiting", "Cheaper to rewrite", "Cheaper to rewrite"]

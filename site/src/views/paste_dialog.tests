@@ -1,5 +1,5 @@
 import test_tabs { css, open_tab }
-import ../helpers { column, drag_card, open_with }
+import ../helpers { column, drag_card, open_with, record }
 
 with test_tabs
 
@@ -48,6 +48,19 @@ test "a dropped file can replace the table" {
   expect tab.has_text(css(".alert.warning"), "Not used: firm.")
   tab.click("Use this table")
   expect column(tab, "unasked") == ["Di"]
+}
+
+test "replacing the table keeps a yes, and starting a new board doesn't" {
+  set_time_limit(120s)
+  (choice, agreed) =
+    each(("Replace the table, but keep the answers", 1), ("Start a new board, with no answers", 0))
+  tab = open_with()
+  record(tab, "Di", "Agreed")
+  tab.click("Paste a table")
+  tab.type("Table", "cli/e.c,Di,45")
+  tab.type("What to do with it", choice)
+  tab.click("Use this table")
+  expect column(tab, "agreed").size == agreed and tab.is_visible("{agreed} of 1 file")
 }
 
 test "a table of 20,000 rows loads, and is saved" {

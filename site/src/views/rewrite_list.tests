@@ -41,3 +41,10 @@ test "an empty list says so" {
   open_section(tab, "Rewrites")
   expect tab.is_visible("Nothing has to be rewritten so far.")
 }
+
+test "work is held up by the one who's unreachable, and not by one who's only unasked" {
+  tab = open_with("a.c,Ann,500,Acme")
+  record(tab, "Acme", "Unreachable")
+  open_section(tab, "Rewrites")
+  expect cells(tab, 6) == ["Unreachable"] and cells(tab, 7) == ["Acme"]
+}

@@ -49,3 +49,25 @@ test "Add to all reaches the work of an alias, and nobody else's" {
   tab.click("Close")
   expect verdicts(tab) == ["Waiting", "Waiting", "Cleared"]
 }
+
+test "naming more employers keeps those that were needed already" {
+  tab = open_with("a.c,Ann,100,Acme")
+  open_card(tab, "Ann")
+  tab.click("Employers")
+  for employer in ["Initech", "Zed"] {
+    tab.type("Employers who must consent", employer)
+    tab.press("enter")
+  }
+
+  expect tab.texts(css(".need .name")) == ["Ann", "Acme", "Initech", "Zed"]
+}
+
+test "unticking a rewrite reopens its file" {
+  tab = open_with("a.c,Ann,100")
+  open_card(tab, "Ann")
+  tab.click("Rewritten: Ann in a.c")
+  expect tab.has_text(css(".toast"), "That clears 1 file")
+  tab.click("Rewritten: Ann in a.c")
+  tab.click("Close")
+  expect verdicts(tab) == ["Waiting"]
+}
