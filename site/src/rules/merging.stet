@@ -13,6 +13,10 @@ spec fn lines_for(author: NameId, employer: NameId, contributions: [Contribution
   contributions.sum(work => if is_for(author, employer, work) { Int(work.lines) } else { 0 })
 }
 
+spec fn count_for(author: NameId, employer: NameId, contributions: [Contribution]) -> Int {
+  contributions.count(work => is_for(author, employer, work))
+}
+
 spec fn is_for(author: NameId, employer: NameId, work: Contribution) -> Bool {
   work.author == author and work.employers.has(employer)
 }
@@ -61,7 +65,7 @@ spec fn keeps_employers(now: [Contribution], earlier: [Contribution]) -> Bool {
     every id in was.employers {
       (every work in now {
         if work.author == was.author { work.employers.has(id) }
-      }) or times_named(was.author, id, now) >= times_named(was.author, id, earlier)
+      }) or count_for(was.author, id, now) >= count_for(was.author, id, earlier)
     }
   }
 }
@@ -168,7 +172,7 @@ pub fn merged_work(
   prove if mode == :add { kept == others_in(earlier, pasted) }
   prove every was in earlier {
     every id in was.employers {
-      times_named(was.author, id, carried) >= times_named(was.author, id, fresh)
+      count_for(was.author, id, carried) >= count_for(was.author, id, fresh)
     }
   } by {
     more_employers(carried, fresh, was.author, id)
@@ -177,7 +181,7 @@ pub fn merged_work(
   prove every was in earlier {
     every id in was.employers {
       if any work in kept { work.author == was.author } {
-        times_named(was.author, id, kept) == times_named(was.author, id, earlier)
+        count_for(was.author, id, kept) == count_for(was.author, id, earlier)
       }
     }
   }
@@ -206,7 +210,7 @@ proof fn more_employers(
   require every at, was in before { needs_all_of(now[at], was) and now[at].lines == was.lines }
   claim lines_by(author, now) == lines_by(author, before)
   claim lines_for(author, employer, now) >= lines_for(author, employer, before)
-  claim times_named(author, employer, now) >= times_named(author, employer, before)
+  claim count_for(author, employer, now) >= count_for(author, employer, before)
 
   if now.size > 0 { more_employers(now[1..], before[1..], author, employer) }
 }
@@ -261,7 +265,7 @@ fn carried_over(
   claim every id: NameId {
     result.employers.has(id)
       == (pasted.employers.has(id)
-        or times_named(pasted.author, id, all_pasted) < times_named(pasted.author, id, earlier))
+        or count_for(pasted.author, id, all_pasted) < count_for(pasted.author, id, earlier))
   }
 
   claim every id in result.employers {
@@ -276,7 +280,7 @@ fn carried_over(
   var work = pasted
   named = before.flat_map(was => was.employers)
   prove every id: NameId {
-    if times_named(pasted.author, id, earlier) > 0 { named.has(id) }
+    if count_for(pasted.author, id, earlier) > 0 { named.has(id) }
   }
 
   left_out = named.filter(
@@ -304,5 +308,7 @@ fn has_employers_of(work: Contribution, other: Contribution) -> Bool {
 }
 
 fn times_named(author: NameId, employer: NameId, contributions: [Contribution]) -> Int {
+  claim result == count_for(author, employer, contributions)
+
   contributions.count(work => work.author == author and work.employers.has(employer))
 }
