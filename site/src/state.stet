@@ -63,18 +63,36 @@ pub fn read_date() -> time.Date? {
 // Saves a change as one step that can be undone. A `message` is shown with what the change cleared.
 pub fn change(message: Str?, make_change: pure fn(edit Project)) {
   reports_before = copy @components
-  before = @slot.change(newest => {
-    unchanged = copy newest
-    make_change(edit newest)
-    unchanged
-  })
-
-  if before == @project { return }
+  before = copy @project
+  if not save_over(before, make_change) or before == @project { return }
   @history.record(before)
   offer_undo.stop()
   if message is some(text) {
     offer_undo(([Text(text)] + consequences(reports_before, @components)).join(" "))
   }
+}
+
+// A frozen tab can miss another's change, after which an id or a place may mean someone else's
+// work. So this returns false, and only catches up, if what's saved isn't the project that was
+// `shown`.
+fn save_over(shown: Project, make_change: pure fn(edit Project)) -> Bool {
+  is_current = @slot.change(newest => {
+    is_same = newest == shown
+    if is_same { make_change(edit newest) }
+    is_same
+  })
+
+  if not is_current {
+    forget_history()
+    toasts.show("Another tab had changed the board, so that wasn't done. Try again.", kind: :error)
+  }
+
+  is_current
+}
+
+fn restore(restored: Project) {
+  shown = copy @project
+  _ = save_over(shown, project => project = restored)
 }
 
 // Whatever else touches the history stops this, so that its button never undoes another change.
@@ -86,7 +104,7 @@ action offer_undo(message: Text) {
 
 fn step_back() {
   var restored = copy @project
-  if @history.undo(edit restored) { @slot.set(restored) }
+  if @history.undo(edit restored) { restore(restored) }
 }
 
 pub fn undo_change() {
@@ -96,7 +114,7 @@ pub fn undo_change() {
 
 pub fn redo_change() {
   var restored = copy @project
-  if @history.redo(edit restored) { @slot.set(restored) }
+  if @history.redo(edit restored) { restore(restored) }
 }
 
 // After another tab's change, Undo would erase that tab's work.

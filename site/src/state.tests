@@ -1,5 +1,7 @@
+import json
 import test_tabs { css, open_tab, wait }
-import ./helpers { column, drag_card, open_with, record }
+import ./helpers { column, drag_card, open_card, open_with, record }
+import ./rules/fixtures { board_from }
 
 with test_tabs
 
@@ -45,4 +47,42 @@ test "several changes are undone, the latest first" {
   tab.click("Undo the last change")
   tab.reload()
   expect column(tab, "agreed") == []
+}
+
+test "a tab that missed another's change doesn't give its yes or its tick to someone else" {
+  set_time_limit(120s)
+  is_a_yes = each(true, false)
+  tab = open_with("a.c,Ann,100")
+  open_card(tab, "Ann")
+  newer = json.encode(Project { board: board_from("a.c,Bo,900") })
+  tab.store(:local, "project", newer, is_heard: false)
+  if is_a_yes {
+    tab.click(css(".answers button", text: "Agreed"))
+  } else {
+    tab.click("Rewritten: Ann in a.c")
+  }
+
+  expect tab.stored(:local, "project") == newer
+  expect tab.has_text(css(".toast"), "Another tab") and column(tab, "unasked") == ["Bo"]
+}
+
+test "undo and redo can't erase a change that this tab missed" {
+  set_time_limit(120s)
+  button = each("Undo the last change", "Redo")
+  tab = open_with("a.c,Ann,100")
+  record(tab, "Ann", "Agreed")
+  if button == "Redo" { tab.click("Undo the last change") }
+  newer = json.encode(Project { board: board_from("a.c,Ann,100\na.c,Bo,900") })
+  tab.store(:local, "project", newer, is_heard: false)
+  tab.click(button)
+  expect tab.stored(:local, "project") == newer
+  expect column(tab, "unasked") == ["Bo", "Ann"] and tab.is_disabled(button)
+}
+
+test "the example can be changed on a later day, though it has never been saved" {
+  set_time_limit(120s)
+  tab = open_tab("/")
+  wait(25h)
+  record(tab, "Viktor Hale", "Asked")
+  expect column(tab, "refused") == ["Orbital Freight"]
 }
