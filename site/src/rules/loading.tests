@@ -164,3 +164,11 @@ test "any table can be pasted over any other" (
 
   expect later.lines_by_author().sum() == (kept + second).sum(row => Int(row.lines))
 }
+
+test "adding the row of rewritten work doesn't clear its author's other work" {
+  var board = board_from("a.c,Ann,900\na.c,Ann,60,Acme")
+  board.record(0, :refused, none)
+  board.set_rewritten(Place { file: 0, row: 1 }, true)
+  later = with_rows(board, rows_from("a.c,Ann,60,Acme"), :add)
+  expect file_reports(later, 50)[0].status == :blocked
+}
