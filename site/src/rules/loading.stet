@@ -1,6 +1,7 @@
 // Brings pasted rows onto a board, without losing what staff have already recorded.
 import unicode
 import ./board { Board, Contribution, SourceFile }
+import ./consent { is_covered }
 import ./merging { Mode, is_merge, merged_work }
 import ./paste { Row }
 import ./roster { Kind, NameId, Roster }
@@ -35,6 +36,10 @@ spec fn has_row(contributions: [Contribution], row: Row, names: Roster) -> Bool 
   }
 }
 
+spec fn has_open_work(contributions: [Contribution], names: Roster) -> Bool {
+  any work in contributions { not is_covered(work, names) }
+}
+
 pub fn with_rows(board: Board, rows: [Row], mode: Mode) -> Board {
   // A paste changes nobody's answer or card, and each new name begins unasked.
   claim result.roster.only_adds_to(board.roster)
@@ -63,6 +68,13 @@ pub fn with_rows(board: Board, rows: [Row], mode: Mode) -> Board {
   // Adding keeps each file that no row mentions, just as it was.
   claim every was in board.files {
     if mode == :add and every row in rows { row.path != was.path } { result.files.has(was) }
+  }
+
+  // Adding rows never clears a file.
+  claim every file in result.files {
+    if mode == :add and has_open_work(work_in(file.path, board.files), board.roster) {
+      has_open_work(file.contributions, result.roster)
+    }
   }
 
   names = with_new_names(board.roster, rows)

@@ -91,7 +91,7 @@ spec fn has_no_new_mark(now: [Contribution], earlier: [Contribution]) -> Bool {
   }
 }
 
-// Open work that's pasted again stays open, whatever its size is now.
+// An author who had open work, and is pasted again, still has open work that needs its consents.
 spec fn keeps_work_open(
   now: [Contribution],
   earlier: [Contribution],
@@ -99,7 +99,7 @@ spec fn keeps_work_open(
 ) -> Bool {
   every was in earlier {
     every row in pasted {
-      if not was.is_rewritten and row.author == was.author and row.employers == was.employers {
+      if not was.is_rewritten and row.author == was.author {
         any work in now { needs_all_of(work, was) and not work.is_rewritten }
       }
     }
