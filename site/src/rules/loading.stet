@@ -1,8 +1,7 @@
 // Brings pasted rows onto a board, without losing what staff have already recorded.
 import unicode
 import ./board { Board, Contribution, SourceFile }
-import ./consent { is_covered }
-import ./merging { Mode, is_merge, merged_work }
+import ./merging { Mode, adding_clears_nothing, has_open_work, is_merge, merged_work }
 import ./paste { Row }
 import ./roster { Kind, NameId, Roster }
 
@@ -34,10 +33,6 @@ spec fn has_row(contributions: [Contribution], row: Row, names: Roster) -> Bool 
         any id in work.employers { names.is_called(id, text, :employer) }
       }
   }
-}
-
-spec fn has_open_work(contributions: [Contribution], names: Roster) -> Bool {
-  any work in contributions { not is_covered(work, names) }
 }
 
 pub fn with_rows(board: Board, rows: [Row], mode: Mode) -> Board {
@@ -88,6 +83,24 @@ pub fn with_rows(board: Board, rows: [Row], mode: Mode) -> Board {
     }
   } by {
     merge_has_row(file.contributions, work_in(file.path, board.files), rows, row, names, mode)
+  }
+
+  prove every id: NameId {
+    if names.has_agreed(id) { board.roster.has_agreed(id) }
+  }
+
+  prove every file in files {
+    if mode == :add and has_open_work(work_in(file.path, board.files), board.roster) {
+      has_open_work(file.contributions, names)
+    }
+  } by {
+    earlier = work_in(file.path, board.files)
+    prove has_open_work(earlier, names)
+    if pasted.has(file.path) {
+      adding_clears_nothing(file.contributions, earlier, pasted_to(file.path, rows, names), names)
+    } else {
+      prove file.contributions == earlier
+    }
   }
 
   Board(names, files)

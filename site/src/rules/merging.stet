@@ -1,6 +1,7 @@
 // Merges the work that a paste lists for one file with the work that the file had.
 import ./board { Contribution }
-import ./roster { NameId }
+import ./consent { is_covered }
+import ./roster { NameId, Roster }
 
 // `:add` keeps the work that the paste doesn't mention, and `:replace` drops it.
 pub type Mode = add | replace
@@ -91,7 +92,7 @@ spec fn has_no_new_mark(now: [Contribution], earlier: [Contribution]) -> Bool {
   }
 }
 
-// An author who had open work, and is pasted again, still has open work that needs its consents.
+// Open work that's pasted again stays open, whatever its size is now.
 spec fn keeps_work_open(
   now: [Contribution],
   earlier: [Contribution],
@@ -99,11 +100,31 @@ spec fn keeps_work_open(
 ) -> Bool {
   every was in earlier {
     every row in pasted {
-      if not was.is_rewritten and row.author == was.author {
+      if not was.is_rewritten and row.author == was.author and row.employers == was.employers {
         any work in now { needs_all_of(work, was) and not work.is_rewritten }
       }
     }
   }
+}
+
+// Each consent that a pasted author's open work needed is still needed by open work of theirs.
+spec fn keeps_consents_needed(
+  now: [Contribution],
+  earlier: [Contribution],
+  pasted: [Contribution],
+) -> Bool {
+  every was in earlier {
+    if not was.is_rewritten and any row in pasted { row.author == was.author } {
+      (any work in now { work.author == was.author and not work.is_rewritten })
+        and every id in was.employers {
+          any work in now { is_for(was.author, id, work) and not work.is_rewritten }
+        }
+    }
+  }
+}
+
+pub spec fn has_open_work(contributions: [Contribution], names: Roster) -> Bool {
+  any work in contributions { not is_covered(work, names) }
 }
 
 // All that a paste promises about a file's work.
@@ -122,6 +143,21 @@ pub spec fn is_merge(
     and has_no_stray_employer(now, earlier, pasted)
     and has_no_new_mark(now, earlier)
     and keeps_work_open(now, earlier, pasted)
+    and keeps_consents_needed(now, earlier, pasted)
+}
+
+pub proof fn adding_clears_nothing(
+  now: [Contribution],
+  earlier: [Contribution],
+  pasted: [Contribution],
+  names: Roster,
+) {
+  require is_merge(now, earlier, pasted, :add) and has_open_work(earlier, names)
+  claim has_open_work(now, names)
+
+  prove every was in earlier {
+    if pasted.all(row => row.author != was.author) { others_in(now, pasted).has(was) }
+  }
 }
 
 // `pasted` has a contribution for each of the file's rows.
@@ -134,7 +170,7 @@ pub fn merged_work(
 
   fresh = added_up(pasted)
   kept = earlier.filter(work => mode == :add and fresh.all(other => other.author != work.author))
-  carried = fresh.map(work => carried_over(work, fresh, earlier))
+  carried = without_doubtful_marks(fresh.map(work => carried_over(work, fresh, earlier)), earlier)
 
   // The two parts have no author in common, and carrying over only adds employers.
   prove every at, work in fresh {
@@ -194,6 +230,8 @@ pub fn merged_work(
     }
   }
 
+  prove keeps_employers(carried, earlier)
+  proof consents_stay_needed(carried, earlier, pasted)
   prove has_no_stray_employer(kept, earlier, pasted)
   prove has_no_stray_employer(carried, earlier, pasted)
   kept + carried
@@ -213,6 +251,20 @@ proof fn more_employers(
   claim count_for(author, employer, now) >= count_for(author, employer, before)
 
   if now.size > 0 { more_employers(now[1..], before[1..], author, employer) }
+}
+
+proof fn consents_stay_needed(
+  now: [Contribution],
+  earlier: [Contribution],
+  pasted: [Contribution],
+) {
+  require has_each_row(now, pasted) and keeps_employers(now, earlier)
+  require has_no_doubtful_mark(now, earlier)
+  claim keeps_consents_needed(now, earlier, pasted)
+
+  prove every was in earlier {
+    every id in was.employers { count_for(was.author, id, earlier) > 0 }
+  }
 }
 
 fn is_alike(first: Contribution, second: Contribution) -> Bool {
@@ -301,6 +353,46 @@ fn carried_over(
   is_unchanged = before.has(Contribution { ..work, is_rewritten: true })
     and all_pasted.count(it => it == pasted) == 1
   Contribution { ..work, is_rewritten: is_unchanged and not may_be_open }
+}
+
+spec fn has_no_doubtful_mark(now: [Contribution], earlier: [Contribution]) -> Bool {
+  every was in earlier {
+    every marked in now {
+      if marked.is_rewritten and marked.author == was.author and not was.is_rewritten {
+        any work in now { needs_all_of(work, was) and not work.is_rewritten }
+      }
+    }
+  }
+}
+
+// If a paste leaves out open work, its author's marks go too, or they could clear the file.
+fn without_doubtful_marks(now: [Contribution], earlier: [Contribution]) -> List<Contribution> {
+  claim result.size == now.size and has_no_doubtful_mark(result, earlier)
+  claim every at, work in now {
+    result[at] == work or result[at] == Contribution { ..work, is_rewritten: false }
+  }
+
+  checked = now.map(work => Contribution {
+    ..work,
+    is_rewritten: work.is_rewritten and has_all_open_work(work.author, now, earlier),
+  })
+
+  prove every at, work in now { work.is_rewritten or checked[at] == work }
+  checked
+}
+
+fn has_all_open_work(author: NameId, now: [Contribution], earlier: [Contribution]) -> Bool {
+  claim result == every was in earlier {
+    if was.author == author and not was.is_rewritten {
+      any work in now { needs_all_of(work, was) and not work.is_rewritten }
+    }
+  }
+
+  earlier.all(
+    was => was.author != author or was.is_rewritten or now.any(work => {
+      work.author == author and not work.is_rewritten and has_employers_of(work, was)
+    })
+  )
 }
 
 fn has_employers_of(work: Contribution, other: Contribution) -> Bool {
