@@ -172,3 +172,17 @@ test "adding the row of rewritten work doesn't clear its author's other work" {
   later = with_rows(board, rows_from("a.c,Ann,60,Acme"), :add)
   expect file_reports(later, 50)[0].status == :blocked
 }
+
+test "a new row for an employer doesn't take them off the work that staff gave them" {
+  var board = board_from("a.c,Ann,1000")
+  board.add_employer(0, "Acme")
+  later = with_rows(board, rows_from("a.c,Ann,1000\na.c,Ann,5,Acme"), each(Mode.add, Mode.replace))
+  expect describe(later) == ["a.c Ann 1000 @Acme", "a.c Ann 5 @Acme"]
+}
+
+test "work for an employer can shrink, or other work can grow, without all of it needing them" {
+  (own, for_acme) = each((100, 40), (120, 50))
+  board = board_from("a.c,Ann,100\na.c,Ann,50,Acme")
+  later = with_rows(board, rows_from("a.c,Ann,{own}\na.c,Ann,{for_acme},Acme"), :replace)
+  expect describe(later) == ["a.c Ann {own}", "a.c Ann {for_acme} @Acme"]
+}
