@@ -60,13 +60,27 @@ spec fn has_others_work(
   }
 }
 
-// An employer is still needed for all of a pasted author's contributions, or for as many as before.
+// An employer has as many of an author's contributions as before, and no line can have passed from
+// those to the author's others.
+spec fn has_kept_share(
+  author: NameId,
+  employer: NameId,
+  now: [Contribution],
+  earlier: [Contribution],
+) -> Bool {
+  (theirs, theirs_before) = (lines_for(author, employer, now), lines_for(author, employer, earlier))
+  count_for(author, employer, now) >= count_for(author, employer, earlier)
+    and (theirs >= theirs_before
+      or lines_by(author, now) - theirs <= lines_by(author, earlier) - theirs_before)
+}
+
+// An employer keeps their share of a pasted author's work, or else is needed for all of it.
 spec fn keeps_employers(now: [Contribution], earlier: [Contribution]) -> Bool {
   every was in earlier {
     every id in was.employers {
       (every work in now {
         if work.author == was.author { work.employers.has(id) }
-      }) or count_for(was.author, id, now) >= count_for(was.author, id, earlier)
+      }) or has_kept_share(was.author, id, now, earlier)
     }
   }
 }
