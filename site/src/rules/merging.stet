@@ -222,18 +222,10 @@ pub fn merged_work(
   prove if mode == :add { kept == others_in(earlier, pasted) }
   prove every was in earlier {
     every id in was.employers {
-      count_for(was.author, id, carried) >= count_for(was.author, id, fresh)
+      if has_kept_share(was.author, id, fresh, earlier) { has_kept_share(was.author, id, carried, earlier) }
     }
   } by {
     more_employers(carried, fresh, was.author, id)
-  }
-
-  prove every was in earlier {
-    every id in was.employers {
-      if any work in kept { work.author == was.author } {
-        count_for(was.author, id, kept) == count_for(was.author, id, earlier)
-      }
-    }
   }
 
   prove every at, work in fresh {
@@ -245,6 +237,7 @@ pub fn merged_work(
   }
 
   prove keeps_employers(carried, earlier)
+  proof others_keep_employers(kept, carried, earlier, pasted)
   proof consents_stay_needed(carried, earlier, pasted)
   prove has_no_stray_employer(kept, earlier, pasted)
   prove has_no_stray_employer(carried, earlier, pasted)
@@ -265,6 +258,34 @@ proof fn more_employers(
   claim count_for(author, employer, now) >= count_for(author, employer, before)
 
   if now.size > 0 { more_employers(now[1..], before[1..], author, employer) }
+}
+
+// Work that a paste doesn't mention keeps its employers too.
+proof fn others_keep_employers(
+  kept: [Contribution],
+  carried: [Contribution],
+  earlier: [Contribution],
+  pasted: [Contribution],
+) {
+  require kept.is_empty() or kept == others_in(earlier, pasted)
+  require others_in(carried, pasted).is_empty() and keeps_employers(carried, earlier)
+  claim keeps_employers(kept + carried, earlier)
+
+  prove every was in earlier {
+    every id in was.employers {
+      if (any work in kept { work.author == was.author }) or has_kept_share(was.author, id, carried, earlier) {
+        has_kept_share(was.author, id, kept + carried, earlier)
+      }
+    }
+  } by {
+    if any work in kept { work.author == was.author } {
+      prove count_for(was.author, id, kept) == count_for(was.author, id, earlier)
+      prove lines_for(was.author, id, kept) == lines_for(was.author, id, earlier)
+      prove lines_for(was.author, id, carried) >= 0
+    } else {
+      prove lines_by(was.author, kept) == 0 and lines_for(was.author, id, kept) == 0
+    }
+  }
 }
 
 proof fn consents_stay_needed(
@@ -328,10 +349,13 @@ fn carried_over(
   earlier: [Contribution],
 ) -> Contribution {
   claim needs_all_of(result, pasted) and result.lines == pasted.lines
-  claim every id: NameId {
-    result.employers.has(id)
-      == (pasted.employers.has(id)
-        or count_for(pasted.author, id, all_pasted) < count_for(pasted.author, id, earlier))
+  claim every was in earlier {
+    every id in was.employers {
+      if was.author == pasted.author {
+        result.employers.has(id)
+          == (pasted.employers.has(id) or not has_kept_share(was.author, id, all_pasted, earlier))
+      }
+    }
   }
 
   claim every id in result.employers {
@@ -345,13 +369,7 @@ fn carried_over(
   before = earlier.filter(was => was.author == pasted.author)
   var work = pasted
   named = before.flat_map(was => was.employers)
-  prove every id: NameId {
-    if count_for(pasted.author, id, earlier) > 0 { named.has(id) }
-  }
-
-  left_out = named.filter(
-    id => times_named(pasted.author, id, all_pasted) < times_named(pasted.author, id, earlier)
-  )
+  left_out = named.filter(id => loses_share(pasted.author, id, all_pasted, earlier))
   for at, id in left_out {
     invariant every other: NameId {
       work.employers.has(other) == (pasted.employers.has(other) or left_out[..at].has(other))
@@ -413,8 +431,36 @@ fn has_employers_of(work: Contribution, other: Contribution) -> Bool {
   other.employers.all(id => work.employers.has(id))
 }
 
-fn times_named(author: NameId, employer: NameId, contributions: [Contribution]) -> Int {
-  claim result == count_for(author, employer, contributions)
+fn loses_share(
+  author: NameId,
+  employer: NameId,
+  now: [Contribution],
+  earlier: [Contribution],
+) -> Bool {
+  claim result == not has_kept_share(author, employer, now, earlier)
 
-  contributions.count(work => work.author == author and work.employers.has(employer))
+  (after, before) = (share_of(author, employer, now), share_of(author, employer, earlier))
+  after.count < before.count or (after.lines < before.lines and after.other_lines > before.other_lines)
+}
+
+// How much of an author's work is for one employer, and how much isn't.
+data Share { count: Int = 0, lines: Int = 0, other_lines: Int = 0 }
+
+fn share_of(author: NameId, employer: NameId, contributions: [Contribution]) -> Share {
+  claim result.count == count_for(author, employer, contributions)
+  claim result.lines == lines_for(author, employer, contributions)
+  claim result.lines + result.other_lines == lines_by(author, contributions)
+
+  var share = Share {}
+  for work in contributions {
+    if work.author != author { continue }
+    if work.employers.has(employer) {
+      share.count += 1
+      share.lines += work.lines
+    } else {
+      share.other_lines += work.lines
+    }
+  }
+
+  share
 }
