@@ -186,3 +186,18 @@ test "work for an employer can shrink, or other work can grow, without all of it
   later = with_rows(board, rows_from("a.c,Ann,{own}\na.c,Ann,{for_acme},Acme"), :replace)
   expect describe(later) == ["a.c Ann {own}", "a.c Ann {for_acme} @Acme"]
 }
+
+test "work that's pasted again under a joined alias still needs its employer" {
+  var board = board_from("a.c,ann@old,1000,Acme\nb.c,Ann,5")
+  expect board.join(1, 0)
+  later = with_rows(board, rows_from("a.c,Ann,1000\na.c,Bo,7\nb.c,Ann,5"), :replace)
+  expect describe(later) == ["a.c Ann 1000 @Acme", "a.c Bo 7", "b.c Ann 5"]
+}
+
+test "an alias whose work stays doesn't pass its employer on" {
+  var board = board_from("a.c,ann@old,1000,Acme\na.c,Ann,5")
+  expect board.join(1, 0)
+  (text, mode) = each(("a.c,Ann,9", Mode.add), ("a.c,ann@old,1000,Acme\na.c,Ann,9", Mode.replace))
+  expect describe(with_rows(board, rows_from(text), mode))
+    == ["a.c ann@old 1000 @Acme", "a.c Ann 9"]
+}
