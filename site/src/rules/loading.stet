@@ -1,7 +1,9 @@
 // Brings pasted rows onto a board, without losing what staff have already recorded.
 import unicode
 import ./board { Board, Contribution, SourceFile }
-import ./merging { Mode, adding_clears_nothing, has_open_work, is_merge, merged_work }
+import ./merging {
+  Mode, adding_clears_nothing, has_open_work, is_merge, keeps_each_cards_employers, merged_work,
+}
 import ./paste { Row }
 import ./roster { Kind, NameId, Roster }
 
@@ -63,6 +65,10 @@ pub fn with_rows(board: Board, rows: [Row], mode: Mode) -> Board {
   // Adding keeps each file that no row mentions, just as it was.
   claim every was in board.files {
     if mode == :add and every row in rows { row.path != was.path } { result.files.has(was) }
+  }
+
+  claim every file in result.files {
+    keeps_each_cards_employers(file.contributions, work_in(file.path, board.files), result.roster)
   }
 
   // Adding rows never clears a file.

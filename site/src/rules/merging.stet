@@ -85,6 +85,23 @@ spec fn keeps_employers(now: [Contribution], earlier: [Contribution]) -> Bool {
   }
 }
 
+// An employer is needed for as long as their author has work in the file, under any name.
+pub spec fn keeps_each_cards_employers(
+  now: [Contribution],
+  earlier: [Contribution],
+  names: Roster,
+) -> Bool {
+  every was in earlier {
+    every id in was.employers {
+      if any work in now { names.share_a_card(work.author, was.author) } {
+        any work in now {
+          names.share_a_card(work.author, was.author) and work.employers.has(id)
+        }
+      }
+    }
+  }
+}
+
 // No employer is needed unless a row or the earlier work named them for that author.
 spec fn has_no_stray_employer(
   now: [Contribution],
@@ -222,7 +239,9 @@ pub fn merged_work(
   prove if mode == :add { kept == others_in(earlier, pasted) }
   prove every was in earlier {
     every id in was.employers {
-      if has_kept_share(was.author, id, fresh, earlier) { has_kept_share(was.author, id, carried, earlier) }
+      if has_kept_share(was.author, id, fresh, earlier) {
+        has_kept_share(was.author, id, carried, earlier)
+      }
     }
   } by {
     more_employers(carried, fresh, was.author, id)
@@ -273,7 +292,8 @@ proof fn others_keep_employers(
 
   prove every was in earlier {
     every id in was.employers {
-      if (any work in kept { work.author == was.author }) or has_kept_share(was.author, id, carried, earlier) {
+      if (any work in kept { work.author == was.author })
+          or has_kept_share(was.author, id, carried, earlier) {
         has_kept_share(was.author, id, kept + carried, earlier)
       }
     }
@@ -440,7 +460,8 @@ fn loses_share(
   claim result == not has_kept_share(author, employer, now, earlier)
 
   (after, before) = (share_of(author, employer, now), share_of(author, employer, earlier))
-  after.count < before.count or (after.lines < before.lines and after.other_lines > before.other_lines)
+  after.count < before.count
+    or (after.lines < before.lines and after.other_lines > before.other_lines)
 }
 
 // How much of an author's work is for one employer, and how much isn't.

@@ -93,6 +93,11 @@ pub spec fn Roster.id_of(self, text: Str, kind: Kind) -> NameId {
   ) else @names.size
 }
 
+pub spec fn Roster.share_a_card(self, first: NameId, second: NameId) -> Bool {
+  first == second
+    or (max(first, second) < @names.size and @names[first].card == @names[second].card)
+}
+
 pub fn Roster.find(self, text: Str, kind: Kind) -> NameId? {
   claim if result is some(id) { @is_called(id, text, kind) }
   claim if result is none {
