@@ -1,9 +1,7 @@
 // Brings pasted rows onto a board, without losing what staff have already recorded.
 import unicode
 import ./board { Board, Contribution, SourceFile }
-import ./merging {
-  Mode, adding_clears_nothing, has_open_work, is_merge, keeps_each_cards_employers, merged_work,
-}
+import ./merging { Mode, adding_clears_nothing, has_open_work, is_merge, merged_work }
 import ./paste { Row }
 import ./roster { Kind, NameId, Roster }
 
@@ -55,6 +53,7 @@ pub fn with_rows(board: Board, rows: [Row], mode: Mode) -> Board {
         file.contributions,
         work_in(file.path, board.files),
         pasted_to(file.path, rows, result.roster),
+        result.roster,
         mode,
       )
     } else {
@@ -67,10 +66,6 @@ pub fn with_rows(board: Board, rows: [Row], mode: Mode) -> Board {
     if mode == :add and every row in rows { row.path != was.path } { result.files.has(was) }
   }
 
-  claim every file in result.files {
-    keeps_each_cards_employers(file.contributions, work_in(file.path, board.files), result.roster)
-  }
-
   // Adding rows never clears a file.
   claim every file in result.files {
     if mode == :add and has_open_work(work_in(file.path, board.files), board.roster) {
@@ -80,7 +75,7 @@ pub fn with_rows(board: Board, rows: [Row], mode: Mode) -> Board {
 
   names = with_new_names(board.roster, rows)
   pasted = pasted_files(rows, names)
-  files = merged_files(board.files, pasted, mode)
+  files = merged_files(board.files, pasted, names, mode)
   prove every row in rows { pasted.has(row.path) }
 
   prove every row in rows {
@@ -128,7 +123,7 @@ proof fn merge_has_row(
   mode: Mode,
 ) {
   require rows.has(row) and has_names_of(row, names)
-  require is_merge(now, earlier, pasted_to(row.path, rows, names), mode)
+  require is_merge(now, earlier, pasted_to(row.path, rows, names), names, mode)
   claim has_row(now, row, names)
 
   prove pasted_to(row.path, rows, names).has(work_of(row, names))
@@ -207,6 +202,7 @@ fn id_of(ids: Map<(Kind, Text), NameId>, kind: Kind, text: Str) -> NameId {
 fn merged_files(
   earlier: [SourceFile],
   pasted: Map<Text, PastedFile>,
+  names: Roster,
   mode: Mode,
 ) -> List<SourceFile> {
   proved require earlier.all_distinct(file => file.path)
@@ -221,7 +217,7 @@ fn merged_files(
   claim every file in result {
     match pasted.get(file.path) {
       some(fresh) =>
-        is_merge(file.contributions, work_in(file.path, earlier), fresh.contributions, mode)
+        is_merge(file.contributions, work_in(file.path, earlier), fresh.contributions, names, mode)
       none => mode == :add and earlier.has(file)
     }
   }
@@ -230,7 +226,7 @@ fn merged_files(
     some(fresh) => SourceFile {
       path: file.path,
       component: fresh.component else file.component,
-      contributions: merged_work(file.contributions, fresh.contributions, mode),
+      contributions: merged_work(file.contributions, fresh.contributions, names, mode),
     }
     none => file
   })

@@ -86,7 +86,7 @@ spec fn keeps_employers(now: [Contribution], earlier: [Contribution]) -> Bool {
 }
 
 // An employer is needed for as long as their author has work in the file, under any name.
-pub spec fn keeps_each_cards_employers(
+spec fn keeps_each_cards_employers(
   now: [Contribution],
   earlier: [Contribution],
   names: Roster,
@@ -102,16 +102,18 @@ pub spec fn keeps_each_cards_employers(
   }
 }
 
-// No employer is needed unless a row or the earlier work named them for that author.
+// No employer is needed unless a row names them for that author, or earlier work did for that card.
 spec fn has_no_stray_employer(
   now: [Contribution],
   earlier: [Contribution],
   pasted: [Contribution],
+  names: Roster,
 ) -> Bool {
   every work in now {
     every id in work.employers {
-      (any was in earlier { is_for(work.author, id, was) })
-        or any row in pasted { is_for(work.author, id, row) }
+      (any was in earlier {
+        names.share_a_card(work.author, was.author) and was.employers.has(id)
+      }) or any row in pasted { is_for(work.author, id, row) }
     }
   }
 }
@@ -163,6 +165,7 @@ pub spec fn is_merge(
   now: [Contribution],
   earlier: [Contribution],
   pasted: [Contribution],
+  names: Roster,
   mode: Mode,
 ) -> Bool {
   opaque
@@ -171,7 +174,8 @@ pub spec fn is_merge(
     and has_pasted_lines(now, pasted)
     and has_others_work(now, earlier, pasted, mode)
     and keeps_employers(now, earlier)
-    and has_no_stray_employer(now, earlier, pasted)
+    and keeps_each_cards_employers(now, earlier, names)
+    and has_no_stray_employer(now, earlier, pasted, names)
     and has_no_new_mark(now, earlier)
     and keeps_work_open(now, earlier, pasted)
     and keeps_consents_needed(now, earlier, pasted)
@@ -183,7 +187,7 @@ pub proof fn adding_clears_nothing(
   pasted: [Contribution],
   names: Roster,
 ) {
-  require is_merge(now, earlier, pasted, :add) and has_open_work(earlier, names)
+  require is_merge(now, earlier, pasted, names, :add) and has_open_work(earlier, names)
   claim has_open_work(now, names)
 
   prove every was in earlier {
@@ -195,13 +199,18 @@ pub proof fn adding_clears_nothing(
 pub fn merged_work(
   earlier: [Contribution],
   pasted: [Contribution],
+  names: Roster,
   mode: Mode,
 ) -> List<Contribution> {
-  claim is_merge(result, earlier, pasted, mode)
+  claim is_merge(result, earlier, pasted, names, mode)
 
   fresh = added_up(pasted)
   kept = earlier.filter(work => mode == :add and fresh.all(other => other.author != work.author))
-  carried = without_doubtful_marks(fresh.map(work => carried_over(work, fresh, earlier)), earlier)
+  matched = fresh.map(work => {
+    carried_over(work, fresh, earlier, left_out_employers(work.author, fresh, earlier, kept, names))
+  })
+
+  carried = without_doubtful_marks(matched, earlier)
 
   // The two parts have no author in common, and carrying over only adds employers.
   prove every at, work in fresh {
@@ -258,8 +267,9 @@ pub fn merged_work(
   prove keeps_employers(carried, earlier)
   proof others_keep_employers(kept, carried, earlier, pasted)
   proof consents_stay_needed(carried, earlier, pasted)
-  prove has_no_stray_employer(kept, earlier, pasted)
-  prove has_no_stray_employer(carried, earlier, pasted)
+  prove has_no_stray_employer(kept, earlier, pasted, names)
+  prove has_no_stray_employer(carried, earlier, pasted, names)
+  proof cards_keep_employers(kept, carried, earlier, names)
   kept + carried
 }
 
@@ -305,6 +315,31 @@ proof fn others_keep_employers(
     } else {
       prove lines_by(was.author, kept) == 0 and lines_for(was.author, id, kept) == 0
     }
+  }
+}
+
+proof fn cards_keep_employers(
+  kept: [Contribution],
+  carried: [Contribution],
+  earlier: [Contribution],
+  names: Roster,
+) {
+  require every was in earlier {
+    every id in was.employers {
+      kept.has(was) or has_kept_share(was.author, id, carried, earlier) or every work in carried {
+        if names.share_a_card(work.author, was.author) { work.employers.has(id) }
+      }
+    }
+  }
+
+  require every was in earlier {
+    kept.is_empty() or kept.has(was) or any work in carried { work.author == was.author }
+  }
+
+  claim keeps_each_cards_employers(kept + carried, earlier, names)
+
+  prove every was in earlier {
+    every id in was.employers { count_for(was.author, id, earlier) > 0 }
   }
 }
 
@@ -359,27 +394,41 @@ fn added_up(rows: [Contribution]) -> List<Contribution> {
   totals
 }
 
-// Gives a pasted contribution what staff had recorded about its author's work in the same file. An
-// employer whom the paste leaves out of any of that work is needed for all of it, since nobody can
-// tell which lines were theirs. A rewrite only counts if the work is unchanged, and can't be
-// mistaken for work that's still open.
+// The employers whom a paste leaves out of any work by an author or their aliases. They're needed
+// for all of that author's rows, since nobody can tell which lines were theirs.
+fn left_out_employers(
+  author: NameId,
+  pasted: [Contribution],
+  earlier: [Contribution],
+  kept: [Contribution],
+  names: Roster,
+) -> List<NameId> {
+  claim every id: NameId {
+    result.has(id) == any was in earlier {
+      names.share_a_card(author, was.author)
+        and not kept.has(was)
+        and was.employers.has(id)
+        and not has_kept_share(was.author, id, pasted, earlier)
+    }
+  }
+
+  card = names.names[author].card
+  earlier
+    .filter(was => names.names[was.author].card == card and not kept.has(was))
+    .flat_map(was => was.employers.filter(id => loses_share(was.author, id, pasted, earlier)))
+}
+
+// Gives a pasted contribution what staff had recorded about its author's work in the same file. A
+// rewrite only counts if the work is unchanged, and can't be mistaken for work that's still open.
 fn carried_over(
   pasted: Contribution,
   all_pasted: [Contribution],
   earlier: [Contribution],
+  left_out: [NameId],
 ) -> Contribution {
   claim needs_all_of(result, pasted) and result.lines == pasted.lines
-  claim every was in earlier {
-    every id in was.employers {
-      if was.author == pasted.author {
-        result.employers.has(id)
-          == (pasted.employers.has(id) or not has_kept_share(was.author, id, all_pasted, earlier))
-      }
-    }
-  }
-
-  claim every id in result.employers {
-    pasted.employers.has(id) or any was in earlier { is_for(pasted.author, id, was) }
+  claim every id: NameId {
+    result.employers.has(id) == (pasted.employers.has(id) or left_out.has(id))
   }
 
   claim if result.is_rewritten {
@@ -388,8 +437,6 @@ fn carried_over(
 
   before = earlier.filter(was => was.author == pasted.author)
   var work = pasted
-  named = before.flat_map(was => was.employers)
-  left_out = named.filter(id => loses_share(pasted.author, id, all_pasted, earlier))
   for at, id in left_out {
     invariant every other: NameId {
       work.employers.has(other) == (pasted.employers.has(other) or left_out[..at].has(other))
