@@ -75,3 +75,20 @@ test "a table of 20,000 rows loads, and is saved" {
   expect tab.texts(css(".headline")) == ["0 of 40 components cleared 0 of 4,000 files"]
   expect tab.is_visible("200,000 lines:")
 }
+
+test "a paste warns of refused work that it would take off the board" {
+  set_time_limit(120s)
+  (row, choice) = each(
+    ("a.c,Ann,60,Acme", "Add these rows, or update them"),
+    ("a.c,Ann,60,Acme\nmoved.c,Ann,900", "Replace the table, but keep the answers"),
+  )
+
+  tab = open_with("a.c,Ann,900\na.c,Ann,60,Acme")
+  record(tab, "Ann", "Refused")
+  tab.click("Paste a table")
+  tab.type("Table", "b.c,Bo,5")
+  expect tab.count(css(".losses")) == 0
+  tab.type("Table", row)
+  tab.type("What to do with it", choice)
+  expect tab.texts(css(".losses li")) == ["900 lines by Ann in a.c"]
+}
