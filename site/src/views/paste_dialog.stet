@@ -5,7 +5,9 @@ import widgets/dialog
 import widgets/toasts
 import ../commands
 import ../rules/board { Board }
+import ../rules/identity { display_name }
 import ../rules/loading { with_rows }
+import ../rules/losses { Loss, losses }
 import ../rules/merging { Mode }
 import ../rules/paste { Problem, Table, read_table }
 import ../state
@@ -13,6 +15,7 @@ import ../wording { counted }
 
 const blame_script: Str = embed "blame.sh"
 const problems_shown = 5
+const losses_shown = 5
 const sample_rows = """
   file,author,lines,employer
   storage/btree.c,Ann Lee <ann@example.com>,1200
@@ -120,17 +123,44 @@ fn size_of(board: Board) -> Text {
 }
 
 view Preview(found: Table, mode: Mode?) {
-  live outcome = match mode {
-    some(chosen) => "The board will go from {size_of(state.board)} to {size_of(with_rows(state.board, found.rows, chosen))}."
-    none => "A new board of {size_of(with_rows(Board.empty(), found.rows, :add))} will take this one's place."
+  live next = if mode is some(chosen) {
+    with_rows(state.board, found.rows, chosen)
+  } else {
+    with_rows(Board.empty(), found.rows, :add)
+  }
+
+  live lost: List<Loss> = if mode is none { [] } else { losses(state.board, @next) }
+  live outcome = if mode is none {
+    "A new board of {size_of(@next)} will take this one's place."
+  } else {
+    "The board will go from {size_of(state.board)} to {size_of(@next)}."
   }
 
   <p class="alert success" role="status">"Read {counted(found.rows.size, "row")}. {@outcome}"</p>
+  if not @lost.is_empty() { <Losses lost={@lost}/> }
   if not found.unused_headings.is_empty() {
     <p class="alert warning">
       "Not used: {found.unused_headings.join(", ")}. A column of employers has to be headed “employer”."
     </p>
   }
+}
+
+view Losses(lost: List<Loss>) {
+  <div class="alert warning losses" role="status">
+    <div>
+      <strong>
+        "This would drop {counted(lost.sum(loss => loss.lines), "line")} still needing consent. "
+        "Check that no row is missing, and that no file has moved."
+      </strong>
+      <ul class="problems">
+        for loss in lost.first_items(losses_shown) key (loss.path, loss.card) {
+          author = display_name(state.board.name(loss.card).text)
+          <li>"{counted(loss.lines, "line")} by {author} in {loss.path}"</li>
+        }
+        if lost.size > losses_shown { <li>"And {lost.size - losses_shown} more."</li> }
+      </ul>
+    </div>
+  </div>
 }
 
 view Problems(problems: List<Problem>) {
