@@ -102,3 +102,8 @@ test "two people with one name are told apart by their addresses" {
   expect read_table(text).rows.map(row => row.author)
     == ["Al <a@x.example>", "Al <b@x.example>", "c@x.example"]
 }
+
+test "two ditto marks don't swallow the row between them" {
+  expect problems("a.c,Ann,5,Acme\nb.c,Ann,7,\"\nb.c,Bo,200,\"")
+    == ["2: A quote here runs on into the next row."]
+}
