@@ -107,3 +107,14 @@ test "two ditto marks don't swallow the row between them" {
   expect problems("a.c,Ann,5,Acme\nb.c,Ann,7,\"\nb.c,Bo,200,\"")
     == ["2: A quote here runs on into the next row."]
 }
+
+test "wherever two stray quotes are, a table is refused or has a row for each line" {
+  separator = each(",", "\t")
+  (opening, closing) = (each(0..16), each(0..16))
+  var cells: List<Text> = ["file", "author", "lines", each("employer", "notes")]
+  for _ in 0..3 { cells += ["a.c", "Ann", "5", "Acme"] }
+  cells[opening] = "\"{cells[opening]}"
+  cells[closing] += "\""
+  found = read_table(cells.chunks(4).map(row => row.join(separator)).join("\n"))
+  expect found.rows.size == 3 or not found.problems.is_empty()
+}
