@@ -46,7 +46,13 @@ fn read_rows(text: Str, edit found: Table) {
   while reader.next() {
     cells = reader.row
     if cells.all(cell => cell.is_blank()) { continue }
-    if replace(edit is_first, false) and Layout.from_header(cells) is some(header) {
+    headed = if replace(edit is_first, false) { Layout.from_header(cells) } else { none }
+    if cells.any(cell => runs_on(cell, separator, headed is not none)) {
+      message = "A quote here runs on into the next row."
+      return found.problems.push(Problem { line: reader.line, message })
+    }
+
+    if headed is some(header) {
       if header.fault() is some(message) {
         return found.problems.push(Problem { line: reader.line, message })
       }
@@ -64,6 +70,13 @@ fn read_rows(text: Str, edit found: Table) {
       found.problems.push(Problem { line: reader.line, message: bad.message })
     }
   }
+}
+
+// Two stray quotes, such as ditto marks, make one cell of all that's between them. If that has few
+// separators, its row has too many cells, but a header can have any number.
+fn runs_on(cell: Str, separator: u8, is_heading: Bool) -> Bool {
+  (cell.has('\n') or cell.has('\r'))
+    and (is_heading or cell.bytes.count(byte => byte == separator) >= 2)
 }
 
 fn unused_headings(cells: [Text], header: Layout) -> List<Text> {
