@@ -118,3 +118,10 @@ test "wherever two stray quotes are, a table is refused or has a row for each li
   found = read_table(cells.chunks(4).map(row => row.join(separator)).join("\n"))
   expect found.rows.size == 3 or not found.problems.is_empty()
 }
+
+test "a cell that's split at its comma doesn't move a file to another component" {
+  expect problems("core/a.c,Bo,300,Acme, Inc.")
+    == ["1: The component is “Inc.”. Is that the end of the employer's name?"]
+  expect problems("file,author,lines,component\ncore/a.c,Bo,1,200")
+    == ["2: The component is “200”. Is that the end of the line count?"]
+}
