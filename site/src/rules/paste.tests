@@ -125,3 +125,24 @@ test "a cell that's split at its comma doesn't move a file to another component"
   expect problems("file,author,lines,component\ncore/a.c,Bo,1,200")
     == ["2: The component is “200”. Is that the end of the line count?"]
 }
+
+test "a count or a company with a comma is read whole or refused, whichever column is next" {
+  (headings, cells) = each(("employer,lines", "Acme,1,200"), ("lines,employer", "1200,Acme, Ltd"))
+  next = each("component", "email")
+  expect problems("file,author,{headings},{next}\na.c,Bo,{cells}{each("", ",")}").size == 1
+
+  quoted = read_table("file,author,lines,employer,{next}\na.c,Bo,\"1,200\",\"Acme, Ltd\"")
+  expect quoted.rows == [Row { path: "a.c", author: "Bo", lines: 1200, employer: "Acme, Ltd" }]
+}
+
+test "a cell that only looks like the end of another is accepted" {
+  text = each(
+    "a.c\tBo\t1\tAcme\tInc",
+    "a.c,Bo,1,,Inc",
+    "a.c,Bo,1,Acme,inc",
+    "file,author,lines,component\na.c,Bo,1000,200",
+    "file,author,lines,commits\na.c,Bo,1,200",
+  )
+
+  expect problems(text) == []
+}
