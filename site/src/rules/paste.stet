@@ -25,6 +25,11 @@ data BadRow { message: Text }
 // What people put in a spreadsheet's cell to say that there's nothing.
 const placeholders: List<Text> = ["", "-", "–", "—", "none", "n/a"]
 
+// These are matched with their capitals, since a component may well be called "inc".
+const company_endings: List<Text> = [
+  "Inc", "INC", "Ltd", "LTD", "LLC", "LLP", "GmbH", "Corp", "Co", "S.A",
+]
+
 pub fn read_table(text: Str) -> Table {
   var found = Table {}
   read_rows(text, edit found) catch error {
@@ -64,6 +69,7 @@ fn read_rows(text: Str, edit found: Table) {
 
     {
       row = read_row(cells, layout)
+      if separator == ',' { check_commas(cells, layout) }
       note_component(row, edit components)
       found.rows.push(row)
     } catch bad {
@@ -113,6 +119,23 @@ fn read_row(cells: [Text], layout: Layout) -> Row {
     lines: read_lines(cell_in(cells, layout, :lines)),
     employer: read_employer(cell_in(cells, layout, :employer)),
     component: unless_placeholder(cell_in(cells, layout, :component)),
+  }
+}
+
+// A row may leave off its last cells, so counting them doesn't find every comma that lacks quotes.
+fn check_commas(cells: [Text], layout: Layout) {
+  for at in 1..min(cells.size, layout.columns.size) {
+    column = layout.columns[at] else continue
+    (start, end) = (cells[at - 1].trim(), cells[at].trim())
+    whole = match layout.columns[at - 1] else continue {
+      :lines if start.size <= 3 and end.size == 3 and end.parse_digits(10) is not none =>
+        "line count"
+      :employer if not start.is_empty() and company_endings.has(end.strip_suffix(".") else end) =>
+        "employer's name"
+      else => continue
+    }
+
+    fail BadRow { message: "The {column.name} is “{end}”. Is that the end of the {whole}?" }
   }
 }
 
