@@ -146,3 +146,13 @@ test "a cell that only looks like the end of another is accepted" {
 
   expect problems(text) == []
 }
+
+test "a table with tabs is read, though its names have commas or begin with a quote" {
+  name = each("Li, Bo", "\"Bo\" Li <bo@x.example>")
+  expect read_table("a.c\t{name}\t200\nb.c\tLee, Ann\t300\tAcme") == Table {
+    rows: [
+      Row { path: "a.c", author: name, lines: 200 },
+      Row { path: "b.c", author: "Lee, Ann", lines: 300, employer: "Acme" },
+    ],
+  }
+}
