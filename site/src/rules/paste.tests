@@ -156,3 +156,19 @@ test "a table with tabs is read, though its names have commas or begin with a qu
     ],
   }
 }
+
+test "rows with tabs read back, with no header, no added quotes and no empty last cell" (
+  drawn: List<DrawnRow>,
+) {
+  cells = awkward_cells.map(cell => cell.replace("two\nlines", "\"Al\" Li, Jr"))
+  rows = drawn.map(row => Row {
+    path: cells[row.path],
+    author: cells[row.author],
+    lines: row.lines,
+    employer: row.employer.map(cell => cells[cell]),
+  })
+
+  lines =
+    rows.map(row => Text("{row.path}\t{row.author}\t{row.lines}\t{row.employer else ""}".trim()))
+  expect read_table(lines.join("\n")) == Table { rows }
+}
