@@ -31,8 +31,17 @@ const company_endings: List<Text> = [
 ]
 
 pub fn read_table(text: Str) -> Table {
+  guessed = read_with(text, csv.guess_separator(text))
+  if guessed.problems.is_empty() { return guessed }
+
+  // Commas in names can mislead the guess, if the first row has fewer cells than later ones.
+  with_tabs = read_with(text, '\t')
+  if with_tabs.problems.is_empty() { with_tabs } else { guessed }
+}
+
+fn read_with(text: Str, separator: csv.Separator) -> Table {
   var found = Table {}
-  read_rows(text, edit found) catch error {
+  read_rows(text, separator, edit found) catch error {
     found.problems.push(Problem {
       line: error.line,
       message: "This can't be read: {error.kind.message()}.",
@@ -42,9 +51,8 @@ pub fn read_table(text: Str) -> Table {
   found
 }
 
-fn read_rows(text: Str, edit found: Table) {
-  separator = csv.guess_separator(text)
-  leniency = csv.Leniency { quotes: :allow_bare, trim_around_quotes: separator != '\t' }
+fn read_rows(text: Str, separator: csv.Separator, edit found: Table) {
+  leniency = csv.Leniency { quotes: :allow_stray, trim_around_quotes: separator != '\t' }
   repaired = csv.repair(text, separator, leniency)
   var reader = csv.reader(repaired, separator)
   var layout = plain_layout, is_first = true, components = Map<Text, Text>()
