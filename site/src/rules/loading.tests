@@ -12,6 +12,7 @@ fn describe(board: Board) -> List<Text> {
 
 expect component_of("src/storage/wal/log.c") == "storage"
 expect component_of(`cli\main.c`) == "cli"
+expect component_of(each(`.\cli\main.c`, "../cli/main.c")) == "cli"
 expect component_of("src/main.c") == "top level"
 
 test "rows add up by file, author and employer, whatever the name's case" {
