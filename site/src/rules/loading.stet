@@ -6,7 +6,9 @@ import ./paste { Row }
 import ./roster { Kind, NameId, Roster }
 
 // Folders that hold a whole product, and so don't name a component.
-const general_folders: List<Text> = ["", "src", "lib", "pkg", "packages", "crates", "internal"]
+const general_folders: List<Text> = [
+  "", ".", "..", "src", "lib", "pkg", "packages", "crates", "internal",
+]
 
 // The contribution that a row stands for.
 spec fn work_of(row: Row, names: Roster) -> Contribution {
