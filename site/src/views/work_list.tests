@@ -71,3 +71,18 @@ test "unticking a rewrite reopens its file" {
   tab.click("Close")
   expect verdicts(tab) == ["Waiting"]
 }
+
+test "a typed employer isn't taken for a known one whose name contains it" {
+  set_time_limit(120s)
+  typed = each("Acme", "Labs")
+  tab = open_with("a.c,Ann,100\nb.c,Bo,5,Acme Labs")
+  open_card(tab, "Ann")
+  tab.click("Employers")
+  tab.type("Employers who must consent", typed)
+  tab.press("enter")
+  expect tab.texts(css(".need .name")) == ["Ann", typed]
+
+  tab.type("Employers who must consent", "me la")
+  for key in ["down", "enter"] { tab.press(key) }
+  expect tab.texts(css(".need .name")) == ["Ann", typed, "Acme Labs"]
+}
