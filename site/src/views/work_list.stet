@@ -56,11 +56,22 @@ fn option_for(id: Size) -> Option {
   Option { value: text, label: text }
 }
 
+// A name with a comma is typed in quotes, or the picker takes it for two.
+fn typed_option(search: Str) -> List<Option> {
+  name: Text = unicode.trim(search.replace("\"", ""))
+  if name.is_empty() { [] } else { [Option { value: name, label: name }] }
+}
+
 view EmployerPicker(place: Place) {
   var search = ""
 
   live known = state.cards.values()
     .filter(card => card.kind == :employer and card.matches(@search, state.board))
+
+  // Enter picks the first option, so that's what was typed, and not a longer name that contains it.
+  live typed = typed_option(@search)
+  live options =
+    @typed + @known.map(card => option_for(card.id)).filter(option => not @typed.has(option))
 
   <combobox.MultiSelect
     aria-label="Employers who must consent"
@@ -68,7 +79,7 @@ view EmployerPicker(place: Place) {
     allows_custom={true}
     autofocus
     chosen={state.board.at(place).employers.map(id => option_for(id))}
-    options={@known.map(card => option_for(card.id))}
+    options={@options}
     on.search={@search = value}
     on.change={commands.set_employers(place, value.map(option => option.value))}
   />

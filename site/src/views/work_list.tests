@@ -86,3 +86,12 @@ test "a typed employer isn't taken for a known one whose name contains it" {
   for key in ["down", "enter"] { tab.press(key) }
   expect tab.texts(css(".need .name")) == ["Ann", typed, "Acme Labs"]
 }
+
+test "an employer with a comma can be typed in quotes" {
+  tab = open_with("a.c,Ann,100")
+  open_card(tab, "Ann")
+  tab.click("Employers")
+  tab.type("Employers who must consent", `"Zed, Inc."`)
+  tab.press("enter")
+  expect tab.texts(css(".need .name")) == ["Ann", "Zed, Inc."]
+}
