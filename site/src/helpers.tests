@@ -1,6 +1,7 @@
 // What the page tests share.
 import json
 import test_tabs { BrowserTab, css, open_blank_tab, role }
+import ./rules/board { Board }
 import ./rules/fixtures { board_from }
 import ./rules/project { Project }
 
@@ -20,6 +21,11 @@ pub fn open_with(text: Str = small_table) -> BrowserTab {
   tab.store(:local, "project", json.encode(Project { board: board_from(text) }))
   tab.visit("/")
   tab
+}
+
+// Saves a board as another tab would. A frozen tab doesn't hear of that.
+pub fn save_elsewhere(tab: BrowserTab, board: Board, is_heard: Bool = false) {
+  tab.store(:local, "project", json.encode(Project { board }), is_heard: is_heard)
 }
 
 // The titles of the cards in a column, such as "asked".

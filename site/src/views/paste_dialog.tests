@@ -1,5 +1,6 @@
 import test_tabs { css, open_tab }
-import ../helpers { column, drag_card, open_with, record }
+import ../helpers { column, drag_card, open_with, record, save_elsewhere }
+import ../rules/fixtures { board_from }
 
 with test_tabs
 
@@ -91,4 +92,16 @@ test "a paste warns of refused work that it would take off the board" {
   tab.type("Table", row)
   tab.type("What to do with it", choice)
   expect tab.texts(css(".losses li")) == ["900 lines by Ann in a.c"]
+}
+
+test "a paste that's refused because of another tab can be tried again" {
+  set_time_limit(120s)
+  tab = open_with("a.c,Ann,100")
+  tab.click("Paste a table")
+  tab.type("Table", "b.c,Cy,5")
+  save_elsewhere(tab, board_from("a.c,Bo,900"))
+  tab.click("Use this table")
+  expect tab.value("Table") == "b.c,Cy,5"
+  tab.click("Use this table")
+  expect column(tab, "unasked") == ["Bo", "Cy"]
 }

@@ -1,5 +1,8 @@
 import test_tabs { css }
-import ../helpers { column, join_alee_to_ann, open_card, open_with, record, verdicts }
+import ../helpers {
+  column, join_alee_to_ann, open_card, open_with, record, save_elsewhere, verdicts,
+}
+import ../rules/fixtures { board_from }
 
 with test_tabs
 
@@ -94,4 +97,16 @@ test "an employer with a comma can be typed in quotes" {
   tab.type("Employers who must consent", `"Zed, Inc."`)
   tab.press("enter")
   expect tab.texts(css(".need .name")) == ["Ann", "Zed, Inc."]
+}
+
+test "an employer that's refused because of another tab can be tried again" {
+  tab = open_with("a.c,Ann,100")
+  open_card(tab, "Ann")
+  tab.type("Employer for all of this work", "Acme")
+  save_elsewhere(tab, board_from("a.c,Ann,900"))
+  tab.click("Add to all")
+  expect tab.value("Employer for all of this work") == "Acme"
+  tab.click("Add to all")
+  expect tab.texts(css(".need .name")) == ["Ann", "Acme"]
+  expect tab.value("Employer for all of this work") == ""
 }
