@@ -1,4 +1,4 @@
-// The things that staff can do to a project.
+// The things that staff can do to a project. One that returns a Bool says whether it was done.
 import extra/sortable
 import ./rules/answer { Answer }
 import ./rules/cards { Card, arranged }
@@ -39,7 +39,7 @@ pub fn move_card(move: sortable.Move<NameId>) {
 }
 
 // With no mode, the rows start a new project.
-pub fn load_rows(rows: [Row], mode: Mode?) {
+pub fn load_rows(rows: [Row], mode: Mode?) -> Bool {
   state.change("Loaded {counted(rows.size, "row")}.", project => {
     if mode is none { project = Project { board: Board.empty() } }
     project.board = with_rows(project.board, rows, mode else :add)
@@ -87,7 +87,7 @@ pub fn set_employers(place: Place, employers: [Text]) {
   )
 }
 
-pub fn add_employer(card: Card, employer: Str) {
+pub fn add_employer(card: Card, employer: Str) -> Bool {
   state.change("All work by {card.title} now needs {employer} too.", project => {
     project.board.add_employer(card.id, employer)
   })

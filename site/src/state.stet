@@ -61,15 +61,19 @@ pub fn read_date() -> time.Date? {
 }
 
 // Saves a change as one step that can be undone. A `message` is shown with what the change cleared.
-pub fn change(message: Str?, make_change: pure fn(edit Project)) {
+// Returns false if it's refused, and then the caller has to keep whatever was typed.
+pub fn change(message: Str?, make_change: pure fn(edit Project)) -> ignorable Bool {
   reports_before = copy @components
   before = copy @project
-  if not save_over(before, make_change) or before == @project { return }
+  if not save_over(before, make_change) { return false }
+  if before == @project { return true }
   @history.record(before)
   offer_undo.stop()
   if message is some(text) {
     offer_undo(([Text(text)] + consequences(reports_before, @components)).join(" "))
   }
+
+  true
 }
 
 // A frozen tab can miss another's change, after which an id or a place may mean someone else's

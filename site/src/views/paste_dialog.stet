@@ -62,8 +62,7 @@ view PasteForm() {
 
   fn submit() {
     if not @is_usable { return }
-    commands.load_rows(@found.rows, @mode)
-    (@text, @is_open) = ("", false)
+    if commands.load_rows(@found.rows, @mode) { (@text, @is_open) = ("", false) }
   }
 
   <form on.submit={submit()}>

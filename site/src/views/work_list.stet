@@ -93,8 +93,7 @@ pub view EmployerForAll(card: Card) {
 
   fn submit() {
     if @employer.is_empty() { return }
-    commands.add_employer(card, @employer)
-    @typed = ""
+    if commands.add_employer(card, @employer) { @typed = "" }
   }
 
   <form class="one-line" on.submit={submit()}>
