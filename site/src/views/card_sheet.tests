@@ -1,5 +1,6 @@
-import test_tabs { css, role }
-import ../helpers { column, join_alee_to_ann, open_card, open_with, record }
+import test_tabs { css, role, wait }
+import ../helpers { column, join_alee_to_ann, open_card, open_with, record, save_elsewhere }
+import ../rules/fixtures { board_from }
 
 with test_tabs
 
@@ -65,4 +66,25 @@ test "a note is kept when Escape interrupts it" {
   tab.reload()
   open_card(tab, "Bo")
   expect tab.value("Note") == "On leave until May"
+}
+
+test "a note is kept when a reload interrupts it" {
+  tab = open_with()
+  open_card(tab, "Bo")
+  tab.type("Note", "On leave until May")
+  tab.reload()
+  open_card(tab, "Bo")
+  expect tab.value("Note") == "On leave until May"
+}
+
+test "a note isn't given to someone else, when another tab has started a new board" {
+  tab = open_with("a.c,Ann,100")
+  open_card(tab, "Ann")
+  tab.type("Note", "Said yes by phone")
+  save_elsewhere(tab, board_from("a.c,Bo,900"), is_heard: true)
+  saved = tab.stored(:local, "project")
+  expect tab.value("Note") == ""
+  wait(2s)
+  expect tab.stored(:local, "project") == saved
+  expect tab.has_text(css(".toast"), "Said yes by phone")
 }
