@@ -1,6 +1,7 @@
-import test_tabs { css, role, wait }
+import test_tabs { css, open_blank_tab, role, wait }
 import ../helpers { column, join_alee_to_ann, open_card, open_with, record, save_elsewhere }
 import ../rules/fixtures { board_from }
+import ../rules/project { read_project }
 
 with test_tabs
 
@@ -87,4 +88,53 @@ test "a note isn't given to someone else, when another tab has started a new boa
   wait(2s)
   expect tab.stored(:local, "project") == saved
   expect tab.has_text(css(".toast"), "Said yes by phone")
+}
+
+type Ending = pause | escape | reload | hide | close
+type OtherTab = idle | heard | missed
+
+test "however typing ends, and whatever another tab has saved, a note reaches just its person" {
+  set_time_limit(300s)
+  (ending, other_tab) = (Ending.all[each(0..5)], OtherTab.all[each(0..3)])
+  tab = open_with("a.c,Ann,100\na.c,Bo,5")
+  open_card(tab, "Ann")
+  tab.type("Note", "Away")
+  if other_tab != :idle {
+    save_elsewhere(tab, board_from("a.c,Bo,9\na.c,Ann,7"), is_heard: other_tab == :heard)
+  }
+
+  match ending {
+    :pause => wait(2s)
+    :escape => tab.press("escape")
+    :reload => tab.reload()
+    :hide => tab.hide()
+    :close => tab.close()
+  }
+
+  saved =
+    read_project(open_blank_tab().stored(:local, "project") else "") else panic("it was saved")
+  expect saved.board.roster.names.map(name => "{name.text}: {name.note}").sorted()
+    == ["Ann: Away", "Bo: "]
+  expect saved.board.lines_by_author().sum() == if other_tab == :idle { 105 } else { 16 }
+}
+
+test "notes that two tabs write about one person are both kept" {
+  tab = open_with("a.c,Ann,100")
+  open_card(tab, "Ann")
+  var newer = board_from("a.c,Ann,100")
+  newer.set_note(0, "Wrote on Monday")
+  save_elsewhere(tab, newer)
+  tab.type("Note", "Away")
+  wait(2s)
+  expect tab.value("Note") == "Wrote on Monday\nAway"
+}
+
+test "a note doesn't undo the changes that a full storage couldn't take" {
+  tab = open_with("a.c,Ann,100")
+  tab.set_storage_full(true)
+  record(tab, "Ann", "Refused")
+  open_card(tab, "Ann")
+  tab.type("Note", "Away")
+  wait(2s)
+  expect tab.value("Note") == "Away" and column(tab, "refused") == ["Ann"]
 }
