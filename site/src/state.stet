@@ -94,6 +94,9 @@ fn save_over(shown: Project, make_change: pure fn(edit Project)) -> Bool {
   is_current
 }
 
+// For a change that doesn't depend on what was shown, and so needn't be refused.
+pub fn catch_up() { @slot.read_again() }
+
 fn restore(restored: Project) {
   shown = copy @project
   _ = save_over(shown, project => project = restored)

@@ -30,7 +30,7 @@ pub view CardSheet(card: Card) {
     <strong>"Note"</strong>
     <textarea
       placeholder="Who wrote to them, and where their reply is kept"
-      value={details.unsaved_note?.1 else state.board.name(card.id).note}
+      value={details.unsaved_note?.text else state.board.name(card.id).note}
       on.input={details.type_note(card.id, value)}
       on.blur={details.save_note()}
     ></textarea>

@@ -84,7 +84,7 @@ test "a note isn't given to someone else, when another tab has started a new boa
   tab.type("Note", "Said yes by phone")
   save_elsewhere(tab, board_from("a.c,Bo,900"), is_heard: true)
   saved = tab.stored(:local, "project")
-  expect tab.value("Note") == ""
+  expect not tab.is_visible("Note")
   wait(2s)
   expect tab.stored(:local, "project") == saved
   expect tab.has_text(css(".toast"), "Said yes by phone")
@@ -120,6 +120,7 @@ test "however typing ends, and whatever another tab has saved, a note reaches ju
 
 test "notes that two tabs write about one person are both kept" {
   tab = open_with("a.c,Ann,100")
+  record(tab, "Ann", "Asked")
   open_card(tab, "Ann")
   var newer = board_from("a.c,Ann,100")
   newer.set_note(0, "Wrote on Monday")
@@ -127,6 +128,9 @@ test "notes that two tabs write about one person are both kept" {
   tab.type("Note", "Away")
   wait(2s)
   expect tab.value("Note") == "Wrote on Monday\nAway"
+  tab.click("Close")
+  tab.click("Undo the last change")
+  expect tab.is_disabled("Undo the last change")
 }
 
 test "a note doesn't undo the changes that a full storage couldn't take" {

@@ -72,7 +72,7 @@ view CardFace(card: Card) {
   >
     <Portrait card={card}/>
     <div class="who">
-      <button class="plain title" on.click={details.open(:card(card.id))}>{card.title}</button>
+      <button class="plain title" on.click={details.open_card(card.id)}>{card.title}</button>
       <small class="share">
         "{counted(card.lines, "line")} · {counted(card.file_count(), "file")}"
       </small>

@@ -54,7 +54,7 @@ pub view AnswerLabel(answer: Answer, since: time.Date? = none) {
 }
 
 pub view CardLink(card: Card) {
-  <button class="plain name" on.click={details.open(:card(card.id))}>{card.title}</button>
+  <button class="plain name" on.click={details.open_card(card.id)}>{card.title}</button>
 }
 
 pub view FileLink(path: Str) {
