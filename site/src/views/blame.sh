@@ -1,5 +1,7 @@
-git -c core.quotePath=false ls-files | while read -r file; do
-  git blame --line-porcelain -- "$file" | awk -v file="$file" '
+git ls-files -z | while IFS= read -r -d '' file; do
+  git blame --line-porcelain -- "$file" | FILE="$file" awk '
+    BEGIN { file = ENVIRON["FILE"] }
+    BEGIN { if (gsub(/"/, "\"\"", file) || file ~ /\t/) file = "\"" file "\"" }
     /^author / { name = substr($0, 8) }
     /^author-mail / { lines[name " " $2]++ }
     END { for (who in lines) print file "\t" who "\t" lines[who] }'

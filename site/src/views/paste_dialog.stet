@@ -82,7 +82,7 @@ view PasteForm() {
       />
     </div>
     <details>
-      <summary>"Make the table from a git repository"</summary>
+      <summary>"Make the table from a git repository, in bash"</summary>
       <code_view.Code text={blame_script} language="sh" line_numbers={false}/>
     </details>
     if not state.project.is_example {
