@@ -1,5 +1,5 @@
 import test_tabs { css, wait }
-import ../helpers { column, drag_card, open_with }
+import ../helpers { column, drag_card, open_with, record }
 
 with test_tabs
 
@@ -50,4 +50,19 @@ test "the keys move a card" {
   tab.press("right")
   tab.press("space")
   expect column(tab, "asked") == ["Di"] and tab.is_visible("Asked today")
+}
+
+test "a card that's dropped last in a long column stays in sight" {
+  set_time_limit(120s)
+  (title, key) = each(("Person 28", "down"), ("Ann", "left"))
+  tab = open_with(List.filled_by(35, n => "a.c,Person {n},1").join("\n") + "\na.c,Ann,9")
+  record(tab, "Ann", "Asked")
+  tab.press_in("Move {title}", "space")
+  tab.press(key)
+  if title == "Ann" {
+    for _ in 0..30 { tab.press("down") }
+  }
+
+  tab.press("space")
+  expect column(tab, "unasked").last() == title
 }
