@@ -6,6 +6,7 @@ import ../navigation
 import ../rules/answer { Answer }
 import ../rules/cards { Card, arranged }
 import ../rules/identity { display_name }
+import ../rules/roster { NameId }
 import ../state
 import ../wording { counted, how_long_ago }
 import ./parts { Portrait }
@@ -30,8 +31,14 @@ pub view Columns() {
 
   live lists = Answer.all.map(answer => @found.filter(card => card.answer == answer))
   live shown = @lists.map(list => list.first_items(@limit).list())
-  live board =
-    sortable.board(@shown, card => card.id, card => card.title, on.move: commands.move_card(value))
+  live board = sortable.board(@shown, card => card.id, card => card.title, on.move: put_down(value))
+
+  // The last place that's shown comes before the cards that are hidden.
+  fn put_down(move: sortable.Move<NameId>) {
+    before = if move.before is none { @lists[move.to.list].get(@limit)?.id } else { move.before }
+    commands.move_card(sortable.Move { ..move, before })
+    @limit = max(@limit, move.to.index + 1)
+  }
 
   <div class="row toolbar">
     <input type="search" aria-label="Find a card" placeholder="Find a card" value={edit @search}/>
