@@ -16,9 +16,8 @@ fn gains(from: [ComponentReport], to: [ComponentReport]) -> Text? {
   )
   files =
     to.sum(it => it.files.count(file => file.status == :cleared and open_paths.has(file.path)))
-  if files == 0 { return none }
-
   open_names = Set.of(from.filter(it => it.status != :cleared).map(it => it.name))
   components = to.filter(it => it.status == :cleared and open_names.has(it.name))
+  if files == 0 and components.is_empty() { return none }
   files_and_components(files, components.map(it => it.name))
 }

@@ -6,11 +6,13 @@ pub fn counted(count: Int, noun: Str) -> Text {
 }
 
 pub fn files_and_components(files: Int, components: [Text]) -> Text {
-  match components {
-    [] => counted(files, "file")
-    [only] => "{counted(files, "file")} and the {only} component"
-    else => "{counted(files, "file")} and {components.size} components"
+  named: Text = match components {
+    [] => return counted(files, "file")
+    [only] => "the {only} component"
+    else => "{components.size} components"
   }
+
+  if files == 0 { named } else { "{counted(files, "file")} and {named}" }
 }
 
 pub fn how_long_ago(day: time.Date, today: time.Date) -> Text {
