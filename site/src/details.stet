@@ -18,7 +18,9 @@ pub fn open(take next: Subject) {
   @subject = next
 }
 
-pub fn open_card(id: NameId) { open(:card(state.board.name(id).text, state.board.name(id).kind)) }
+pub fn open_card(id: NameId) {
+  open(:card(state.board.name(id).text, state.board.name(id).kind))
+}
 
 // A field that goes while it has the focus sends no event, so its note is saved here.
 pub fn close() {
@@ -52,5 +54,8 @@ pub fn save_note() {
 
   // Another tab may have written a note meanwhile.
   saved = copy state.board.name(id).note
-  commands.set_note(id, if saved == about.note or saved.is_empty() { text } else { "{saved}\n{text}" })
+  commands.set_note(
+    id,
+    if saved == about.note or saved.is_empty() { text } else { "{saved}\n{text}" },
+  )
 }

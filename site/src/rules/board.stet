@@ -119,6 +119,9 @@ pub fn Board.lines_by_author(self) -> List<Int> {
     lines == lines_written(@contributions(), @roster.names, card)
   }
 
+  // However names are joined, the cards' lines add up to the files'.
+  claim result.sum() == @files.sum(file => file.contributions.sum(work => Int(work.lines)))
+
   var totals = List.filled(@roster.names.size, 0)
   for work in @contributions() { totals[@name(work.author).card] += work.lines }
   totals

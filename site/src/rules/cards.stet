@@ -28,10 +28,11 @@ pub fn Card.matches(self, search: Str, board: Board) -> Bool {
   @names.any(id => text_search.contains(board.name(id).text, search.trim()))
 }
 
-// A card is under Agreed or Refused, and is flagged, just when its names' answers say so.
+// A card is under Agreed, Refused or Unreachable, and is flagged, just when its names say so.
 spec fn Card.agrees_with(self, names: Roster) -> Bool {
   (@answer == :agreed) == names.has_agreed(@id)
     and (@answer == :refused) == names.has_refused(@id)
+    and (@answer == :unreachable) == names.is_unreachable(@id)
     and @has_conflict == names.has_conflict(@id)
 }
 

@@ -42,9 +42,7 @@ view Conflict(card: Card) {
         <p><AnswerLabel answer={name.answer}/>" as {name.text}"</p>
       }
     </div>
-    <button aria-label="Settle {card.title}" on.click={details.open_card(card.id)}>
-      "Settle"
-    </button>
+    <button aria-label="Settle {card.title}" on.click={details.open_card(card.id)}>"Settle"</button>
   </li>
 }
 

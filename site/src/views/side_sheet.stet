@@ -14,7 +14,8 @@ pub view SideSheet() {
   subject = details.subject else return
 
   match subject {
-    :card(name, kind) => if state.board.roster.find(name, kind) is some(id) and state.cards.get(id) is some(card) {
+    :card(name, kind) => if state.board.roster.find(name, kind) is some(id)
+        and state.cards.get(id) is some(card) {
       <AboutCard card={card} key={id}/>
     } else {
       <Gone/>
