@@ -88,21 +88,14 @@ pub fn with_rows(board: Board, rows: [Row], mode: Mode) -> Board {
     merge_has_row(file.contributions, work_in(file.path, board.files), rows, row, names, mode)
   }
 
-  prove every id: NameId {
-    if names.has_agreed(id) { board.roster.has_agreed(id) }
-  }
-
   prove every file in files {
     if mode == :add and has_open_work(work_in(file.path, board.files), board.roster) {
       has_open_work(file.contributions, names)
     }
   } by {
     earlier = work_in(file.path, board.files)
-    prove has_open_work(earlier, names)
     if pasted.has(file.path) {
       adding_clears_nothing(file.contributions, earlier, pasted_to(file.path, rows, names), names)
-    } else {
-      prove file.contributions == earlier
     }
   }
 

@@ -189,10 +189,6 @@ pub proof fn adding_clears_nothing(
 ) {
   require is_merge(now, earlier, pasted, names, :add) and has_open_work(earlier, names)
   claim has_open_work(now, names)
-
-  prove every was in earlier {
-    if pasted.all(row => row.author != was.author) { others_in(now, pasted).has(was) }
-  }
 }
 
 // `pasted` has a contribution for each of the file's rows.
@@ -230,7 +226,6 @@ pub fn merged_work(
     lines_by(row.author, kept + carried) == lines_by(row.author, pasted)
   } by {
     more_employers(carried, fresh, row.author, 0)
-    prove lines_by(row.author, kept) == 0
   }
 
   prove every row in pasted {
@@ -239,13 +234,14 @@ pub fn merged_work(
     }
   } by {
     more_employers(carried, fresh, row.author, id)
-    prove lines_for(row.author, id, kept) >= 0
   }
 
   // Everyone else's work is all in the first.
   prove others_in(carried, pasted) == []
   prove others_in(kept, pasted) == kept
   prove if mode == :add { kept == others_in(earlier, pasted) }
+
+  // An employer who loses their share is given to every row, and one who keeps it still does.
   prove every was in earlier {
     every id in was.employers {
       if has_kept_share(was.author, id, fresh, earlier) {
@@ -254,14 +250,6 @@ pub fn merged_work(
     }
   } by {
     more_employers(carried, fresh, was.author, id)
-  }
-
-  prove every at, work in fresh {
-    every was in earlier {
-      if is_alike(was, work) and not was.is_rewritten {
-        not carried[at].is_rewritten and needs_all_of(carried[at], was)
-      }
-    }
   }
 
   prove keeps_employers(carried, earlier)
@@ -309,11 +297,7 @@ proof fn others_keep_employers(
     }
   } by {
     if any work in kept { work.author == was.author } {
-      prove count_for(was.author, id, kept) == count_for(was.author, id, earlier)
       prove lines_for(was.author, id, kept) == lines_for(was.author, id, earlier)
-      prove lines_for(was.author, id, carried) >= 0
-    } else {
-      prove lines_by(was.author, kept) == 0 and lines_for(was.author, id, kept) == 0
     }
   }
 }
@@ -351,10 +335,6 @@ proof fn consents_stay_needed(
   require has_each_row(now, pasted) and keeps_employers(now, earlier)
   require has_no_doubtful_mark(now, earlier)
   claim keeps_consents_needed(now, earlier, pasted)
-
-  prove every was in earlier {
-    every id in was.employers { count_for(was.author, id, earlier) > 0 }
-  }
 }
 
 fn is_alike(first: Contribution, second: Contribution) -> Bool {
@@ -437,11 +417,7 @@ fn carried_over(
 
   before = earlier.filter(was => was.author == pasted.author)
   var work = pasted
-  for at, id in left_out {
-    invariant every other: NameId {
-      work.employers.has(other) == (pasted.employers.has(other) or left_out[..at].has(other))
-    }
-
+  for id in left_out {
     if not work.employers.has(id) { work.employers.push(id) }
   }
 
@@ -471,13 +447,10 @@ fn without_doubtful_marks(now: [Contribution], earlier: [Contribution]) -> List<
     result[at] == work or result[at] == Contribution { ..work, is_rewritten: false }
   }
 
-  checked = now.map(work => Contribution {
+  now.map(work => Contribution {
     ..work,
     is_rewritten: work.is_rewritten and has_all_open_work(work.author, now, earlier),
   })
-
-  prove every at, work in now { work.is_rewritten or checked[at] == work }
-  checked
 }
 
 fn has_all_open_work(author: NameId, now: [Contribution], earlier: [Contribution]) -> Bool {
