@@ -25,7 +25,12 @@ The brief leaves these open. This is what the page does today.
 - **What's cheaper to rewrite?** A file or a component with at most 50 lines still to clear, which staff can change under Files. Above that, it's blocked if a needed person or employer has refused or is unreachable, and otherwise it's waiting.
 - **What's a conflict?** Any difference between joined names' answers, even Agreed and Unasked. Until staff choose one, the card sits under the first of Refused, Asked, Unasked and Unreachable that one of its names has. So a join can reopen a file, and move lines out of Agreed.
 - **Does a yes cover work that's pasted later?** Yes, if it's under the same name. An employer's yes covers all the work that names them.
-- **Which earlier work does a pasted row stand for?** The table doesn't say, so an author's rows replace all their work in that file, even when rows are added. If an employer is named for fewer of those contributions than before, they're needed for all of them. If they're named for as many, the table decides which. A row that could be open work arrives without a Rewritten mark, so a box may have to be ticked again.
+- **Which earlier work does a pasted row stand for?** The table doesn't say, so an author's rows replace all their work in that file, even when rows are added. The preview lists any lines that would go while they still need consent. The alternatives are to refuse such a paste, or to keep the old work and risk counting it twice.
+- **Does an employer belong to a person, or to a piece of work?** To the work. So one that staff added, even with "Add to all", doesn't reach that person's new or renamed files, and **those can be cleared without the employer** unless the table names them. The alternative is to keep the employer on the card, for all later work.
+- **Who decides which lines are an employer's?** The table does, if it gives them as many of an author's contributions to the file as before, and no lines can have passed from those to the author's others. That can move an employer that staff added to another row that's at least as large. Otherwise they're needed for all the author's rows there, until staff remove them by hand. The alternative is to remember which employers staff added.
+- **Should a table with an unknown column be refused?** It's accepted with a warning, so employers under a heading such as "affiliation" aren't needed if staff go ahead.
+- **Are `core/a.c` and `core\a.c` one file?** No. Apart from a leading `./`, paths and components are compared as they're spelled, so one spelling can be cleared while the other is open.
+- **Should separating an alias bring back its earlier answer?** It doesn't. A refusal that was overwritten to settle a conflict is gone, and if it was overwritten by a yes, the name is unasked again.
 - **Which lines are to be rewritten?** The table has counts and no line numbers, so the list gives a file, an author and a count.
 
 ## The rules, and what's proved
@@ -42,7 +47,7 @@ These are proved of the functions in site/src/rules, for every board. A proof co
 
 - **Silence never counts as agreement.** Someone has agreed, and their card says so, only if every name on it is recorded as Agreed. No edit of a board but recording makes a yes. A paste changes nobody's answer, and each new name begins unasked.
 - **Recording an answer** gives it to every name on the card, and changes no other name and no file. A note changes nothing else.
-- **Joining aliases leaves line totals unchanged.** No contribution changes, the joined card has written the lines of both, and no other card's written lines change. A join clears nothing, hides no refusal, and never mixes a person with an employer.
+- **Joining aliases leaves line totals unchanged.** No contribution changes, the joined card has written the lines of both, and no other card's written lines change. The lines written under all the cards add up to the files'. A join clears nothing, hides no refusal, and never mixes a person with an employer.
 - **A card is flagged for a conflict exactly when** two of its names have different answers.
 - **Separating an alias takes back a yes** that was recorded for several names at once, since nobody can tell whose it was. Every other answer stays.
 
@@ -50,8 +55,9 @@ These are proved of the functions in site/src/rules, for every board. A proof co
 
 - **Every row's author, employer and lines reach its file.** The author then has just the lines of their rows there.
 - **Adding rows keeps everyone else's work** as it was, and replacing keeps none of it.
-- **A paste doesn't drop an employer from an author who stays in the file.** They're needed for all that author's contributions to it, or for at least as many as before.
-- **A paste makes no Rewritten mark.** Work is only marked if the same file, author, lines and employers were marked before. If open work is pasted again with the same employers, open work that needs them all remains.
+- **Adding rows never clears a file** that wasn't cleared. Replacing the table can, and either can clear a component by moving an open file to another.
+- **A paste doesn't drop an employer from an author who stays in the file.** They're needed for all that name's contributions to it, or else for as many as before, without their lines shrinking while the name's others grow. If the author stays only under a joined alias, some of that card's work there still needs them.
+- **A paste makes no Rewritten mark.** Work is only marked if the same file, author, lines and employers were marked before. If open work is pasted again with the same employers, open work that needs them all remains. And whatever a name's new rows are, each consent that its open work in that file needed is still needed by open work.
 - **Ticking Rewritten, or setting employers, changes just that contribution.** "Add to all" reaches the work of every name on the card, and nobody else's, and removes no employer. No edit changes who wrote how much.
 
 The compiler also checks that, apart from building the example, only the commands that record or drag call `Board.record`, and only the one that ticks calls `Board.set_rewritten`.
@@ -60,9 +66,10 @@ The compiler also checks that, apart from building the example, only the command
 
 **Only tested:**
 
-- Reading a pasted table into rows, refusing one with a bad row, and finding a file's component.
+- Reading a pasted table into rows, refusing one with a bad row, finding a file's component, and the script that makes a table from git.
+- The preview's list of lines that a paste would drop.
 - That pasting unchanged work does keep its mark, and that rows which are alike become one contribution.
-- Which cards are shown, the lines and files on each, and Asked against Unasked on a card with a conflict.
+- Which cards are shown, the lines and files on each, and whether a card is under Asked or Unasked.
 - Whom a file still needs, the rewrites that are by choice, and suggested aliases.
 - The ranking, which is compared, on generated boards, with what really clears when each card agrees.
 - Saving, undo and several tabs.
@@ -70,11 +77,14 @@ The compiler also checks that, apart from building the example, only the command
 
 ## Other rules that you may notice
 
-- A table with a bad row is refused whole, since leaving out a row could clear its file.
+- A table with a bad row is refused whole, since leaving out a row could clear its file. That includes a quote that runs on into the next row, and most cases of `1,200` or `Acme, Inc.` split at the comma. A split can't be noticed in a person's name, or just before a column that isn't used.
+- In a contribution's Employers field, a name with a comma has to be typed in quotes.
 - Names that differ only in case are one name. Rows with the same file, author and employer are added up.
 - A file's component is its first folder, apart from general ones such as `src`, unless a table names one.
-- Pasted rows take the place of those with the same file and author, so pasting twice counts nothing twice. An employer whom they leave out is still needed, until staff remove them by hand. A Rewritten mark is kept only if the lines and employers are unchanged, and the row can't be taken for open work.
-- A tab that has missed another tab's change refuses the next change or undo, says so, and shows the newer board.
+- Pasting twice counts nothing twice. A Rewritten mark is kept only if the lines and employers are unchanged, the row can't be taken for open work, and none of its author's open work in that file is left out. So a box may have to be ticked again.
+- A tab that has missed another tab's change refuses the next change or undo, says so, and shows the newer board. A pasted table stays in its dialog. A note is saved anyway, after any that the other tab wrote, and is shown in a message if its person has gone.
+- A note is saved at a pause in typing, and when the sheet or the page closes. A browser that's killed can lose its last minute of changes.
+- If the saved board can't be read, the page says so and shows the example. The next change moves the old text to the browser's storage key `project.unread`, which the page doesn't offer to download.
 - The ranking has those who are unasked or asked. It goes by the components that their yes alone would clear, then the files, and then the lines waiting for it. Work that someone else has refused doesn't count.
 - Only a move to another column records an answer, so reordering a column can't settle a conflict.
 
