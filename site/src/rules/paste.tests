@@ -172,3 +172,10 @@ test "rows with tabs read back, with no header, no added quotes and no empty las
     rows.map(row => Text("{row.path}\t{row.author}\t{row.lines}\t{row.employer else ""}".trim()))
   expect read_table(lines.join("\n")) == Table { rows }
 }
+
+test "a header settles the separator, whatever the rows have in them" {
+  separator = each(";", "\t", ",")
+  cell = if separator == "," { "x;y" } else { "Li, Bo" }
+  text = "lines|employer|file|author\n" + "0|{cell}|\"two\nlines\"|{cell}\n".repeat(each(1..6))
+  expect problems(text.replace("|", separator)) == []
+}
