@@ -31,12 +31,20 @@ const company_endings: List<Text> = [
 ]
 
 pub fn read_table(text: Str) -> Table {
-  guessed = read_with(text, csv.guess_separator(text))
+  guessed = read_with(text, header_separator(text) else csv.guess_separator(text))
   if guessed.problems.is_empty() { return guessed }
 
   // Commas in names can mislead the guess, if the first row has fewer cells than later ones.
   with_tabs = read_with(text, '\t')
   if with_tabs.problems.is_empty() { with_tabs } else { guessed }
+}
+
+// Returns none if the first row isn't a header.
+fn header_separator(text: Str) -> csv.Separator? {
+  (first_line, _) = text.trim().cut('\n')
+  separator = csv.guess_separator(first_line)
+  cells = first_line.split(separator).list().map(cell => cell.replace("\"", ""))
+  if Layout.from_header(cells) is none { none } else { separator }
 }
 
 fn read_with(text: Str, separator: csv.Separator) -> Table {
