@@ -18,20 +18,16 @@ A first visit opens a made-up project to play with.
 
 The last 50 changes can be undone, until a reload or a change in another tab. The board is kept only in this browser, so save backups under **Project**.
 
-## Open questions
+## Rules that the owner has settled
 
-The brief leaves these open. This is what the page does today.
-
-- **What's cheaper to rewrite?** A file or a component with at most 50 lines still to clear, which staff can change under Files. Above that, it's blocked if a needed person or employer has refused or is unreachable, and otherwise it's waiting.
-- **What's a conflict?** Any difference between joined names' answers, even Agreed and Unasked. Until staff choose one, the card sits under the first of Refused, Asked, Unasked and Unreachable that one of its names has. So a join can reopen a file, and move lines out of Agreed.
-- **Does a yes cover work that's pasted later?** Yes, if it's under the same name. An employer's yes covers all the work that names them.
-- **Which earlier work does a pasted row stand for?** The table doesn't say, so an author's rows replace all their work in that file, even when rows are added. The preview lists any lines that would go while they still need consent. The alternatives are to refuse such a paste, or to keep the old work and risk counting it twice.
-- **Does an employer belong to a person, or to a piece of work?** To the work. So one that staff added, even with "Add to all", doesn't reach that person's new or renamed files, and **those can be cleared without the employer** unless the table names them. The alternative is to keep the employer on the card, for all later work.
-- **Who decides which lines are an employer's?** The table does, if it gives them as many of an author's contributions to the file as before, and no lines can have passed from those to the author's others. That can move an employer that staff added to another row that's at least as large. Otherwise they're needed for all the author's rows there, until staff remove them by hand. The alternative is to remember which employers staff added.
-- **Should a table with an unknown column be refused?** It's accepted with a warning, so employers under a heading such as "affiliation" aren't needed if staff go ahead.
-- **Are `core/a.c` and `core\a.c` one file?** No. Apart from a leading `./`, paths and components are compared as they're spelled, so one spelling can be cleared while the other is open.
-- **Should separating an alias bring back its earlier answer?** It doesn't. A refusal that was overwritten to settle a conflict is gone, and if it was overwritten by a yes, the name is unasked again.
-- **Which lines are to be rewritten?** The table has counts and no line numbers, so the list gives a file, an author and a count.
+- **A file or a component is cheaper to rewrite** if it has at most 50 lines still to clear, which staff can change under Files. Above that, it's blocked if a needed person or employer has refused or is unreachable, and otherwise it's waiting.
+- **Any difference between joined names' answers is a conflict,** even Agreed and Unasked. Until staff choose one, the card sits under the first of Refused, Asked, Unasked and Unreachable that one of its names has. So a join can reopen a file, and move lines out of Agreed.
+- **A yes covers work that's pasted later** under the same name. An employer's yes covers all the work that names them.
+- **An author's rows replace all their work in that file,** even when rows are added. The preview warns of any lines that would go while they still need consent.
+- **The table decides which lines are an employer's,** if it gives them as many of an author's contributions to the file as before, and no lines can have passed from those to the author's others. That can move an employer that staff added to another row that's at least as large. Otherwise they're needed for all the author's rows there, until staff remove them by hand.
+- **A table with an unknown column is accepted with a warning,** so employers under a heading such as "affiliation" aren't needed if staff go ahead.
+- **Paths and components are compared as they're spelled,** apart from a leading `./`. So `core/a.c` and `core\a.c` are two files, and one can be cleared while the other is open.
+- **The list of rewrites gives a file, an author and a count,** since the table has no line numbers.
 
 ## The rules, and what's proved
 
