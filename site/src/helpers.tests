@@ -62,3 +62,32 @@ pub fn join_alee_to_ann(tab: BrowserTab) {
   tab.type("Join an alias", "alee")
   tab.click(role(:option))
 }
+
+pub fn paste(tab: BrowserTab, text: Str, choice: Str = "Add these rows, or update them") {
+  tab.click("Paste a table")
+  tab.type("Table", text)
+  tab.type("What to do with it", choice)
+  tab.click("Use this table")
+}
+
+// The card's sheet has to be open.
+pub fn add_to_all(tab: BrowserTab, employer: Str) {
+  tab.type("Employer for all of this work", employer)
+  tab.click("Add to all")
+}
+
+// Each file's path, its status and whom it still needs. This goes back to the board afterward.
+pub fn file_statuses(tab: BrowserTab) -> List<Text> {
+  open_section(tab, "Files")
+  (paths, statuses, needs) = (cells(tab, 1), cells(tab, 3), cells(tab, 6))
+  open_section(tab, "Board")
+  List.filled_by(paths.size, at => "{paths[at]} {statuses[at]} ({needs[at]})")
+}
+
+// The figure that Rewrites calls "Forced by refusals". This goes back to the board afterward.
+pub fn forced_lines(tab: BrowserTab) -> Text {
+  open_section(tab, "Rewrites")
+  figures = tab.texts(css(".stats dd"))
+  open_section(tab, "Board")
+  figures[0]
+}

@@ -1,10 +1,13 @@
-import test_tabs { css }
+import test_tabs { BrowserTab, css }
 import ../helpers {
-  column, join_alee_to_ann, open_card, open_with, record, save_elsewhere, verdicts,
+  add_to_all, column, file_statuses, forced_lines, join_alee_to_ann, open_card, open_with, paste,
+  record, save_elsewhere, verdicts,
 }
 import ../rules/fixtures { board_from }
 
 with test_tabs
+
+const replace_table = "Replace the table, but keep the answers"
 
 test "a file's tile opens its contributions, and a rewrite clears it" {
   tab = open_with()
@@ -109,4 +112,33 @@ test "an employer that's refused because of another tab can be tried again" {
   tab.click("Add to all")
   expect tab.texts(css(".need .name")) == ["Ann", "Acme"]
   expect tab.value("Employer for all of this work") == ""
+}
+
+// Ann has agreed, but Acme was added to all of her work, and has refused.
+fn open_with_acme() -> BrowserTab {
+  tab = open_with("core/a.c,Ann,100")
+  open_card(tab, "Ann")
+  add_to_all(tab, "Acme")
+  tab.click("Close")
+  record(tab, "Ann", "Agreed")
+  record(tab, "Acme", "Refused")
+  tab
+}
+
+test "an employer that was added to all is needed for a new file, and for a renamed one" {
+  set_time_limit(120s)
+  tab = open_with_acme()
+  tab.reload()
+  paste(tab, "net/b.c,Ann,400")
+  expect file_statuses(tab) == ["core/a.c Blocked (Acme)", "net/b.c Blocked (Acme)"]
+  expect forced_lines(tab) == "500 lines"
+  paste(tab, "core/c.c,Ann,100,Zed", choice: replace_table)
+  expect file_statuses(tab) == ["core/c.c Blocked (Zed, Acme)"]
+}
+
+test "a table can't move an employer that was added to all onto just one row" {
+  set_time_limit(120s)
+  tab = open_with_acme()
+  paste(tab, "core/a.c,Ann,100\ncore/a.c,Ann,150,Acme", choice: replace_table)
+  expect forced_lines(tab) == "250 lines" and tab.is_visible("Refused 250")
 }
