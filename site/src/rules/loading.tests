@@ -202,3 +202,49 @@ test "an alias whose work stays doesn't pass its employer on" {
   expect describe(with_rows(board, rows_from(text), mode))
     == ["a.c ann@old 1000 @Acme", "a.c Ann 9"]
 }
+
+type Event =
+  | paste(List<SmallRow>, Mode)
+  | add_to_all(u8, Few)
+  | set_by_hand(u8, Few?)
+  | join(u8, u8)
+  | separate(u8)
+
+test "whatever happens later, a name's work needs each employer that was added to all of it" (
+  events: List<Event>,
+) {
+  var board = board_from("part0/0.c,Person 0,9\npart1/1.c,Person 1,9")
+
+  // What staff have said, which is kept here so as not to rely on the board's own record.
+  var added = Set<(NameId, Text)>(), edited = Set<(Text, NameId)>()
+  for event in events {
+    (names, places) = (copy board.roster.names, board.places())
+    match event {
+      :paste(rows, mode) => board = with_rows(board, rows_from(table_of(rows)), mode)
+      :add_to_all(id, firm) => {
+        chosen = names[id % names.size]
+        if chosen.kind == :employer { continue }
+        board.add_employer(chosen.card, "Firm {firm}")
+        for each_id, name in names {
+          if name.card == chosen.card { added.add((each_id, "Firm {firm}")) }
+        }
+      }
+      :set_by_hand(at, firm) => {
+        if places.is_empty() { continue }
+        place = places[at % places.size]
+        board.set_employers(place, if firm is some(number) { ["Firm {number}"] } else { [] })
+        edited.add((board.files[place.file].path, board.at(place).author))
+      }
+      :join(kept, other) => _ = board.join(kept % names.size, other % names.size)
+      :separate(id) => _ = board.separate(id % names.size)
+    }
+
+    for file in board.files {
+      for work in file.contributions {
+        if edited.has((file.path, work.author)) { continue }
+        needed = work.employers.map(id => board.name(id).text)
+        for (author, employer) in added { expect author != work.author or needed.has(employer) }
+      }
+    }
+  }
+}
