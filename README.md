@@ -24,7 +24,9 @@ The last 50 changes can be undone, until a reload or a change in another tab. Th
 - **Any difference between joined names' answers is a conflict,** even Agreed and Unasked. Until staff choose one, the card sits under the first of Refused, Asked, Unasked and Unreachable that one of its names has. So a join can reopen a file, and move lines out of Agreed.
 - **A yes covers work that's pasted later** under the same name. An employer's yes covers all the work that names them.
 - **An author's rows replace all their work in that file,** even when rows are added. The preview warns of any lines that would go while they still need consent.
-- **The table decides which lines are an employer's,** if it gives them as many of an author's contributions to the file as before, and no lines can have passed from those to the author's others. That can move an employer that staff added to another row that's at least as large. Otherwise they're needed for all the author's rows there, until staff remove them by hand.
+- **"Add to all" also makes a standing employer** of each name that's then on the card, and a name may have several. Every row that's pasted later under that name needs them. An employer from a table, or set on one contribution, doesn't become one.
+- **A standing employer stays off a file** where the name has work and staff have taken the employer off all of it. A row that names them, or a joined alias's work there, can still bring them back, as it can any employer.
+- **For other employers, the table decides which lines are theirs,** if it gives them as many of an author's contributions to the file as before, and no lines can have passed from those to the author's others. That can move an employer that staff added to another row that's at least as large. Otherwise they're needed for all the author's rows there, until staff remove them by hand.
 - **A table with an unknown column is accepted with a warning,** so employers under a heading such as "affiliation" aren't needed if staff go ahead.
 - **Paths and components are compared as they're spelled,** apart from a leading `./`. So `core/a.c` and `core\a.c` are two files, and one can be cleared while the other is open.
 - **The list of rewrites gives a file, an author and a count,** since the table has no line numbers.

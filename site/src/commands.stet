@@ -88,9 +88,10 @@ pub fn set_employers(place: Place, employers: [Text]) {
 }
 
 pub fn add_employer(card: Card, employer: Str) -> Bool {
-  state.change("All work by {card.title} now needs {employer} too.", project => {
-    project.board.add_employer(card.id, employer)
-  })
+  state.change(
+    "All work by {card.title} now needs {employer} too, and so will later work.",
+    project => { project.board.add_employer(card.id, employer) },
+  )
 }
 
 pub fn set_rewrite_limit(lines: u32) {

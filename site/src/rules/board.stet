@@ -49,6 +49,9 @@ pub type Board { pub readonly roster: Roster, pub readonly files: List<SourceFil
   claim every method { has_same_authors(@files, old @files) }
   // The only way to a yes is to record one.
   claim every method except [record] { @roster.has_no_new_yes(old @roster) }
+  // No edit loses a standing employer, and only "Add to all" makes one.
+  claim every method { @roster.has_standing_employers_of(old @roster) }
+  claim every method except [add_employer] { (old @roster).has_standing_employers_of(@roster) }
 
 pub Board is Json
 
@@ -276,9 +279,27 @@ pub fn Board.set_employers(edit self, place: Place, employers: [Text]) {
   prove @files.map(file => file.path) == (old @files).map(file => file.path)
 }
 
-// Has all the work that was written under any of a card's names need an employer too.
+// Has all the work under any of a card's names need an employer too, now and when more is pasted.
 pub fn Board.add_employer(edit self, card: NameId, employer: Str) {
-  claim @roster.only_adds_to(old @roster)
+  require card < @roster.names.size
+
+  // Each name on the card gains that standing employer, and nothing else about any name changes.
+  spec before = old @roster.names
+  claim @roster.names.size >= before.size
+  claim every at, name in @roster.names {
+    if at >= before.size {
+      name.answer == :unasked and name.card == at and name.standing_employers.is_empty()
+    } else if before[at].card == card {
+      any id in name.standing_employers {
+        @roster.is_called(id, employer, :employer)
+          and name == Name { ..before[at], standing_employers: name.standing_employers }
+          and only_gains(id, before[at].standing_employers, name.standing_employers)
+      }
+    } else {
+      name == before[at]
+    }
+  }
+
   claim every file, was in old @files {
     every row, work in was.contributions {
       now = @files[file].contributions[row]
@@ -293,6 +314,7 @@ pub fn Board.add_employer(edit self, card: NameId, employer: Str) {
   }
 
   id = @roster.find_or_add(employer, :employer)
+  @roster.add_standing_employer(card, id)
   @files = @files.map(file => SourceFile {
     ..file,
     contributions: file.contributions.map(work => {
@@ -305,10 +327,9 @@ pub fn Board.add_employer(edit self, card: NameId, employer: Str) {
 }
 
 spec fn only_adds(employer: NameId, was: Contribution, now: Contribution) -> Bool {
-  now.is_rewritten == was.is_rewritten
-    and if was.employers.has(employer) {
-      now.employers == was.employers
-    } else {
-      now.employers == was.employers + [employer]
-    }
+  now.is_rewritten == was.is_rewritten and only_gains(employer, was.employers, now.employers)
+}
+
+spec fn only_gains(employer: NameId, was: [NameId], now: [NameId]) -> Bool {
+  if was.has(employer) { now == was } else { now == was + [employer] }
 }

@@ -248,3 +248,45 @@ test "whatever happens later, a name's work needs each employer that was added t
     }
   }
 }
+
+test "an employer from a table, or set on one contribution, isn't needed for later work" {
+  var board = board_from("a.c,Ann,10,Acme\nb.c,Ann,20")
+  board.set_employers(Place { file: 1, row: 0 }, ["Zed"])
+  expect describe(with_rows(board, rows_from("c.c,Ann,30"), each(Mode.add, Mode.replace))).last()
+    == "c.c Ann 30"
+}
+
+test "a standing employer who was taken off a file stays off, for that name and that file alone" {
+  var board = board_from("a.c,Ann,10\nb.c,ann@old,20")
+  expect board.join(0, 1)
+  for employer in ["Acme", "Zed"] { board.add_employer(0, employer) }
+  board.set_employers(Place { file: 0, row: 0 }, ["Zed"])
+  rows = rows_from("a.c,Ann,12\na.c,ann@old,5\nb.c,Ann,7\nb.c,Bo,1")
+  expect describe(with_rows(board, rows, :add)) == [
+    "a.c Ann 12 @Zed",
+    "a.c ann@old 5 @Zed @Acme",
+    "b.c ann@old 20 @Acme @Zed",
+    "b.c Ann 7 @Acme @Zed",
+    "b.c Bo 1",
+  ]
+}
+
+test "a standing employer comes back to a file where some of the name's work still needs them" {
+  // The second row names the employer, or a name that's joined to them.
+  text = "a.c,Ann,10\na.c,Ann,20,{each("Acme", "Acme Inc")}\nb.c,Bo,1,Acme\nb.c,Bo,1,Acme Inc"
+  var board = board_from(text)
+  expect board.join(2, 3)
+  board.add_employer(0, "Acme")
+  board.set_employers(Place { file: 0, row: 0 }, [])
+  board.set_employers(Place { file: 0, row: 1 }, [board.name(2).text])
+  expect describe(with_rows(board, rows_from(text), :add))[0] == "a.c Ann 10 @Acme"
+}
+
+test "work that needs standing employers keeps its mark when it's pasted again" {
+  var board = board_from("a.c,Ann,10")
+  for employer in ["Acme", "Zed"] { board.add_employer(0, employer) }
+  rows = rows_from("a.c,Ann,10\nb.c,Ann,20,{each("", "Zed", "Initech")}")
+  board = with_rows(board, rows, :add)
+  for place in board.places() { board.set_rewritten(place, true) }
+  expect with_rows(board, rows, each(Mode.add, Mode.replace)) == board
+}

@@ -102,7 +102,42 @@ spec fn keeps_each_cards_employers(
   }
 }
 
-// No employer is needed unless a row names them for that author, or earlier work did for that card.
+// The author has work in the file, and none of it needs the employer, under any of their names.
+spec fn is_taken_off(
+  author: NameId,
+  employer: NameId,
+  earlier: [Contribution],
+  names: Roster,
+) -> Bool {
+  (any was in earlier { was.author == author }) and every was in earlier {
+    every id in was.employers { was.author != author or not names.share_a_card(id, employer) }
+  }
+}
+
+// A name's standing employer is due in every file but one where staff have taken them off.
+spec fn is_due(author: NameId, employer: NameId, earlier: [Contribution], names: Roster) -> Bool {
+  names.stands_for(employer, author) and not is_taken_off(author, employer, earlier, names)
+}
+
+// All of a pasted author's work needs each standing employer who's due.
+spec fn has_standing_employers(
+  now: [Contribution],
+  earlier: [Contribution],
+  pasted: [Contribution],
+  names: Roster,
+) -> Bool {
+  every work in now {
+    every id: NameId {
+      if is_due(work.author, id, earlier, names)
+          and any row in pasted { row.author == work.author } {
+        work.employers.has(id)
+      }
+    }
+  }
+}
+
+// No employer is needed unless a row names them for that author, earlier work did for that card, or
+// they're a standing employer who's due.
 spec fn has_no_stray_employer(
   now: [Contribution],
   earlier: [Contribution],
@@ -113,7 +148,9 @@ spec fn has_no_stray_employer(
     every id in work.employers {
       (any was in earlier {
         names.share_a_card(work.author, was.author) and was.employers.has(id)
-      }) or any row in pasted { is_for(work.author, id, row) }
+      })
+        or (any row in pasted { is_for(work.author, id, row) })
+        or is_due(work.author, id, earlier, names)
     }
   }
 }
@@ -175,6 +212,7 @@ pub spec fn is_merge(
     and has_others_work(now, earlier, pasted, mode)
     and keeps_employers(now, earlier)
     and keeps_each_cards_employers(now, earlier, names)
+    and has_standing_employers(now, earlier, pasted, names)
     and has_no_stray_employer(now, earlier, pasted, names)
     and has_no_new_mark(now, earlier)
     and keeps_work_open(now, earlier, pasted)
@@ -203,7 +241,8 @@ pub fn merged_work(
   fresh = added_up(pasted)
   kept = earlier.filter(work => mode == :add and fresh.all(other => other.author != work.author))
   matched = fresh.map(work => {
-    carried_over(work, fresh, earlier, left_out_employers(work.author, fresh, earlier, kept, names))
+    left_out = left_out_employers(work.author, fresh, earlier, kept, names)
+    carried_over(work, fresh, earlier, left_out + due_employers(work.author, earlier, names))
   })
 
   carried = without_doubtful_marks(matched, earlier)
@@ -398,17 +437,29 @@ fn left_out_employers(
     .flat_map(was => was.employers.filter(id => loses_share(was.author, id, pasted, earlier)))
 }
 
+// The standing employers whom an author's rows in a file need.
+fn due_employers(author: NameId, earlier: [Contribution], names: Roster) -> List<NameId> {
+  claim every id: NameId { result.has(id) == is_due(author, id, earlier, names) }
+
+  names.names[author].standing_employers.filter(employer => {
+    card = names.names[employer].card
+    earlier.all(was => was.author != author) or earlier.any(was => {
+      was.author == author and was.employers.any(id => names.names[id].card == card)
+    })
+  })
+}
+
 // Gives a pasted contribution what staff had recorded about its author's work in the same file. A
 // rewrite only counts if the work is unchanged, and can't be mistaken for work that's still open.
 fn carried_over(
   pasted: Contribution,
   all_pasted: [Contribution],
   earlier: [Contribution],
-  left_out: [NameId],
+  also_needed: [NameId],
 ) -> Contribution {
   claim needs_all_of(result, pasted) and result.lines == pasted.lines
   claim every id: NameId {
-    result.employers.has(id) == (pasted.employers.has(id) or left_out.has(id))
+    result.employers.has(id) == (pasted.employers.has(id) or also_needed.has(id))
   }
 
   claim if result.is_rewritten {
@@ -417,7 +468,7 @@ fn carried_over(
 
   before = earlier.filter(was => was.author == pasted.author)
   var work = pasted
-  for id in left_out {
+  for id in also_needed {
     if not work.employers.has(id) { work.employers.push(id) }
   }
 

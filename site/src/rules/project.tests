@@ -5,6 +5,15 @@ test "a project reads back as it was saved" (rows: List<SmallRow>, steps: List<S
   expect read_project(json.encode(project)) == project
 }
 
+test "standing employers read back, unless one is missing or is a person" {
+  var board = board_from("a.c,Ann,5")
+  board.add_employer(0, "Acme")
+  text = json.encode(Project { board })
+  expect read_project(text)?.board == board
+  damaged = text.replace(`"standing_employers":[1]`, `"standing_employers":[` + each("0]", "2]"))
+  expect read_project(damaged) is none
+}
+
 test "a project that's been damaged isn't read" {
   text = json.encode(Project { board: board_from("a.c,Ann,5,Acme\nb.c,Ann,1") })
   (whole, damaged) = each(

@@ -20,6 +20,8 @@ pub data Name {
   is_shared: Bool = false,
   since: time.Date? = none,
   note: Text = "",
+  // The employers who were added to all of this name's work, and so are needed for its later work.
+  standing_employers: List<NameId> = [],
 }
 
 pub type Roster { pub readonly names: List<Name> }
@@ -28,6 +30,9 @@ pub type Roster { pub readonly names: List<Name> }
   }
   // A person's answer never stands in for an employer's.
   claim every name in @names { @names[name.card].kind == name.kind }
+  claim every name in @names {
+    every id in name.standing_employers { id < @names.size and @names[id].kind == :employer }
+  }
 
 pub Roster is Json
 
@@ -68,13 +73,24 @@ pub spec fn Roster.has_no_new_yes(self, before: Roster) -> Bool {
   }
 }
 
+// Whether every name has at least the standing employers that it has in `other`.
+pub spec fn Roster.has_standing_employers_of(self, other: Roster) -> Bool {
+  every id, name in other.names {
+    every employer in name.standing_employers { @stands_for(employer, id) }
+  }
+}
+
+pub spec fn Roster.stands_for(self, employer: NameId, id: NameId) -> Bool {
+  id < @names.size and @names[id].standing_employers.has(employer)
+}
+
 // Each earlier name is as it was, and each new one is unasked, on a card of its own.
 pub spec fn Roster.only_adds_to(self, before: Roster) -> Bool {
   @names.size >= before.names.size and every id, name in @names {
     if id < before.names.size {
       name == before.names[id]
     } else {
-      name.answer == :unasked and name.card == id
+      name.answer == :unasked and name.card == id and name.standing_employers.is_empty()
     }
   }
 }
@@ -149,6 +165,15 @@ pub fn Roster.record(edit self, card: NameId, answer: Answer, today: time.Date?)
 }
 
 pub fn Roster.set_note(edit self, id: NameId, note: Str) { @names[id].note = note }
+
+pub fn Roster.add_standing_employer(edit self, card: NameId, employer: NameId) {
+  require employer < @names.size and @names[employer].kind == :employer
+
+  @names = @names.map(name => {
+    if name.card != card or name.standing_employers.has(employer) { return name }
+    Name { ..name, standing_employers: name.standing_employers + [employer] }
+  })
+}
 
 pub spec fn Roster.has_standings(self, standings: [Answer]) -> Bool {
   standings.size == @names.size and every id in 0..@names.size {
