@@ -14,10 +14,12 @@ import ./views/overview { Overview }
 import ./views/side_sheet { SideSheet }
 import ./views/paste_dialog { PasteDialog }
 
-// Only the commands that are there for it record an answer or mark a rewrite.
+// Only the commands that are there for it record an answer, mark a rewrite or stop an employer.
 claim never uses Board.record except [commands.record, commands.move_card, example_board]
 claim never uses Roster.record except [Board.record]
 claim never uses Board.set_rewritten except [commands.set_rewritten, example_board]
+claim never uses Board.stop_employer except [commands.stop_employer]
+claim never uses Roster.stop_standing_employer except [Board.stop_employer]
 
 type Shortcut = undo | redo
 

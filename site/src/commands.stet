@@ -94,6 +94,13 @@ pub fn add_employer(card: Card, employer: Str) -> Bool {
   )
 }
 
+pub fn stop_employer(id: NameId, employer: NameId) {
+  state.change(
+    "Stopped {title_of(employer)} for later work by {title_of(id)}. Existing work is unchanged.",
+    project => project.board.stop_employer(id, employer),
+  )
+}
+
 pub fn set_rewrite_limit(lines: u32) {
   state.change(none, project => project.rewrite_limit = lines)
 }

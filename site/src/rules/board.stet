@@ -49,8 +49,8 @@ pub type Board { pub readonly roster: Roster, pub readonly files: List<SourceFil
   claim every method { has_same_authors(@files, old @files) }
   // The only way to a yes is to record one.
   claim every method except [record] { @roster.has_no_new_yes(old @roster) }
-  // No edit loses a standing employer, and only "Add to all" makes one.
-  claim every method { @roster.has_standing_employers_of(old @roster) }
+  // A standing employer lasts until staff stop them, and only "Add to all" makes one.
+  claim every method except [stop_employer] { @roster.has_standing_employers_of(old @roster) }
   claim every method except [add_employer] { (old @roster).has_standing_employers_of(@roster) }
 
 pub Board is Json
@@ -324,6 +324,17 @@ pub fn Board.add_employer(edit self, card: NameId, employer: Str) {
   })
 
   prove @files.map(file => file.path) == (old @files).map(file => file.path)
+}
+
+// Stops one standing employer of one name. The work that needs them already still does.
+pub fn Board.stop_employer(edit self, id: NameId, employer: NameId) {
+  require id < @roster.names.size
+  spec before = old @roster.names
+  spec standing_employers = before[id].standing_employers.filter(other => other != employer)
+  claim @files == old @files
+  claim @roster.names == before.with_item_at(id, Name { ..before[id], standing_employers })
+
+  @roster.stop_standing_employer(id, employer)
 }
 
 spec fn only_adds(employer: NameId, was: Contribution, now: Contribution) -> Bool {

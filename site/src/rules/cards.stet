@@ -49,7 +49,8 @@ pub fn cards_on(board: Board) -> Map<NameId, Card> {
 }
 
 fn has_record(board: Board, id: NameId) -> Bool {
-  board.name(id).answer != :unasked or not board.name(id).note.is_empty()
+  name = board.name(id)
+  name.answer != :unasked or not name.note.is_empty() or not name.standing_employers.is_empty()
 }
 
 // A card for each id. That of an alias has no names.

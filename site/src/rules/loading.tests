@@ -206,6 +206,7 @@ test "an alias whose work stays doesn't pass its employer on" {
 type Event =
   | paste(List<SmallRow>, Mode)
   | add_to_all(u8, Few)
+  | stop(u8, Few)
   | set_by_hand(u8, Few?)
   | join(u8, u8)
   | separate(u8)
@@ -228,6 +229,13 @@ test "whatever happens later, a name's work needs each employer that was added t
         for each_id, name in names {
           if name.card == chosen.card { added.add((each_id, "Firm {firm}")) }
         }
+      }
+      :stop(id, firm) => {
+        board.stop_employer(
+          id % names.size,
+          board.roster.find("Firm {firm}", :employer) else continue,
+        )
+        _ = added.swap_remove((id % names.size, "Firm {firm}"))
       }
       :set_by_hand(at, firm) => {
         if places.is_empty() { continue }

@@ -175,6 +175,10 @@ pub fn Roster.add_standing_employer(edit self, card: NameId, employer: NameId) {
   })
 }
 
+pub fn Roster.stop_standing_employer(edit self, id: NameId, employer: NameId) {
+  @names[id].standing_employers = @names[id].standing_employers.filter(other => other != employer)
+}
+
 pub spec fn Roster.has_standings(self, standings: [Answer]) -> Bool {
   standings.size == @names.size and every id in 0..@names.size {
     (standings[id] == :agreed) == @has_agreed(id)

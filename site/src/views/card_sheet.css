@@ -9,3 +9,5 @@
 
 .names { margin: 0; }
 .spelling { overflow-wrap: anywhere; }
+.standing { overflow-wrap: anywhere; }
+.standing .link { margin-inline-start: 0.25rem; font-size: inherit; }

@@ -5,6 +5,7 @@ import ../details
 import ../rules/answer { Answer }
 import ../rules/cards { Card }
 import ../rules/ranking { Prospect }
+import ../rules/roster { NameId }
 import ../state
 import ../wording { files_and_components }
 import ./parts { AnswerLabel }
@@ -88,6 +89,9 @@ view Names(card: Card) {
             <span class="spelling">{name.text}</span>
             <small><AnswerLabel answer={name.answer} since={name.since}/></small>
             if id != card.id and not name.note.is_empty() { <small>{name.note}</small> }
+            for employer in name.standing_employers {
+              <StandingEmployer id={id} employer={employer}/>
+            }
           </div>
           if id != card.id {
             <button
@@ -112,4 +116,20 @@ view Names(card: Card) {
       view row(other) { "{state.board.name(other.id).text} · {other.answer.label}" }
     </combobox.Combobox>
   </section>
+}
+
+view StandingEmployer(id: NameId, employer: NameId) {
+  text = state.board.name(employer).text
+
+  <small class="standing">
+    <span>"Later work needs {text}"</span>
+    " "
+    <button
+      class="link"
+      aria-label="Stop {text} for {state.board.name(id).text}"
+      on.click={commands.stop_employer(id, employer)}
+    >
+      "Stop"
+    </button>
+  </small>
 }

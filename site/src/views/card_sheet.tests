@@ -1,5 +1,7 @@
 import test_tabs { css, open_blank_tab, role, wait }
-import ../helpers { column, join_alee_to_ann, open_card, open_with, record, save_elsewhere }
+import ../helpers {
+  add_to_all, column, join_alee_to_ann, open_card, open_with, paste, record, save_elsewhere,
+}
 import ../rules/fixtures { board_from }
 import ../rules/project { read_project }
 
@@ -141,4 +143,29 @@ test "a note doesn't undo the changes that a full storage couldn't take" {
   tab.type("Note", "Away")
   wait(2s)
   expect tab.value("Note") == "Away" and column(tab, "refused") == ["Ann"]
+}
+
+test "each name's standing employers are shown, and stopping one can be undone" {
+  tab = open_with("a.c,Ann,100\nb.c,alee,50")
+  join_alee_to_ann(tab)
+  for employer in ["Acme", "Zed"] { add_to_all(tab, employer) }
+  both: List<Text> = ["Later work needs Acme", "Later work needs Zed"]
+  (ann, alee) = (css(".names li:first-child .standing span"), css(".names li + li .standing span"))
+  tab.click("Stop Acme for alee")
+  expect tab.texts(ann) == both and tab.texts(alee) == ["Later work needs Zed"]
+  expect tab.texts(css(".need .name")) == ["Ann", "Acme", "Zed", "Ann", "Acme", "Zed"]
+  tab.click("Undo")
+  expect tab.texts(ann) == both and tab.texts(alee) == both
+}
+
+test "a standing employer can be stopped though the table has no work by either of them" {
+  tab = open_with("a.c,Ann,100")
+  open_card(tab, "Ann")
+  add_to_all(tab, "Acme")
+  tab.click("Close")
+  paste(tab, "a.c,Bo,5", choice: "Replace the table, but keep the answers")
+  expect column(tab, "unasked") == ["Bo", "Ann"]
+  open_card(tab, "Ann")
+  tab.click("Stop Acme for Ann")
+  expect column(tab, "unasked") == ["Bo"]
 }

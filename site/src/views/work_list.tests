@@ -142,3 +142,21 @@ test "a table can't move an employer that was added to all onto just one row" {
   paste(tab, "core/a.c,Ann,100\ncore/a.c,Ann,150,Acme", choice: replace_table)
   expect forced_lines(tab) == "250 lines" and tab.is_visible("Refused 250")
 }
+
+test "a standing employer stays off a file that they were taken off, and can be stopped" {
+  set_time_limit(120s)
+  tab = open_with_acme()
+  open_card(tab, "Ann")
+  tab.click("Employers")
+  tab.click(css(".chip-remove"))
+  tab.click("Close")
+  expect file_statuses(tab) == ["core/a.c Cleared ()"]
+  paste(tab, "core/a.c,Ann,120\nnet/b.c,Ann,400")
+  expect file_statuses(tab) == ["core/a.c Cleared ()", "net/b.c Blocked (Acme)"]
+  open_card(tab, "Ann")
+  tab.click("Stop Acme for Ann")
+  tab.click("Close")
+  paste(tab, "cli/d.c,Ann,70")
+  expect file_statuses(tab)
+    == ["cli/d.c Cleared ()", "core/a.c Cleared ()", "net/b.c Blocked (Acme)"]
+}
