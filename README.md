@@ -27,6 +27,7 @@ The last 50 changes can be undone, until a reload or a change in another tab. Th
 - **"Add to all" also makes a standing employer** of each name that's then on the card, and a name may have several. Every row that's pasted later under that name needs them. An employer from a table, or set on one contribution, doesn't become one.
 - **A standing employer stays off a file** where the name has work and staff have taken the employer off all of it. A row that names them, or a joined alias's work there, can still bring them back, as it can any employer.
 - **A person's sheet lists each name's standing employers,** and staff can stop each. That changes no existing work, and can be undone. Someone who has one keeps their card even with no work in the table.
+- **Joining and separating change no name's standing employers,** since work under another address may be private. If the joined names' standing employers differ, the message names them, and "Add to all" covers the rest. Employers who are joined count as one.
 - **For other employers, the table decides which lines are theirs,** if it gives them as many of an author's contributions to the file as before, and no lines can have passed from those to the author's others. That can move an employer that staff added to another row that's at least as large. Otherwise they're needed for all the author's rows there, until staff remove them by hand.
 - **A table with an unknown column is accepted with a warning,** so employers under a heading such as "affiliation" aren't needed if staff go ahead.
 - **Paths and components are compared as they're spelled,** apart from a leading `./`. So `core/a.c` and `core\a.c` are two files, and one can be cleared while the other is open.

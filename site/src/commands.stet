@@ -59,7 +59,17 @@ pub fn join(kept: Card, other: Card) {
     "{other.title} to {kept.title}"
   }
 
-  state.change("Joined {cards}.{warning}", project => { _ = project.board.join(kept.id, other.id) })
+  state.change("Joined {cards}.{warning}{employer_warning(kept.names + other.names)}", project => {
+    _ = project.board.join(kept.id, other.id)
+  })
+}
+
+// A join doesn't pass an employer on, since work under another address may be private.
+fn employer_warning(names: [NameId]) -> Text {
+  uneven = state.board.roster.uneven_employers(names).keys()
+  if uneven.is_empty() { return "" }
+  employers = uneven.map(id => title_of(id)).join(" and ")
+  " Only some of these names need {employers}. “Add to all” would cover the rest."
 }
 
 pub fn separate(card: Card, alias: NameId) {

@@ -179,6 +179,24 @@ pub fn Roster.stop_standing_employer(edit self, id: NameId, employer: NameId) {
   @names[id].standing_employers = @names[id].standing_employers.filter(other => other != employer)
 }
 
+// Whether one of a name's standing employers is on this card.
+fn Roster.has_standing_card(self, id: NameId, card: NameId) -> Bool {
+  @names[id].standing_employers.any(employer => @names[employer].card == card)
+}
+
+// The cards of the employers who are standing for some of these names, and not for others.
+pub fn Roster.uneven_employers(self, ids: [NameId]) -> Set<NameId> {
+  require ids.all(id => id < @names.size)
+  claim every card: NameId {
+    result.has(card)
+      == ((any id in ids { @has_standing_card(id, card) })
+        and any id in ids { not @has_standing_card(id, card) })
+  }
+
+  cards = ids.flat_map(id => @names[id].standing_employers.map(employer => @names[employer].card))
+  Set.of(cards.filter(card => ids.any(id => not @has_standing_card(id, card))))
+}
+
 pub spec fn Roster.has_standings(self, standings: [Answer]) -> Bool {
   standings.size == @names.size and every id in 0..@names.size {
     (standings[id] == :agreed) == @has_agreed(id)

@@ -160,3 +160,44 @@ test "a standing employer stays off a file that they were taken off, and can be 
   expect file_statuses(tab)
     == ["cli/d.c Cleared ()", "core/a.c Cleared ()", "net/b.c Blocked (Acme)"]
 }
+
+test "a join names a standing employer without passing them on, and separating keeps them" {
+  set_time_limit(120s)
+  tab = open_with_acme()
+  paste(tab, "net/b.c,alee,400")
+  join_alee_to_ann(tab)
+  expect tab.has_text(
+    css(".toast"),
+    "Only some of these names need Acme. “Add to all” would cover the rest.",
+  )
+  expect tab.texts(css(".lane.is-refused .share")) == ["100 lines · 1 file"]
+  tab.click(css(".answers button", text: "Agreed"))
+  tab.click("Close")
+  expect file_statuses(tab) == ["core/a.c Blocked (Acme)", "net/b.c Cleared ()"]
+
+  open_card(tab, "Ann")
+  add_to_all(tab, "Acme")
+  tab.click("Close")
+  expect file_statuses(tab) == ["core/a.c Blocked (Acme)", "net/b.c Blocked (Acme)"]
+
+  open_card(tab, "Ann")
+  tab.click("Separate alee")
+  tab.click("Close")
+  paste(tab, "cli/d.c,alee,70")
+  expect file_statuses(tab)[0] == "cli/d.c Blocked (alee, Acme)"
+}
+
+test "a join names a standing employer of either card, unless both have them" {
+  set_time_limit(120s)
+  is_on_both = each(true, false)
+  tab = open_with("a.c,Ann,100\nb.c,alee,50")
+  for title in ["alee", "Ann"] {
+    open_card(tab, title)
+    add_to_all(tab, if is_on_both or title == "alee" { "Acme" } else { "Zed" })
+    tab.click("Close")
+  }
+
+  join_alee_to_ann(tab)
+  warning = " Only some of these names need Zed and Acme. “Add to all” would cover the rest."
+  expect tab.is_visible("Joined alee to Ann.{if is_on_both { "" } else { warning }}")
+}
