@@ -1,6 +1,7 @@
-import test_tabs { css, open_blank_tab, role, wait }
+import test_tabs { BrowserTab, css, open_blank_tab, role, wait }
 import ../helpers {
-  add_to_all, column, join_alee_to_ann, open_card, open_with, paste, record, save_elsewhere,
+  add_to_all, column, file_statuses, forced_lines, open_section, join_alee_to_ann, open_card,
+  open_with, paste, record, save_elsewhere,
 }
 import ../rules/fixtures { board_from }
 import ../rules/project { read_project }
@@ -168,4 +169,63 @@ test "a standing employer can be stopped though the table has no work by either 
   open_card(tab, "Ann")
   tab.click("Stop Acme for Ann")
   expect column(tab, "unasked") == ["Bo"]
+}
+
+fn open_with_a_yes_and_a_no() -> BrowserTab {
+  tab = open_with("a.c,Ann,100\nb.c,Bo,300")
+  record(tab, "Ann", "Agreed")
+  record(tab, "Bo", "Refused")
+  tab
+}
+
+// This leaves the joined card's sheet open.
+fn join(tab: BrowserTab, kept: Str, other: Str) {
+  open_card(tab, kept)
+  tab.type("Join an alias", other)
+  tab.click(role(:option))
+}
+
+test "a refusal that a shared yes overwrote comes back, whether its name leaves or stays" {
+  set_time_limit(180s)
+  (kept, other) = each(("Ann", "Bo"), ("Bo", "Ann"))
+  tab = open_with_a_yes_and_a_no()
+  wait(48h)
+  join(tab, kept, other)
+  tab.click(css(".answers button", text: "Agreed"))
+  tab.reload()
+  open_card(tab, kept)
+  tab.click("Separate {other}")
+  message = tab.texts(css(".toast")).join("")
+  tab.click("Close")
+  expect column(tab, "refused") == ["Bo"] and column(tab, "agreed") == ["Ann"]
+  expect message.contains("Bo is Refused again") and not message.contains("recorded again")
+  expect file_statuses(tab) == ["a.c Cleared ()", "b.c Blocked (Bo)"]
+  expect forced_lines(tab) == "300 lines"
+  open_card(tab, "Bo")
+  expect tab.texts(css(".names .dot")) == ["Refused 2 days ago"]
+  tab.click("Close")
+  open_section(tab, "Ask next")
+  expect tab.count(css("tbody .name")) == 0
+}
+
+test "a refusal is the only overwritten answer that comes back" {
+  set_time_limit(120s)
+  (answer, refused) = each(("Asked", "Bo"), ("Refused", "Bo Ann"))
+  tab = open_with_a_yes_and_a_no()
+  join(tab, "Ann", "Bo")
+  tab.click(css(".answers button", text: answer))
+  tab.click("Separate Bo")
+  tab.click("Close")
+  expect column(tab, "refused").join(" ") == refused
+  expect column(tab, "asked") == if answer == "Asked" { ["Ann"] } else { [] }
+}
+
+test "a refusal doesn't come back if its name alone changed their mind" {
+  tab = open_with_a_yes_and_a_no()
+  record(tab, "Bo", "Agreed")
+  join(tab, "Ann", "Bo")
+  tab.click("Separate Bo")
+  expect tab.is_visible("Separated Bo from Ann.")
+  tab.click("Close")
+  expect column(tab, "agreed") == ["Bo", "Ann"]
 }
