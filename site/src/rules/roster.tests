@@ -84,3 +84,45 @@ test "standing employers differ only if some name lacks them, under any of their
   expect roster.join(3, 4)
   expect roster.uneven_employers([0, 1, 2]).keys() == [5]
 }
+
+type Person = Int where 0 <= it <= 3
+type Event = record(Person, Answer) | join(Person, Person) | separate(Person)
+
+test "after a separation, each refusal stands that its name hasn't withdrawn alone" (
+  events: List<Event>,
+) {
+  var roster = people([:agreed, :refused, :unasked, :refused])
+
+  // The date of each such refusal, which is kept here so as not to rely on the roster's own record.
+  var refusals = Map.of([1, 3], id => (NameId(id), roster.names[id].since))
+  for days, event in events {
+    before = copy roster.names
+    match event {
+      :record(chosen, answer) => {
+        (card, today) = (before[chosen].card, time.Date.of(2027, 1, 1)?.plus_days(days))
+        roster.record(card, answer, today)
+        for id, was in before {
+          if was.card != card { continue }
+          if answer == :refused {
+            _ = refusals.get_or_insert(id, today)
+          } else if before.count(name => name.card == card) == 1 {
+            _ = refusals.swap_remove(id)
+          }
+        }
+      }
+      :join(kept, other) => _ = roster.join(kept, other)
+      :separate(alias) => if roster.separate(alias) {
+        for id, was in before {
+          now = roster.names[id]
+          if was.card != before[alias].card {
+            expect now == was
+          } else if refusals.get(id) is some(since) {
+            expect now.answer == :refused and now.since == since
+          } else {
+            expect now.answer == if was.has_shared_agreement() { :unasked } else { was.answer }
+          }
+        }
+      }
+    }
+  }
+}
