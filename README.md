@@ -29,6 +29,8 @@ The last 50 changes can be undone, until a reload or a change in another tab. Th
 - **A person's sheet lists each name's standing employers,** and staff can stop each. That changes no existing work, and can be undone. Someone who has one keeps their card even with no work in the table.
 - **Joining and separating change no name's standing employers,** since work under another address may be private. If the joined names' standing employers differ, the message names them, and "Add to all" covers the rest. Employers who are joined count as one.
 - **For other employers, the table decides which lines are theirs,** if it gives them as many of an author's contributions to the file as before, and no lines can have passed from those to the author's others. That can move an employer that staff added to another row that's at least as large. Otherwise they're needed for all the author's rows there, until staff remove them by hand.
+- **Separating brings back each refusal that a shared answer overwrote** on that card, since nobody can tell whose change of mind it was. The name is Refused again, whether it leaves or stays, with the date of its first such refusal, and the message says so. That includes a refusal that was itself recorded for several names. No other overwritten answer comes back.
+- **Standing employers and overwritten refusals are saved,** in the browser and in backups. **A board that was saved before the page kept them has none of either.** So on such a board, use "Add to all" again for each employer who should cover later work, and check a name's answer by hand after separating it.
 - **A table with an unknown column is accepted with a warning,** so employers under a heading such as "affiliation" aren't needed if staff go ahead.
 - **Paths and components are compared as they're spelled,** apart from a leading `./`. So `core/a.c` and `core\a.c` are two files, and one can be cleared while the other is open.
 - **The list of rewrites gives a file, an author and a count,** since the table has no line numbers.

@@ -1,5 +1,5 @@
 import test_tabs { BrowserTab, css, open_blank_tab, open_tab, role }
-import ./helpers { column, open_with, record }
+import ./helpers { add_to_all, column, join_alee_to_ann, open_card, open_with, record }
 
 with test_tabs
 
@@ -21,6 +21,25 @@ test "a backup carries the title and the answers to another browser" {
   other = open_tab("/", browser: "colleague")
   choose_backup(other, tab.downloads()[0].body)
   expect other.texts(css("h1")) == ["Heron 3"] and column(other, "refused") == ["Bo"]
+}
+
+test "a backup carries standing employers and overwritten refusals" {
+  set_time_limit(120s)
+  tab = open_with("a.c,Ann,100\nb.c,alee,50")
+  record(tab, "alee", "Refused")
+  join_alee_to_ann(tab)
+  tab.click(css(".answers button", text: "Agreed"))
+  add_to_all(tab, "Acme")
+  tab.click("Close")
+  tab.click("Project")
+  tab.click("Save a backup")
+
+  other = open_tab("/", browser: "colleague")
+  choose_backup(other, tab.downloads()[0].body)
+  open_card(other, "Ann")
+  expect other.texts(css(".standing span")) == ["Later work needs Acme", "Later work needs Acme"]
+  other.click("Separate alee")
+  expect column(other, "refused") == ["alee"] and column(other, "unasked") == ["Acme", "Ann"]
 }
 
 test "a file that isn't a backup changes nothing" {

@@ -73,11 +73,22 @@ fn employer_warning(names: [NameId]) -> Text {
 }
 
 pub fn separate(card: Card, alias: NameId) {
-  is_taken_back = card.names.any(id => state.board.name(id).has_shared_agreement())
-  warning = if is_taken_back { " The yes that they shared has to be recorded again." } else { "" }
-  state.change("Separated {title_of(alias)} from {card.title}.{warning}", project => {
-    _ = project.board.separate(alias)
-  })
+  var message: Text = "Separated {title_of(alias)} from {card.title}."
+  var is_taken_back = false
+  for id in card.names {
+    name = state.board.name(id)
+    if name.overwritten_refusal is not none {
+      message.add(" {name.text} is Refused again, since a shared answer had overwritten that.")
+    } else if name.has_shared_agreement() {
+      is_taken_back = true
+    }
+  }
+
+  if is_taken_back {
+    message.add(" The yes that they shared has to be recorded again.")
+  }
+
+  state.change(message, project => { _ = project.board.separate(alias) })
 }
 
 pub fn set_rewritten(place: Place, is_rewritten: Bool) {

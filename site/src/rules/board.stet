@@ -49,6 +49,8 @@ pub type Board { pub readonly roster: Roster, pub readonly files: List<SourceFil
   claim every method { has_same_authors(@files, old @files) }
   // The only way to a yes is to record one.
   claim every method except [record] { @roster.has_no_new_yes(old @roster) }
+  // A wrong join can't cost anyone their refusal.
+  claim every method { @roster.keeps_refusals(old @roster) }
   // A standing employer lasts until staff stop them, and only "Add to all" makes one.
   claim every method except [stop_employer] { @roster.has_standing_employers_of(old @roster) }
   claim every method except [add_employer] { (old @roster).has_standing_employers_of(@roster) }
@@ -184,13 +186,15 @@ pub fn Board.separate(edit self, alias: NameId) -> Bool {
   claim result == (before[alias].card != alias)
   claim @files == old @files and @roster.names.size == before.size
 
-  // Only the alias moves, and the only answer to change is a yes that its card's names shared.
+  // Only the alias moves. On its card, each overwritten refusal comes back with its date, any other
+  // yes that the names shared goes, and no other answer changes.
   claim every id, was in before {
     card = if id == alias { alias } else { was.card }
-    is_doubtful =
-      result and was.card == before[alias].card and was.is_shared and was.answer == :agreed
+    is_on_card = result and was.card == before[alias].card
     @roster.names[id]
-      == if is_doubtful {
+      == if is_on_card and was.overwritten_refusal is some(refusal) {
+        Name { ..was, card, answer: :refused, since: refusal.since, overwritten_refusal: none }
+      } else if is_on_card and was.is_shared and was.answer == :agreed {
         Name { ..was, card, answer: :unasked, since: none }
       } else {
         Name { ..was, card }
@@ -208,7 +212,13 @@ pub fn Board.record(edit self, card: NameId, answer: Answer, today: time.Date?) 
   claim every id, was in before {
     is_shared = before.count(name => name.card == card) > 1
     is_news = was.card == card and was.answer != answer
-    @roster.names[id] == if is_news { Name { ..was, answer, is_shared, since: today } } else { was }
+    overwritten_refusal = if is_shared { was.refusal() } else { none }
+    @roster.names[id]
+      == if is_news {
+        Name { ..was, answer, is_shared, since: today, overwritten_refusal }
+      } else {
+        was
+      }
   }
 
   // Work is only cleared by a yes, and only by one from its author or one of its employers.

@@ -50,7 +50,10 @@ pub fn cards_on(board: Board) -> Map<NameId, Card> {
 
 fn has_record(board: Board, id: NameId) -> Bool {
   name = board.name(id)
-  name.answer != :unasked or not name.note.is_empty() or not name.standing_employers.is_empty()
+  name.answer != :unasked
+    or name.overwritten_refusal is not none
+    or not name.note.is_empty()
+    or not name.standing_employers.is_empty()
 }
 
 // A card for each id. That of an alias has no names.

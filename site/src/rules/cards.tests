@@ -66,3 +66,12 @@ test "an employer is missing until they've agreed" {
   board.record(1, answer, none)
   expect cards_on(board).values()[0].missing_employers.has(1) == (answer != :agreed)
 }
+
+test "an overwritten refusal keeps the card of someone who leaves the table" {
+  var board = board_from("a.c,Ann,10\na.c,Bo,5")
+  board.record(1, :refused, none)
+  expect board.join(0, 1)
+  board.record(0, :unasked, none)
+  expect describe(with_rows(board, rows_from("a.c,Cy,10"), :replace))
+    == ["Cy 10 in 1", "Ann 0 in 0"]
+}

@@ -27,3 +27,23 @@ test "a project that's been damaged isn't read" {
 
   expect read_project(text.replace(whole, damaged)) is none
 }
+
+test "a board from before standing employers and overwritten refusals opens with none of either" {
+  // Acme was added to all of Ann's work, and Bo's refusal was overwritten by a shared yes.
+  text = [
+    `{"title":"Our license change","board":{"roster":{"names":[`,
+    `{"text":"Ann","kind":"person","card":0,"answer":"agreed","is_shared":false,"note":""},`,
+    `{"text":"Bo","kind":"person","card":0,"answer":"agreed","is_shared":true,"note":""},`,
+    `{"text":"Acme","kind":"employer","card":2,"answer":"unasked","is_shared":false,"note":""}]},`,
+    `"files":[{"path":"a.c","component":"top level","contributions":[`,
+    `{"author":0,"lines":5,"employers":[2],"is_rewritten":false}]}]},`,
+    `"is_example":false,"card_order":[],"different_people":[],"rewrite_limit":50}`,
+  ].join("")
+
+  board = read_project(text)?.board else panic("it should open")
+  expect board.roster.standings() == [:agreed, :agreed, :unasked]
+  expect board.files[0].contributions[0].employers == [2]
+  for name in board.roster.names {
+    expect name.standing_employers == [] and name.overwritten_refusal is none
+  }
+}

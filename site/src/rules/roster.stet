@@ -11,6 +11,8 @@ pub type Kind = person | employer
 // the name that leads it.
 pub type NameId = Size
 
+pub data Refusal { since: time.Date? }
+
 pub data Name {
   text: Text,
   kind: Kind,
@@ -19,9 +21,22 @@ pub data Name {
   // Whether the answer was recorded for several names at once, so that it may be another's.
   is_shared: Bool = false,
   since: time.Date? = none,
+  // The first refusal that a shared answer has overwritten. The card's next separation restores it.
+  overwritten_refusal: Refusal? = none,
   note: Text = "",
   // The employers who were added to all of this name's work, and so are needed for its later work.
   standing_employers: List<NameId> = [],
+}
+
+// The refusal that a name has if its card is separated.
+pub fn Name.refusal(self) -> Refusal? {
+  claim (result is none) == (@answer != :refused and @overwritten_refusal is none)
+  claim if result is some(refusal) {
+    refusal == (@overwritten_refusal else Refusal { since: @since })
+  }
+
+  if @overwritten_refusal is none and @answer == :refused { return Refusal { since: @since } }
+  @overwritten_refusal
 }
 
 pub type Roster { pub readonly names: List<Name> }
@@ -69,6 +84,15 @@ pub spec fn Roster.has_no_new_yes(self, before: Roster) -> Bool {
   every id, name in @names {
     if name.answer == :agreed {
       id < before.names.size and before.names[id].answer == :agreed
+    }
+  }
+}
+
+// Nothing that's done to a card of several names loses a refusal of theirs, or changes its date.
+pub spec fn Roster.keeps_refusals(self, before: Roster) -> Bool {
+  every id, was in before.names {
+    if was.refusal() is not none and before.names.count(name => name.card == was.card) > 1 {
+      id < @names.size and @names[id].refusal() == was.refusal()
     }
   }
 }
@@ -160,7 +184,9 @@ pub fn Roster.record(edit self, card: NameId, answer: Answer, today: time.Date?)
   is_shared = @names.count(name => name.card == card) > 1
   @names = @names.map(name => {
     is_news = name.card == card and name.answer != answer
-    if is_news { Name { ..name, answer, is_shared, since: today } } else { name }
+    if not is_news { return name }
+    overwritten_refusal = if is_shared { name.refusal() } else { none }
+    Name { ..name, answer, is_shared, since: today, overwritten_refusal }
   })
 }
 
@@ -279,9 +305,10 @@ pub fn Roster.join(edit self, kept: NameId, other: NameId) -> Bool {
 
 pub fn Name.has_shared_agreement(self) -> Bool { @is_shared and @answer == :agreed }
 
-// Gives an alias a card of its own again. An agreement that was recorded for the whole card is
-// taken back, since nobody can tell which of two different people gave it. Returns false, and does
-// nothing, for the name that leads its card.
+// Gives an alias a card of its own again. Nobody can tell which of two different people gave an
+// answer that was recorded for the whole card. So a refusal that one overwrote comes back, and any
+// other shared agreement is taken back. Returns false, and does nothing, for the name that leads
+// its card.
 pub fn Roster.separate(edit self, alias: NameId) -> Bool {
   require alias < @names.size
   spec before = old @names
@@ -292,16 +319,26 @@ pub fn Roster.separate(edit self, alias: NameId) -> Bool {
   }
 
   claim every id, was in before {
-    is_doubtful =
-      result and was.card == before[alias].card and was.is_shared and was.answer == :agreed
-    @names[id].answer == if is_doubtful { :unasked } else { was.answer }
+    is_on_card = result and was.card == before[alias].card
+    @names[id].answer
+      == if is_on_card and was.overwritten_refusal is not none {
+        :refused
+      } else if is_on_card and was.is_shared and was.answer == :agreed {
+        :unasked
+      } else {
+        was.answer
+      }
   }
 
   card = @names[alias].card
   if card == alias { return false }
   @names = @names.map(name => {
-    is_taken_back = name.card == card and name.has_shared_agreement()
-    if is_taken_back { Name { ..name, answer: :unasked, since: none } } else { name }
+    if name.card != card { return name }
+    if name.overwritten_refusal is some(refusal) {
+      return Name { ..name, answer: :refused, since: refusal.since, overwritten_refusal: none }
+    }
+
+    if name.has_shared_agreement() { Name { ..name, answer: :unasked, since: none } } else { name }
   })
 
   @names[alias].card = alias

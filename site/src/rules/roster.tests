@@ -126,3 +126,16 @@ test "after a separation, each refusal stands that its name hasn't withdrawn alo
     }
   }
 }
+
+test "a refusal comes back with its first date, however many shared answers came after it" {
+  var roster = people([:unasked, :unasked, :unasked])
+  roster.record(1, :refused, time.Date.of(2027, 1, 1))
+  expect roster.join(0, 1) and roster.join(0, 2)
+  for at, answer in [Answer.asked, :refused, :unreachable, :agreed] {
+    roster.record(0, answer, time.Date.of(2027, 1, 2 + at))
+  }
+
+  expect roster.separate(2)
+  expect roster.names.map(name => (name.answer, name.since?.day))
+    == [(:refused, 3), (:refused, 1), (:refused, 3)]
+}
