@@ -76,3 +76,35 @@ test "when the storage is full, changes stay on the page and go into a backup" {
   tab.click("Save a backup")
   expect tab.downloads()[0].text().contains("refused")
 }
+
+// What each button for a damaged board under Project downloads.
+fn rescued_texts(tab: BrowserTab) -> List<Text> {
+  earlier = tab.downloads().size
+  tab.click("Project")
+  expect tab.is_visible("Save a backup")
+  for label in tab.texts(css(".project-panel .damaged button")) {
+    tab.click(css(".project-panel button", text: label))
+  }
+
+  tab.press("escape")
+  tab.downloads()[earlier..].map(file => file.text())
+}
+
+test "a board that can't be read can be downloaded as it was, even after a new one is saved" {
+  set_time_limit(120s)
+  tab = open_with("a.c,Zoë,100")
+  expect rescued_texts(tab) == []
+  saved = tab.stored(:local, "project") else panic("it was saved")
+  cut = saved.first_bytes(saved.size - 5)
+  tab.store(:local, "project", cut)
+  tab.reload()
+  tab.click(css(".alert button"))
+  expect tab.downloads().map(file => file.body) == [cut.bytes.list()]
+
+  tab.click("Paste a table")
+  tab.type("Table", "b.c,Bo,5")
+  tab.click("Use this table")
+  tab.reload()
+  expect column(tab, "unasked") == ["Bo"] and tab.count(css(".alert")) == 0
+  expect rescued_texts(tab) == [cut]
+}
