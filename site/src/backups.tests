@@ -108,3 +108,35 @@ test "a board that can't be read can be downloaded as it was, even after a new o
   expect column(tab, "unasked") == ["Bo"] and tab.count(css(".alert")) == 0
   expect rescued_texts(tab) == [cut]
 }
+
+type Arrival = before_opening | heard | missed
+
+test "every damaged text is offered for as long as it's kept, however it came and whatever follows" {
+  set_time_limit(300s)
+  tab = open_with("a.c,Ann,100")
+  var damaged = List<Text>()
+  for arrival in Arrival.all {
+    text = "\u{feff} {arrival.name}\r\n“{damaged.size}” \n"
+    damaged.push(text)
+    tab.store(:local, "project", text, is_heard: arrival == :heard)
+    if arrival == :before_opening { tab.reload() }
+
+    // The text stays where it is until a change has been saved.
+    if arrival != :missed {
+      expect rescued_texts(tab) == damaged
+      tab.set_storage_full(true)
+      record(tab, "Viktor Hale", "Asked")
+      tab.click(css(".alert button"))
+      expect tab.downloads().last()?.text() == text and rescued_texts(tab) == damaged
+      tab.set_storage_full(false)
+    }
+
+    record(tab, "Viktor Hale", if arrival == :missed { "Agreed" } else { "Unreachable" })
+    expect tab.count(css(".alert")) == 0 and rescued_texts(tab) == damaged
+  }
+
+  tab.reload()
+  expect rescued_texts(tab) == damaged
+  for key in tab.stored_keys(:local) { tab.store(:local, key, none) }
+  expect rescued_texts(tab) == []
+}
