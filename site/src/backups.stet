@@ -10,6 +10,8 @@ pub fn save() {
   Files.download(File([json.encode(state.project)], "consent-board.json"))
 }
 
+pub fn save_damaged(text: Str) { Files.download(File([text], "damaged-consent-board.json")) }
+
 pub action open(file: File) {
   skip if running
 

@@ -1,4 +1,4 @@
-import test_tabs { BrowserTab, css, open_blank_tab, open_tab, role }
+import test_tabs { BrowserTab, css, open_blank_tab, open_tab, role, wait }
 import ./helpers { add_to_all, column, join_alee_to_ann, open_card, open_with, record }
 
 with test_tabs
@@ -79,6 +79,8 @@ test "when the storage is full, changes stay on the page and go into a backup" {
 
 // What each button for a damaged board under Project downloads.
 fn rescued_texts(tab: BrowserTab) -> List<Text> {
+  // Downloads are held back after ten in a row, until some time has passed.
+  wait(2s)
   earlier = tab.downloads().size
   tab.click("Project")
   expect tab.is_visible("Save a backup")

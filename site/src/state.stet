@@ -12,13 +12,15 @@ import ./rules/project { Project, read_project }
 import ./rules/ranking { ranking }
 import ./rules/roster { NameId }
 
+const project_key = "project"
+
 pub var today: time.Date? = locale.local_date(Clock.now())
 
 // Each step is a whole project, which may be megabytes.
 var history = undo.History<Project>.new(max_steps: 50)
 
 live slot = storage.slot(
-  "project",
+  project_key,
   Project.example(@today),
   from_text: read_project,
   shows_notice: false,
@@ -40,6 +42,20 @@ pub live files = file_reports(@board, @project.rewrite_limit)
 
 pub live components =
   component_reports(@files, @project.rewrite_limit).sorted_by(it => -it.tally.total())
+
+// The saved text, if it can't be read.
+pub fn unreadable_text() -> Text? {
+  if @is_unreadable { Storage.get(:local, project_key) } else { none }
+}
+
+// Each damaged text that the browser has, the oldest first. Before the slot saves over one, it
+// copies it to "project.unread", or else to "project.unread.2" and so on.
+pub fn damaged_texts() -> List<Text> {
+  keys = Storage.keys(:local).filter(key => key.starts_with("{project_key}.unread"))
+  var texts = keys.sorted_by(key => key.size).filter_map(key => Storage.get(:local, key))
+  if unreadable_text() is some(text) and not texts.has(text) { texts.push(text) }
+  texts
+}
 
 // The card that a name from the table is on.
 pub fn card_of(id: NameId) -> Card {

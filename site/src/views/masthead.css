@@ -11,3 +11,5 @@ hgroup p {
   font-size: 0.8125rem;
   font-weight: 600;
 }
+
+.unreadable { flex-wrap: wrap; align-items: center; }

@@ -1,5 +1,6 @@
 // The project's title, and the buttons that act on all of it.
 import icons { Icon }
+import ../backups
 import ../state
 import ./paste_dialog
 import ./project_panel { ProjectPanel }
@@ -39,14 +40,21 @@ pub view Masthead() {
       </button>
     </div>
   </header>
-  if state.is_unreadable {
-    <p class="alert danger" role="alert">
-      "The saved board couldn't be read, so this is the example."
-    </p>
-  }
+  if state.is_unreadable { <Unreadable/> }
   if state.has_save_failed {
     <p class="alert danger" role="alert">
       "This browser couldn't save the board. Save a backup, under Project, before you leave."
     </p>
   }
+}
+
+view Unreadable() {
+  var text = state.unreadable_text()
+
+  <p class="alert danger unreadable" role="alert">
+    "The saved board couldn't be read, so this is the example."
+    if @text is some(text) {
+      <button class="small" on.click={backups.save_damaged(text)}>"Download the damaged board"</button>
+    }
+  </p>
 }

@@ -25,6 +25,7 @@ pub view ProjectPanel() {
         </uploads.FileButton>
         <button class="link" on.click={backups.open_example()}>"Open the example"</button>
       </div>
+      <DamagedBoards/>
     </div>
   </menus.Popover>
 }
@@ -36,4 +37,19 @@ view TitleForm() {
     <input aria-label="Title" value={edit @title}/>
     <button disabled={@title.is_blank() or @title == state.project.title}>"Rename"</button>
   </form>
+}
+
+// This reads the browser's storage each time that the panel opens.
+view DamagedBoards() {
+  var texts = state.damaged_texts()
+
+  if @texts.is_empty() { return }
+  <p class="muted">"This browser still has the text of a board that couldn't be read."</p>
+  <div class="row damaged">
+    for at, text in @texts key at {
+      <button on.click={backups.save_damaged(text)}>
+        if @texts.size == 1 { "Download the damaged board" } else { "Download damaged board {at + 1}" }
+      </button>
+    }
+  </div>
 }
