@@ -105,3 +105,17 @@ test "a paste that's refused because of another tab can be tried again" {
   tab.click("Use this table")
   expect column(tab, "unasked") == ["Bo", "Cy"]
 }
+
+test "a paste's warning counts every line that would go, and the entries that it doesn't list" {
+  set_time_limit(120s)
+  (files, lines, rest) = each((7, "2,800", 2), (6, "2,100", 1), (5, "1,500", 0))
+  tab = open_with(List.filled_by(files, at => "f{at + 1}.c,Ann,{at + 1}00").join("\n"))
+  tab.click("Paste a table")
+  tab.type("Table", "z.c,Bo,1")
+  tab.type("What to do with it", "Replace the table, but keep the answers")
+  expect tab.has_text(css(".losses strong"), "This would drop {lines} lines still needing consent.")
+
+  var listed = List.filled_by(5, at => "{files - at}00 lines by Ann in f{files - at}.c")
+  if rest > 0 { listed.push("And {rest} more.") }
+  expect tab.texts(css(".losses li")) == listed
+}
