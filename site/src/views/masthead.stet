@@ -54,7 +54,9 @@ view Unreadable() {
   <p class="alert danger unreadable" role="alert">
     "The saved board couldn't be read, so this is the example."
     if @text is some(text) {
-      <button class="small" on.click={backups.save_damaged(text)}>"Download the damaged board"</button>
+      <button class="small" on.click={backups.save_damaged(text)}>
+        "Download the damaged board"
+      </button>
     }
   </p>
 }

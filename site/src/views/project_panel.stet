@@ -48,7 +48,11 @@ view DamagedBoards() {
   <div class="row damaged">
     for at, text in @texts key at {
       <button on.click={backups.save_damaged(text)}>
-        if @texts.size == 1 { "Download the damaged board" } else { "Download damaged board {at + 1}" }
+        if @texts.size == 1 {
+          "Download the damaged board"
+        } else {
+          "Download damaged board {at + 1}"
+        }
       </button>
     }
   </div>
