@@ -296,6 +296,10 @@ pub fn merged_work(
   proof consents_stay_needed(carried, earlier, pasted)
   prove has_no_stray_employer(kept, earlier, pasted, names)
   prove has_no_stray_employer(carried, earlier, pasted, names)
+  prove has_standing_employers(kept, earlier, pasted, names)
+  prove has_standing_employers(carried, earlier, pasted, names)
+  prove has_standing_employers(kept + carried, earlier, pasted, names)
+  prove has_no_stray_employer(kept + carried, earlier, pasted, names)
   proof cards_keep_employers(kept, carried, earlier, names)
   kept + carried
 }

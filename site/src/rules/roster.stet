@@ -205,9 +205,15 @@ pub fn Roster.stop_standing_employer(edit self, id: NameId, employer: NameId) {
   @names[id].standing_employers = @names[id].standing_employers.filter(other => other != employer)
 }
 
-// Whether one of a name's standing employers is on this card.
-fn Roster.has_standing_card(self, id: NameId, card: NameId) -> Bool {
-  @names[id].standing_employers.any(employer => @names[employer].card == card)
+spec fn Roster.has_standing_card(self, id: NameId, card: NameId) -> Bool {
+  any employer in @names[id].standing_employers { @names[employer].card == card }
+}
+
+fn Roster.standing_cards(self, id: NameId) -> List<NameId> {
+  require id < @names.size
+  claim every card: NameId { result.has(card) == @has_standing_card(id, card) }
+
+  @names[id].standing_employers.map(employer => @names[employer].card)
 }
 
 // The cards of the employers who are standing for some of these names, and not for others.
@@ -219,8 +225,21 @@ pub fn Roster.uneven_employers(self, ids: [NameId]) -> Set<NameId> {
         and any id in ids { not @has_standing_card(id, card) })
   }
 
-  cards = ids.flat_map(id => @names[id].standing_employers.map(employer => @names[employer].card))
-  Set.of(cards.filter(card => ids.any(id => not @has_standing_card(id, card))))
+  by_name = ids.map(id => @standing_cards(id))
+  prove every at, id in ids {
+    every card: NameId { by_name[at].has(card) == @has_standing_card(id, card) }
+  }
+
+  all_cards = by_name.flat_map(cards => cards)
+  prove every card: NameId {
+    all_cards.has(card) == any id in ids { @has_standing_card(id, card) }
+  }
+
+  prove every card: NameId {
+    by_name.any(cards => not cards.has(card)) == any id in ids { not @has_standing_card(id, card) }
+  }
+
+  Set.of(all_cards.filter(card => by_name.any(cards => not cards.has(card))))
 }
 
 pub spec fn Roster.has_standings(self, standings: [Answer]) -> Bool {
