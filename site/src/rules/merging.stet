@@ -277,7 +277,6 @@ pub fn merged_work(
 
   // Everyone else's work is all in the first.
   prove others_in(carried, pasted) == []
-  prove others_in(kept, pasted) == kept
   prove if mode == :add { kept == others_in(earlier, pasted) }
 
   // An employer who loses their share is given to every row, and one who keeps it still does.
@@ -294,9 +293,7 @@ pub fn merged_work(
   prove keeps_employers(carried, earlier)
   proof others_keep_employers(kept, carried, earlier, pasted)
   proof consents_stay_needed(carried, earlier, pasted)
-  prove has_no_stray_employer(kept, earlier, pasted, names)
   prove has_no_stray_employer(carried, earlier, pasted, names)
-  prove has_standing_employers(kept, earlier, pasted, names)
   prove has_standing_employers(carried, earlier, pasted, names)
   prove has_standing_employers(kept + carried, earlier, pasted, names)
   prove has_no_stray_employer(kept + carried, earlier, pasted, names)

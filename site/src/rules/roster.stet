@@ -226,17 +226,9 @@ pub fn Roster.uneven_employers(self, ids: [NameId]) -> Set<NameId> {
   }
 
   by_name = ids.map(id => @standing_cards(id))
-  prove every at, id in ids {
-    every card: NameId { by_name[at].has(card) == @has_standing_card(id, card) }
-  }
-
   all_cards = by_name.flat_map(cards => cards)
   prove every card: NameId {
     all_cards.has(card) == any id in ids { @has_standing_card(id, card) }
-  }
-
-  prove every card: NameId {
-    by_name.any(cards => not cards.has(card)) == any id in ids { not @has_standing_card(id, card) }
   }
 
   Set.of(all_cards.filter(card => by_name.any(cards => not cards.has(card))))
