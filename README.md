@@ -13,7 +13,7 @@ A first visit opens a made-up project to play with.
 
 1. **Paste a table** of file, author and lines, with an employer and a component if you have them. A header row lets the columns come in any order. The dialog has a script that makes the table from git.
 2. **Join aliases.** The Aliases tab suggests cards that look alike, and any card can be opened to join another.
-3. **Drag cards** through Unasked, Asked, Agreed, Refused and Unreachable. Employers have cards too. Point to a card to see its files, or click its name to record an answer, keep a note or add an employer.
+3. **Drag cards** through Unasked, Asked, Agreed, Refused and Unreachable. Employers have cards too. Point to a card to see its files, or click its name to record an answer, keep a note or add an employer to their work, now and later.
 4. **Ask next** ranks people and employers by what their yes would clear. **Files** says whom each file still needs. **Rewrites** lists the lines to rewrite, with a box to tick for each contribution. Those two lists can be downloaded as CSV.
 
 The last 50 changes can be undone, until a reload or a change in another tab. The board is kept only in this browser, so save backups under **Project**.
@@ -51,7 +51,8 @@ These are proved of the functions in site/src/rules, for every board. A proof co
 - **Recording an answer** gives it to every name on the card, and changes no other name and no file. A note changes nothing else.
 - **Joining aliases leaves line totals unchanged.** No contribution changes, the joined card has written the lines of both, and no other card's written lines change. The lines written under all the cards add up to the files'. A join clears nothing, hides no refusal, and never mixes a person with an employer.
 - **A card is flagged for a conflict exactly when** two of its names have different answers.
-- **Separating an alias takes back a yes** that was recorded for several names at once, since nobody can tell whose it was. Every other answer stays.
+- **A wrong join can't cost anyone their refusal.** While a name shares its card, no edit loses its refusal or that refusal's date, though a shared answer can overwrite it until the card is separated.
+- **Separating an alias brings back each overwritten refusal** on its card, with its date. It takes back any other yes that was recorded there for several names at once, since nobody can tell whose it was. Every other answer stays, so no name gains a yes.
 
 **Pasting and editing work**
 
@@ -59,22 +60,25 @@ These are proved of the functions in site/src/rules, for every board. A proof co
 - **Adding rows keeps everyone else's work** as it was, and replacing keeps none of it.
 - **Adding rows never clears a file** that wasn't cleared. Replacing the table can, and either can clear a component by moving an open file to another.
 - **A paste doesn't drop an employer from an author who stays in the file.** They're needed for all that name's contributions to it, or else for as many as before, without their lines shrinking while the name's others grow. If the author stays only under a joined alias, some of that card's work there still needs them.
+- **Every pasted row needs its name's standing employers,** unless that name has work in the file and none of it needs the employer. A paste gives work no other employer, unless one of the name's rows for that file names them, or the card's earlier work there did.
+- **Only "Add to all" makes a standing employer, and only stopping ends one.** The first gives that employer to each name on the card, and to no other. The second takes one employer from one name, and changes no work. Pasting, joining and separating change none.
 - **A paste makes no Rewritten mark.** Work is only marked if the same file, author, lines and employers were marked before. If open work is pasted again with the same employers, open work that needs them all remains. And whatever a name's new rows are, each consent that its open work in that file needed is still needed by open work.
 - **Ticking Rewritten, or setting employers, changes just that contribution.** "Add to all" reaches the work of every name on the card, and nobody else's, and removes no employer. No edit changes who wrote how much.
 
-The compiler also checks that, apart from building the example, only the commands that record or drag call `Board.record`, and only the one that ticks calls `Board.set_rewritten`.
+The compiler also checks that, apart from building the example, only the commands that record or drag call `Board.record`, only the one that ticks calls `Board.set_rewritten`, and only the one that stops an employer calls `Board.stop_employer`.
 
-**Checked at run time:** a saved board or a backup is refused if it repeats a path, refers to a name that it doesn't have, or puts a person on an employer's card. The board that a paste makes is checked for the first two.
+**Checked at run time:** a saved board or a backup is refused if it repeats a path, refers to a name that it doesn't have, puts a person on an employer's card, or has a person as a standing employer. The board that a paste makes is checked for the first two.
 
 **Only tested:**
 
 - Reading a pasted table into rows, refusing one with a bad row, finding a file's component, and the script that makes a table from git.
-- The preview's list of lines that a paste would drop.
+- The preview's list of lines that a paste would drop, and its total.
 - That pasting unchanged work does keep its mark, and that rows which are alike become one contribution.
 - Which cards are shown, the lines and files on each, and whether a card is under Asked or Unasked.
 - Whom a file still needs, the rewrites that are by choice, and suggested aliases.
 - The ranking, which is compared, on generated boards, with what really clears when each card agrees.
-- Saving, undo and several tabs.
+- Saving, undo, several tabs, opening an older board, and downloading a damaged one.
+- What the messages about a join or a separation say.
 - All that the page draws, and what each control passes to the proved functions.
 
 ## Other rules that you may notice
