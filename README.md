@@ -18,7 +18,7 @@ A first visit opens a made-up project to play with.
 
 The last 50 changes can be undone, until a reload or a change in another tab. The board is kept only in this browser, so save backups under **Project**.
 
-## Rules that the owner has settled
+## Rules that the brief doesn't give
 
 - **A file or a component is cheaper to rewrite** if it has at most 50 lines still to clear, which staff can change under Files. Above that, it's blocked if a needed person or employer has refused or is unreachable, and otherwise it's waiting.
 - **Any difference between joined names' answers is a conflict,** even Agreed and Unasked. Until staff choose one, the card sits under the first of Refused, Asked, Unasked and Unreachable that one of its names has. So a join can reopen a file, and move lines out of Agreed.
