@@ -15,6 +15,8 @@ A first visit opens a made-up project to play with.
 2. **Join aliases.** The Aliases tab suggests cards that look alike, and any card can be opened to join another.
 3. **Drag cards** through Unasked, Asked, Agreed, Refused and Unreachable. Employers have cards too. Point to a card to see its files, or click its name to record an answer, keep a note or add an employer to their work, now and later.
 4. **Ask next** ranks people and employers by what their yes would clear. **Files** says whom each file still needs. **Rewrites** lists the lines to rewrite, with a box to tick for each contribution. Those two lists can be downloaded as CSV.
+5. **Write to people in batches.** Ask next has two lists to download for a mail merge, and then to mark as Asked.
+6. **Paste replies** from your form, as a table of who, answer and date. A preview says what would move, and which rows are set aside for you to handle by hand.
 
 The last 50 changes can be undone, until a reload or a change in another tab. The board is kept only in this browser, so save backups under **Project**.
 
@@ -34,6 +36,25 @@ The last 50 changes can be undone, until a reload or a change in another tab. Th
 - **A table with an unknown column is accepted with a warning,** so employers under a heading such as "affiliation" aren't needed if staff go ahead.
 - **Paths and components are compared as they're spelled,** apart from a leading `./`. So `core/a.c` and `core\a.c` are two files, and one can be cleared while the other is open.
 - **The list of rewrites gives a file, an author and a count,** since the table has no line numbers.
+
+### Whom to write to
+
+- **Next batch has the first 50 Unasked cards, and Overdue has those that have been Asked for at least 14 days.** Both numbers can be changed, and are saved with the board. An older board or backup opens with 50 and 14.
+- **Both lists come from the ranking,** in its order. So neither has someone whose work is all rewritten, or refused by another.
+- **A card with a conflict or no address is left out,** and takes no place in the batch. The page counts all such Unasked or overdue cards, however far down they rank.
+- **A download has each card's name, its distinct addresses and its lines waiting,** and changes nothing. Addresses that differ only in case are one.
+- **Marking a list makes just its cards Asked today,** as one change to undo. That restarts an overdue card's wait. A joined card has waited since the latest of its names was asked.
+
+### Replies
+
+- **A row fits each card that has its address, or if it has none, each card with its name,** a person's or an employer's. Case is ignored, any of a card's names will do, and a part of a name won't. A row with several addresses fits the cards of them all. Only cards that are on the board count.
+- **The answer is yes, agreed, no or refused, and the date is like 2027-01-05 and isn't after today.** A time after it, such as `09:30`, `T09:30:00Z` or `9:30 PM GMT+1`, is ignored.
+- **A row is set aside** if it fits no card, several, or one with a conflict, if its answer or date is missing or anything else, or if it has too many cells. Otherwise, one that gives the answer its card has is already recorded, and changes nothing.
+- **A yes is also set aside** if the card is Refused, or another row that fits the card says anything but yes. That includes a row that's set aside itself, one with no answer, and one with too many cells, which may be "Yes, if…" split at its comma. A yes with a bad date holds back no other.
+- **A no is also set aside** if the card was recorded as Agreed on a later day than the row's. A joined card goes by the latest of its names' days.
+- **Every other row is recorded for all the card's names,** as dragging would be, with the earliest date of the rows that count. The paste is one change to undo.
+- **A header has the words who, answer and date,** in any order, and other columns get a warning. Text that can't be split into rows is refused whole, and so is a header that lacks or repeats one of the three. A quoted comment may run over several lines, unless it seems to have swallowed a row.
+- **The rows that were set aside stay on the page,** refusals first, until staff close that list or reload. An undo or a later paste doesn't close it.
 
 ## The rules, and what's proved
 
