@@ -235,6 +235,31 @@ pub fn Board.record(edit self, card: NameId, answer: Answer, today: time.Date?) 
   @roster.record(card, answer, today)
 }
 
+// Marks a list of cards as Asked today, as `Roster.mark_asked` does.
+pub fn Board.mark_asked(edit self, cards: Set<NameId>, today: time.Date?) {
+  spec before = old @roster
+  claim @files == old @files and @roster.names.size == before.names.size
+
+  // Just the listed cards that are Unasked or Asked, and have no conflict, become Asked today.
+  claim every id, was in before.names {
+    now = @roster.names[id]
+    if cards.has(was.card)
+        and was.answer is :unasked | :asked
+        and not before.has_conflict(was.card) {
+      now.answer == :asked and now.since == today and now.card == was.card
+    } else {
+      now == was
+    }
+  }
+
+  // Writing to people clears no work, and reopens none.
+  claim every file in @files {
+    every work in file.contributions { is_covered(work, @roster) == is_covered(work, before) }
+  }
+
+  @roster.mark_asked(cards, today)
+}
+
 pub fn Board.set_note(edit self, id: NameId, note: Str) {
   require id < @roster.names.size
   spec before = old @roster.names

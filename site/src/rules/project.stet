@@ -14,6 +14,10 @@ pub data Project {
   different_people: List<(NameId, NameId)> = [],
   // The most lines that are cheaper to rewrite than to chase an answer for.
   rewrite_limit: u32 = 50,
+  // The most cards in the next batch.
+  batch_size: u32 = 50,
+  // How many days a card is Asked before it's overdue.
+  overdue_days: u32 = 14,
 }
 
 pub Project is Json

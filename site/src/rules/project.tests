@@ -28,6 +28,16 @@ test "a project that's been damaged isn't read" {
   expect read_project(text.replace(whole, damaged)) is none
 }
 
+test "a board from before batches opens with a batch of 50, and a wait of 14 days" {
+  text = [
+    `{"title":"Old","board":{"roster":{"names":[]},"files":[]},`,
+    `"is_example":false,"card_order":[],"different_people":[],"rewrite_limit":7}`,
+  ].join("")
+
+  project = read_project(text) else panic("it should open")
+  expect (project.rewrite_limit, project.batch_size, project.overdue_days) == (7, 50, 14)
+}
+
 test "a board from before standing employers and overwritten refusals opens with none of either" {
   // Acme was added to all of Ann's work, and Bo's refusal was overwritten by a shared yes.
   text = [

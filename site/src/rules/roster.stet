@@ -39,6 +39,13 @@ pub fn Name.refusal(self) -> Refusal? {
   @overwritten_refusal
 }
 
+// What recording an answer does to one name. One that has the answer already keeps its date.
+fn Name.with_answer(self, answer: Answer, is_shared: Bool, since: time.Date?) -> Name {
+  if @answer == answer { return self }
+  overwritten_refusal = if is_shared { @refusal() } else { none }
+  Name { ..self, answer, is_shared, since, overwritten_refusal }
+}
+
 pub type Roster { pub readonly names: List<Name> }
   claim every name in @names {
     name.card < @names.size and @names[name.card].card == name.card
@@ -183,10 +190,28 @@ pub fn Roster.record(edit self, card: NameId, answer: Answer, today: time.Date?)
 
   is_shared = @names.count(name => name.card == card) > 1
   @names = @names.map(name => {
-    is_news = name.card == card and name.answer != answer
-    if not is_news { return name }
-    overwritten_refusal = if is_shared { name.refusal() } else { none }
-    Name { ..name, answer, is_shared, since: today, overwritten_refusal }
+    if name.card == card { name.with_answer(answer, is_shared, today) } else { name }
+  })
+}
+
+// How many names are on each card, by the card's id.
+fn Roster.card_sizes(self) -> List<Int> {
+  claim result.size == @names.size
+  claim every card, size in result { size == @names.count(name => name.card == card) }
+
+  var sizes = List.filled(@names.size, 0)
+  for name in @names { sizes[name.card] += 1 }
+  sizes
+}
+
+// Records that these cards were written to, which restarts the wait of one that's asked already.
+// Any other answer stays, and so does a conflict.
+pub fn Roster.mark_asked(edit self, cards: Set<NameId>, today: time.Date?) {
+  (sizes, conflicts) = (@card_sizes(), @conflicts())
+  @names = @names.map(name => {
+    is_marked = cards.has(name.card) and not conflicts.has(name.card)
+    if not is_marked or name.answer is not :unasked | :asked { return name }
+    Name { ..name.with_answer(:asked, sizes[name.card] > 1, today), since: today }
   })
 }
 

@@ -22,6 +22,32 @@ test "recording the same answer again keeps its date" {
   expect roster.names[0].since == time.Date.of(2027, 1, 4)
 }
 
+test "marking a list restarts a wait, and moves only the listed cards that are Unasked or Asked" {
+  var roster = people([:unasked, :asked, :agreed, :refused, :unreachable, :unasked, :asked])
+  roster.mark_asked(Set.of(List.filled_by(5, id => NameId(id))), time.Date.of(2027, 1, 8))
+  expect roster.standings() == [:asked, :asked, :agreed, :refused, :unreachable, :unasked, :asked]
+  expect roster.names.map(name => name.since?.day) == [8, 8, none, none, none, none, none]
+}
+
+test "marking a list doesn't settle a conflict" {
+  var roster = people([:unasked, each(Answer.asked, :agreed, :refused, :unreachable)])
+  expect roster.join(0, 1)
+  before = copy roster
+  roster.mark_asked(Set.of([NameId(0)]), time.Date.of(2027, 1, 8))
+  expect roster == before
+}
+
+test "marking a joined card is like dragging it, and keeps a refusal for its separation" {
+  var roster = people([:unasked, :refused])
+  expect roster.join(0, 1)
+  roster.record(0, :unasked, none)
+  var dragged = copy roster
+  dragged.record(0, :asked, time.Date.of(2027, 1, 8))
+  roster.mark_asked(Set.of([NameId(0)]), time.Date.of(2027, 1, 8))
+  expect roster == dragged
+  expect roster.separate(1) and roster.standings() == [:asked, :refused]
+}
+
 test "joining flags every pair of answers that differ, and no others" {
   (first, second) = (Answer.all[each(0..5)], Answer.all[each(0..5)])
   var roster = people([first, second])
