@@ -59,3 +59,4 @@
 .one-line { display: grid; grid-template-columns: minmax(0, 1fr) auto; gap: 0.5rem; max-width: none; }
 .project-panel { --popover-width: 24rem; }
 .stats > div { padding-top: 0; border: 0; }
+.limit { display: inline-block; width: 4.5rem; margin-inline: 0.25rem; text-align: center; }

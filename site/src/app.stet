@@ -17,6 +17,8 @@ import ./views/paste_dialog { PasteDialog }
 // Only the commands that are there for it record an answer, mark a rewrite or stop an employer.
 claim never uses Board.record except [commands.record, commands.move_card, example_board]
 claim never uses Roster.record except [Board.record]
+claim never uses Board.mark_asked except [commands.mark_asked]
+claim never uses Roster.mark_asked except [Board.mark_asked]
 claim never uses Board.set_rewritten except [commands.set_rewritten, example_board]
 claim never uses Board.stop_employer except [commands.stop_employer]
 claim never uses Roster.stop_standing_employer except [Board.stop_employer]

@@ -38,6 +38,14 @@ pub fn move_card(move: sortable.Move<NameId>) {
   })
 }
 
+pub fn mark_asked(cards: Set<NameId>) {
+  today = state.read_date()
+  state.change(
+    "Marked {counted(cards.size, "card")} as Asked today.",
+    project => project.board.mark_asked(cards, today),
+  )
+}
+
 // With no mode, the rows start a new project.
 pub fn load_rows(rows: [Row], mode: Mode?) -> Bool {
   state.change("Loaded {counted(rows.size, "row")}.", project => {
@@ -125,6 +133,10 @@ pub fn stop_employer(id: NameId, employer: NameId) {
 pub fn set_rewrite_limit(lines: u32) {
   state.change(none, project => project.rewrite_limit = lines)
 }
+
+pub fn set_batch_size(cards: u32) { state.change(none, project => project.batch_size = cards) }
+
+pub fn set_overdue_days(days: u32) { state.change(none, project => project.overdue_days = days) }
 
 pub fn keep_apart(first: Card, second: Card) {
   state.change("Kept {second.title} apart from {first.title}.", project => {

@@ -3,7 +3,7 @@ import json
 import test_tabs { BrowserTab, css, open_blank_tab, role }
 import ./rules/board { Board }
 import ./rules/fixtures { board_from }
-import ./rules/project { Project }
+import ./rules/project { Project, read_project }
 
 // 1,500 lines: 900 in core, 560 in net and 40 in cli.
 pub const small_table = """
@@ -16,11 +16,34 @@ pub const small_table = """
   cli/e.c,Di,40
   """
 
-pub fn open_with(text: Str = small_table) -> BrowserTab {
+// The table for a round of asking. Its names' ids are Ann 0, Bo 1, the Cys 2 and 3, Di 4 and Acme 5.
+pub const round_table = """
+  core/a.c,Ann <ann@x.example>,500
+  core/b.c,Bo <bo@x.example>,300,Acme
+  net/c.c,Cy <cy@x.example>,200
+  net/c.c,Cy <cy@y.example>,100
+  cli/d.c,Di <di@x.example>,80
+  """
+
+// This is 09:00 on 2027-01-08, for a FakeClock.
+pub const january_8_ms = 1_799_398_800_000
+
+pub fn open_with(text: Str = small_table) -> BrowserTab { open_board(board_from(text)) }
+
+pub fn open_board(board: Board) -> BrowserTab {
   tab = open_blank_tab()
-  tab.store(:local, "project", json.encode(Project { board: board_from(text) }))
+  tab.store(:local, "project", json.encode(Project { board }))
   tab.visit("/")
   tab
+}
+
+// Each name's saved answer and its date, by the name's id.
+pub fn saved_answers(tab: BrowserTab) -> List<Text> {
+  project = read_project(tab.stored(:local, "project") else "") else panic("a board is saved")
+  project.board.roster.names.map(name => match name.since {
+    some(day) => "{name.answer.label} {day}"
+    none => Text(name.answer.label)
+  })
 }
 
 // Saves a board as another tab would. A frozen tab doesn't hear of that.

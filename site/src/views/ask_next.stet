@@ -5,6 +5,7 @@ import ../commands
 import ../rules/answer { Answer }
 import ../rules/roster { NameId }
 import ../state
+import ./batch_lists { BatchLists }
 import ./parts { AnswerLabel, Who }
 
 data Row {
@@ -45,6 +46,7 @@ pub view AskNext() {
   ]
   live table = data_table.table(@rows, row => "{row.card}", @columns, default_sort: "rank")
 
+  <BatchLists/>
   <p class="muted">
     "Ranked by what one yes would clear by itself: whole components first, then files, and then the "
     "lines that are waiting for it."
