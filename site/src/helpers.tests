@@ -16,7 +16,8 @@ pub const small_table = """
   cli/e.c,Di,40
   """
 
-// The table for a round of asking. Its names' ids are Ann 0, Bo 1, the Cys 2 and 3, Di 4 and Acme 5.
+// The table for a round of asking. Its names' ids are Ann 0, Bo 1, the Cys 2 and 3, Di 4 and
+// Acme 5.
 pub const round_table = """
   core/a.c,Ann <ann@x.example>,500
   core/b.c,Bo <bo@x.example>,300,Acme

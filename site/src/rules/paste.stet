@@ -1,7 +1,7 @@
 // Reads the table that staff paste, from a spreadsheet or a CSV file.
 import csv
-import unicode
-import ./columns { Column, Layout, plain_layout }
+import ./columns { Layout, work_form }
+import ./splitting { Problem, cell_in, has_extra_cells, header_separator, split_rows }
 
 pub data Row {
   path: Text,
@@ -10,8 +10,6 @@ pub data Row {
   employer: Text? = none,
   component: Text? = none,
 }
-
-pub data Problem { line: Size, message: Text }
 
 // A table with any problem mustn't be used, since leaving out a row could clear its file.
 pub data Table {
@@ -31,7 +29,7 @@ const company_endings: List<Text> = [
 ]
 
 pub fn read_table(text: Str) -> Table {
-  guessed = read_with(text, header_separator(text) else csv.guess_separator(text))
+  guessed = read_with(text, header_separator(text, work_form) else csv.guess_separator(text))
   if guessed.problems.is_empty() { return guessed }
 
   // Commas in names can mislead the guess, if the first row has fewer cells than later ones.
@@ -39,77 +37,26 @@ pub fn read_table(text: Str) -> Table {
   if with_tabs.problems.is_empty() { with_tabs } else { guessed }
 }
 
-// Returns none if the first row isn't a header.
-fn header_separator(text: Str) -> csv.Separator? {
-  (first_line, _) = text.trim().cut('\n')
-  separator = csv.guess_separator(first_line)
-  cells = first_line.split(separator).list().map(cell => cell.replace("\"", ""))
-  if Layout.from_header(cells) is none { none } else { separator }
-}
-
 fn read_with(text: Str, separator: csv.Separator) -> Table {
-  var found = Table {}
-  read_rows(text, separator, edit found) catch error {
-    found.problems.push(Problem {
-      line: error.line,
-      message: "This can't be read: {error.kind.message()}.",
-    })
-  }
+  // If a cell that has run on has few separators, its row has too many cells.
+  split = split_rows(text, separator, work_form, (cell, _, _) => {
+    cell.bytes.count(byte => byte == separator) >= 2
+  })
 
-  found
-}
-
-fn read_rows(text: Str, separator: csv.Separator, edit found: Table) {
-  leniency = csv.Leniency { quotes: :allow_stray, trim_around_quotes: separator != '\t' }
-  repaired = csv.repair(text, separator, leniency)
-  var reader = csv.reader(repaired, separator)
-  var layout = plain_layout, is_first = true, components = Map<Text, Text>()
-  while reader.next() {
-    cells = reader.row
-    if cells.all(cell => cell.is_blank()) { continue }
-    headed = if replace(edit is_first, false) { Layout.from_header(cells) } else { none }
-    if cells.any(cell => runs_on(cell, separator, headed is not none)) {
-      message = "A quote here runs on into the next row."
-      return found.problems.push(Problem { line: reader.line, message })
-    }
-
-    if headed is some(header) {
-      if header.fault() is some(message) {
-        return found.problems.push(Problem { line: reader.line, message })
-      }
-
-      found.unused_headings = unused_headings(cells, header)
-      layout = header
-      continue
-    }
-
+  var found = Table { unused_headings: split.unused_headings }, components = Map<Text, Text>()
+  for cells in split.rows {
     {
-      row = read_row(cells, layout)
-      if separator == ',' { check_commas(cells, layout) }
+      row = read_row(cells.texts, split.layout)
+      if separator == ',' { check_commas(cells.texts, split.layout) }
       note_component(row, edit components)
       found.rows.push(row)
     } catch bad {
-      found.problems.push(Problem { line: reader.line, message: bad.message })
-    }
-  }
-}
-
-// Two stray quotes, such as ditto marks, make one cell of all that's between them. If that has few
-// separators, its row has too many cells, but a header can have any number.
-fn runs_on(cell: Str, separator: u8, is_heading: Bool) -> Bool {
-  (cell.has('\n') or cell.has('\r'))
-    and (is_heading or cell.bytes.count(byte => byte == separator) >= 2)
-}
-
-fn unused_headings(cells: [Text], header: Layout) -> List<Text> {
-  var unused = List<Text>()
-  for at, cell in cells {
-    if header.columns[at] is none {
-      unused.push(if cell.is_blank() { "column {at + 1}" } else { cell.trim() })
+      found.problems.push(Problem { line: cells.line, message: bad.message })
     }
   }
 
-  unused
+  if split.problem is some(problem) { found.problems.push(problem) }
+  found
 }
 
 fn note_component(row: Row, edit components: Map<Text, Text>) {
@@ -121,7 +68,7 @@ fn note_component(row: Row, edit components: Map<Text, Text>) {
 }
 
 fn read_row(cells: [Text], layout: Layout) -> Row {
-  if cells[min(layout.columns.size, cells.size)..].any(extra => not extra.is_blank()) {
+  if has_extra_cells(cells, layout) {
     fail BadRow { message: "There are too many cells. Put quotes around one that has a comma." }
   }
 
@@ -153,12 +100,6 @@ fn check_commas(cells: [Text], layout: Layout) {
 
     fail BadRow { message: "The {column.name} is “{end}”. Is that the end of the {whole}?" }
   }
-}
-
-// A cell that the row or the table doesn't have is empty.
-fn cell_in(cells: [Text], layout: Layout, column: Column) -> Text {
-  at = layout.columns.find(column) else return ""
-  unicode.trim(cells.get(at) else return "")
 }
 
 fn unless_placeholder(cell: Str) -> Text? {

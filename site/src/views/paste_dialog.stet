@@ -9,7 +9,8 @@ import ../rules/identity { display_name }
 import ../rules/loading { with_rows }
 import ../rules/losses { Loss, losses }
 import ../rules/merging { Mode }
-import ../rules/paste { Problem, Table, read_table }
+import ../rules/paste { Table, read_table }
+import ../rules/splitting { Problem }
 import ../state
 import ../wording { counted }
 
