@@ -7,6 +7,9 @@ pub table Column | headings: [Str] {
   employer       | ["employer", "company", "organization", "organisation", "employer name"]
   component      | ["component", "module"]
   email          | ["email", "e mail", "author email"]
+  who            | ["who"]
+  answer         | ["answer"]
+  date           | ["date"]
 }
 
 // What each cell holds, from left to right. A column that isn't used is none.
@@ -20,6 +23,12 @@ pub const work_form = Form {
   known: [:file, :author, :lines, :employer, :component, :email],
   required: [:file, :author, :lines],
   plain_layout: Layout { columns: [:file, :author, :lines, :employer, :component] },
+}
+
+pub const reply_form = Form {
+  known: [:who, :answer, :date],
+  required: [:who, :answer, :date],
+  plain_layout: Layout { columns: [:who, :answer, :date] },
 }
 
 fn column_headed(cell: Str, form: Form) -> Column? {
