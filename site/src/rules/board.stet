@@ -3,7 +3,7 @@ import json { Json }
 import time
 import ./answer { Answer }
 import ./consent { is_covered, is_refused }
-import ./roster { Name, NameId, Roster }
+import ./roster { DatedAnswer, Name, NameId, Roster }
 
 // One name's share of one file. It needs the consent of its author and of each of its employers.
 pub data Contribution {
@@ -48,7 +48,7 @@ pub type Board { pub readonly roster: Roster, pub readonly files: List<SourceFil
   // No edit changes who wrote how much of which file, even one that's added later.
   claim every method { has_same_authors(@files, old @files) }
   // The only way to a yes is to record one.
-  claim every method except [record] { @roster.has_no_new_yes(old @roster) }
+  claim every method except [record, record_each] { @roster.has_no_new_yes(old @roster) }
   // A wrong join can't cost anyone their refusal.
   claim every method { @roster.keeps_refusals(old @roster) }
   // A standing employer lasts until staff stop them, and only "Add to all" makes one.
@@ -233,6 +233,10 @@ pub fn Board.record(edit self, card: NameId, answer: Answer, today: time.Date?) 
   }
 
   @roster.record(card, answer, today)
+}
+
+pub fn Board.record_each(edit self, answers: Map<NameId, DatedAnswer>) {
+  @roster.record_each(answers)
 }
 
 // Marks a list of cards as Asked today, as `Roster.mark_asked` does.

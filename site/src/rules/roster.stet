@@ -13,6 +13,8 @@ pub type NameId = Size
 
 pub data Refusal { since: time.Date? }
 
+pub data DatedAnswer { answer: Answer, day: time.Date }
+
 pub data Name {
   text: Text,
   kind: Kind,
@@ -202,6 +204,15 @@ fn Roster.card_sizes(self) -> List<Int> {
   var sizes = List.filled(@names.size, 0)
   for name in @names { sizes[name.card] += 1 }
   sizes
+}
+
+// Records an answer for each of several cards, as `record` would, in one pass over the names.
+pub fn Roster.record_each(edit self, answers: Map<NameId, DatedAnswer>) {
+  sizes = @card_sizes()
+  @names = @names.map(name => match answers.get(name.card) {
+    some(given) => name.with_answer(given.answer, sizes[name.card] > 1, given.day)
+    none => name
+  })
 }
 
 // Records that these cards were written to, which restarts the wait of one that's asked already.

@@ -1,0 +1,146 @@
+// What a table of replies does to the board: which rows count, and why the others are set aside.
+import time
+import ./board { Board }
+import ./fitting { fitting_cards }
+import ./reply_table { Reply }
+import ./roster { DatedAnswer, NameId, Roster }
+
+pub table Reason | label: Str {
+  extra_cells    | "It has too many cells."
+  no_card        | "It fits no card."
+  several_cards  | "It fits several cards."
+  conflict       | "The card's answers conflict."
+  no_answer      | "The answer is missing."
+  odd_answer     | "The answer isn't a plain yes or no."
+  no_date        | "The date is missing."
+  odd_date       | "The date isn't written like 2027-01-05."
+  future_date    | "The date is after today."
+  refused        | "The card is Refused."
+  contradicted   | "Another row for this card doesn't say yes."
+  agreed_later   | "The card was recorded as Agreed on a later day."
+}
+
+type Verdict = counts(NameId, DatedAnswer) | already_recorded | set_aside(Reason)
+
+pub data SetAside { reply: Reply, reason: Reason }
+
+// `answers` has each card that would move. The rows that are set aside have refusals first.
+pub data Review {
+  answers: Map<NameId, DatedAnswer> = Map(),
+  already_recorded: Int = 0,
+  set_aside: List<SetAside> = [],
+}
+
+// What a row's verdict depends on, apart from the row.
+data Facts {
+  conflicts: Set<NameId>,
+  // The cards that are fitted by a row that says anything but yes.
+  doubted: Set<NameId>,
+  // The latest day on which a name on each card was recorded as Agreed.
+  agreed_on: Map<NameId, time.Date>,
+}
+
+// `shown` has the cards that are on the board.
+pub fn with_replies(board: Board, replies: [Reply], shown: Set<NameId>, today: time.Date) -> Board {
+  var next = copy board
+  next.record_each(review(board.roster, replies, shown, today).answers)
+  next
+}
+
+pub fn review(names: Roster, replies: [Reply], shown: Set<NameId>, today: time.Date) -> Review {
+  judged = verdicts(names, replies, shown, today)
+  Review {
+    answers: earliest_answers(judged),
+    already_recorded: judged.count(verdict => verdict is :already_recorded),
+    set_aside: rows_set_aside(replies, judged),
+  }
+}
+
+fn verdicts(
+  names: Roster,
+  replies: [Reply],
+  shown: Set<NameId>,
+  today: time.Date,
+) -> List<Verdict> {
+  fitted = fitting_cards(replies.map(reply => reply.who), names, shown)
+  facts = Facts {
+    conflicts: names.conflicts(),
+    doubted: doubted_cards(replies, fitted),
+    agreed_on: days_agreed(names),
+  }
+
+  List.filled_by(replies.size, at => verdict_on(replies[at], fitted[at], names, facts, today))
+}
+
+fn verdict_on(
+  reply: Reply,
+  cards: Set<NameId>,
+  names: Roster,
+  facts: Facts,
+  today: time.Date,
+) -> Verdict {
+  if reply.has_extra_cells { return :set_aside(:extra_cells) }
+  card = cards.keys().first() else return :set_aside(:no_card)
+  if cards.any(other => other != card) { return :set_aside(:several_cards) }
+  if facts.conflicts.has(card) { return :set_aside(:conflict) }
+  word = reply.word
+    else return :set_aside(if reply.answer_cell.is_empty() { :no_answer } else { :odd_answer })
+
+  day = reply.day
+    else return :set_aside(if reply.date_cell.is_empty() { :no_date } else { :odd_date })
+  if day > today { return :set_aside(:future_date) }
+
+  // With no conflict, every name on the card has this answer.
+  current = names.names[card].answer
+  if current == word.answer { return :already_recorded }
+  match word {
+    :yes if current == :refused => :set_aside(:refused)
+    :yes if facts.doubted.has(card) => :set_aside(:contradicted)
+    :no if facts.agreed_on.get(card) is some(agreed) and agreed > day => :set_aside(:agreed_later)
+    else => :counts(card, DatedAnswer { answer: word.answer, day })
+  }
+}
+
+// A yes with too many cells may be "Yes, if…" that was split at its comma.
+fn doubted_cards(replies: [Reply], fitted: [Set<NameId>]) -> Set<NameId> {
+  var cards = Set<NameId>()
+  for at, reply in replies {
+    if reply.word == :yes and not reply.has_extra_cells { continue }
+    for card in fitted[at] { cards.add(card) }
+  }
+
+  cards
+}
+
+fn days_agreed(names: Roster) -> Map<NameId, time.Date> {
+  var days = Map<NameId, time.Date>()
+  for name in names.names {
+    if name.answer == :agreed and name.since is some(day) {
+      if days.get(name.card) is some(latest) and latest > day { continue }
+      days[name.card] = day
+    }
+  }
+
+  days
+}
+
+// The rows that count for one card all give the same answer, since a no holds back any yes.
+fn earliest_answers(judged: [Verdict]) -> Map<NameId, DatedAnswer> {
+  var answers = Map<NameId, DatedAnswer>()
+  for verdict in judged {
+    :counts(card, given) = verdict else continue
+    if answers.get(card) is some(earlier) and earlier.day < given.day { continue }
+    answers[card] = given
+  }
+
+  answers
+}
+
+fn rows_set_aside(replies: [Reply], judged: [Verdict]) -> List<SetAside> {
+  var rows = List<SetAside>()
+  for at, reply in replies {
+    if judged[at] is :set_aside(reason) { rows.push(SetAside { reply, reason }) }
+  }
+
+  rows.filter(row => row.reply.word == :no) + rows.filter(row => row.reply.word != :no)
+}
