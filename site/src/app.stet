@@ -6,6 +6,7 @@ import widgets/tooltips
 import ./commands
 import ./rules/board { Board }
 import ./rules/example { example_board }
+import ./rules/replies { with_replies }
 import ./rules/roster { Roster }
 import ./state
 import ./views/sections { Sections }
@@ -13,10 +14,13 @@ import ./views/masthead { Masthead }
 import ./views/overview { Overview }
 import ./views/side_sheet { SideSheet }
 import ./views/paste_dialog { PasteDialog }
+import ./views/replies_dialog { RepliesDialog }
 
 // Only the commands that are there for it record an answer, mark a rewrite or stop an employer.
 claim never uses Board.record except [commands.record, commands.move_card, example_board]
 claim never uses Roster.record except [Board.record]
+claim never uses Board.record_each except [with_replies]
+claim never uses Roster.record_each except [Board.record_each]
 claim never uses Board.mark_asked except [commands.mark_asked]
 claim never uses Roster.mark_asked except [Board.mark_asked]
 claim never uses Board.set_rewritten except [commands.set_rewritten, example_board]
@@ -45,6 +49,7 @@ view Page() {
     <Overview/>
     <Sections/>
     <PasteDialog/>
+    <RepliesDialog/>
     <SideSheet/>
     <dialog.ConfirmDialog/>
     <toasts.ToastList/>

@@ -1,4 +1,5 @@
 // The things that staff can do to a project. One that returns a Bool says whether it was done.
+import time
 import extra/sortable
 import ./rules/answer { Answer }
 import ./rules/cards { Card, arranged }
@@ -11,6 +12,8 @@ import ./rules/board { Board, Place }
 import ./rules/loading { with_rows }
 import ./rules/merging { Mode }
 import ./rules/paste { Row }
+import ./rules/replies { review, with_replies }
+import ./rules/reply_table { Reply }
 
 fn title_of(id: NameId) -> Text { display_name(state.board.name(id).text) }
 
@@ -51,6 +54,15 @@ pub fn load_rows(rows: [Row], mode: Mode?) -> Bool {
   state.change("Loaded {counted(rows.size, "row")}.", project => {
     if mode is none { project = Project { board: Board.empty() } }
     project.board = with_rows(project.board, rows, mode else :add)
+  })
+}
+
+// `today` is the day that the preview went by.
+pub fn record_replies(replies: [Reply], today: time.Date) -> Bool {
+  shown = copy state.shown_cards
+  moved = review(state.board.roster, replies, shown, today).answers.size
+  state.change("Recorded replies for {counted(moved, "card")}.", project => {
+    project.board = with_replies(project.board, replies, shown, today)
   })
 }
 

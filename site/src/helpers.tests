@@ -94,6 +94,17 @@ pub fn paste(tab: BrowserTab, text: Str, choice: Str = "Add these rows, or updat
   tab.click("Use this table")
 }
 
+// This leaves the preview open.
+pub fn preview_replies(tab: BrowserTab, text: Str) {
+  tab.click("Paste replies")
+  tab.type("Replies", text)
+}
+
+pub fn paste_replies(tab: BrowserTab, text: Str) {
+  preview_replies(tab, text)
+  tab.click("Record these replies")
+}
+
 // The card's sheet has to be open.
 pub fn add_to_all(tab: BrowserTab, employer: Str) {
   tab.type("Employer for all of this work", employer)

@@ -35,6 +35,7 @@ pub live can_redo = @history.can_redo()
 pub live project = @slot.value
 pub live board = @project.board
 pub live cards = cards_on(@board)
+pub live shown_cards = Set.of(@cards.keys())
 pub live conflicts = @cards.values().filter(card => card.has_conflict)
 pub live lookalikes = find_lookalikes(@board, @cards.values(), @project.different_people)
 pub live prospects = ranking(@board)

@@ -8,7 +8,7 @@ import ../rules/batches { Mailing, Recipient, next_batch, overdue }
 import ../rules/roster { NameId }
 import ../state
 import ../wording { counted }
-import ./parts { CardLink }
+import ./parts { CardLink, PlainTable }
 
 const left_out_shown = 5
 
@@ -118,6 +118,5 @@ view Listed(title: Str, rows: List<Row>) {
   ]
   live table = data_table.table(rows, row => "{row.card}", @columns)
 
-  <data_table.Table table={@table} label={title} style.max-height="24rem"/>
-  <data_table.Footer table={@table} label="Pages of {title}"/>
+  <PlainTable table={@table} label={title}/>
 }

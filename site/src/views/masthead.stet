@@ -4,6 +4,7 @@ import ../backups
 import ../state
 import ./paste_dialog
 import ./project_panel { ProjectPanel }
+import ./replies_dialog
 
 pub view Masthead() {
   <header class="masthead">
@@ -35,6 +36,7 @@ pub view Masthead() {
         <Icon name={icons.redo_2}/>
       </button>
       <ProjectPanel/>
+      <button on.click={replies_dialog.open()}><Icon name={icons.reply}/>"Paste replies"</button>
       <button class="primary" on.click={paste_dialog.open()}>
         <Icon name={icons.clipboard_paste}/>"Paste a table"
       </button>

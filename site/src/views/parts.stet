@@ -1,7 +1,9 @@
 // Small views that are drawn in several places.
 import avatar { Avatar }
+import fields
 import icons { Icon }
 import time
+import extra/data_table
 import ../rules/cards { Card }
 import ../rules/clearance { Status }
 import ../rules/answer { Answer }
@@ -59,6 +61,14 @@ pub view CardLink(card: Card) {
 
 pub view FileLink(path: Str) {
   <button class="plain path" on.click={details.open(:file(path))}>{path}</button>
+}
+
+// A table with no toolbar, and with pages only if it needs them.
+pub view PlainTable<T: fields.Fields + Owned + Copy>(table: data_table.table<T>, label: Str) {
+  <data_table.Table table={table} label={label} style.max-height="min(24rem, 50dvh)"/>
+  if table.records.size > data_table.Query {}.page_size {
+    <data_table.Footer table={table} label="Pages of {label}"/>
+  }
 }
 
 pub view RewrittenBox(place: Place) {

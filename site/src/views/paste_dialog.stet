@@ -39,11 +39,17 @@ pub fn open() { @is_open = true }
 action read_file(file: File) {
   restart if running
 
-  if await Files.read_text(file) is some(contents) {
-    @text = contents
-  } else {
+  if await text_in(file) is some(contents) { @text = contents }
+}
+
+// Says so if the file can't be read.
+pub fn text_in(file: File) -> Text? {
+  contents = await Files.read_text(file)
+  if contents is none {
     toasts.show("That file isn't UTF-8 text. Save it as CSV first.", kind: :error)
   }
+
+  contents
 }
 
 pub view PasteDialog() {
@@ -111,7 +117,7 @@ view PasteForm() {
   </form>
 }
 
-fn marks_on(problems: [Problem], pasted: Str) -> List<code_view.Mark> {
+pub fn marks_on(problems: [Problem], pasted: Str) -> List<code_view.Mark> {
   lines = pasted.lines()
   problems.first_items(problems_shown).filter_map(problem => {
     code_view.Mark { line: problem.line, start: 0, end: (try lines.get(problem.line - 1)).size }
