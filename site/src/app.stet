@@ -15,6 +15,7 @@ import ./views/overview { Overview }
 import ./views/side_sheet { SideSheet }
 import ./views/paste_dialog { PasteDialog }
 import ./views/replies_dialog { RepliesDialog }
+import ./views/set_aside { KeptLists }
 
 // Only the commands that are there for it record an answer, mark a rewrite or stop an employer.
 claim never uses Board.record except [commands.record, commands.move_card, example_board]
@@ -46,6 +47,7 @@ view Page() {
 
   <main class="page" on.keydown={hear(event)}>
     <Masthead/>
+    <KeptLists/>
     <Overview/>
     <Sections/>
     <PasteDialog/>

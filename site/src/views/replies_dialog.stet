@@ -15,7 +15,7 @@ import ../state
 import ../wording { counted }
 import ./parts { PlainTable }
 import ./paste_dialog { marks_on, text_in }
-import ./set_aside { SetAsideList }
+import ./set_aside { SetAsideList, keep }
 
 const sample_rows = """
   who,answer,date
@@ -56,7 +56,10 @@ view RepliesForm(today: time.Date) {
   live reviewed = review(state.board.roster, @found.replies, state.shown_cards, today)
 
   fn submit() {
-    if commands.record_replies(@found.replies, today) { (@text, @is_open) = ("", false) }
+    rows = copy @reviewed.set_aside
+    if not commands.record_replies(@found.replies, today) { return }
+    keep(rows)
+    (@text, @is_open) = ("", false)
   }
 
   <div class="contents">

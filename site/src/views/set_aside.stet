@@ -10,6 +10,20 @@ import ./parts { PlainTable }
 data Row { line: Int, who: Text, answer: Text, date: Text, reason: Text }
 Row is fields.Fields
 
+data Kept { key id: Int, rows: List<SetAside> }
+
+// What each recorded paste set aside, the latest first, until staff close it.
+var kept: List<Kept> = []
+var pastes = 0
+
+// The same export is pasted again and again, so a list takes the place of one that's just like it.
+pub fn keep(rows: [SetAside]) {
+  if rows.is_empty() { return }
+  @kept.retain(earlier => earlier.rows != rows)
+  @pastes += 1
+  @kept.insert(0, Kept { id: @pastes, rows })
+}
+
 fn row_for(row: SetAside) -> Row {
   Row {
     line: row.reply.line,
@@ -26,7 +40,20 @@ fn download(rows: [Row]) {
   download_table("set-aside.csv", headings, cells)
 }
 
-pub view SetAsideList(set_aside: List<SetAside>) {
+pub view KeptLists() {
+  for list in @kept {
+    <div class="card kept">
+      <SetAsideList set_aside={list.rows}>
+        if list.id != @pastes { <span class="badge">"From an earlier paste"</span> }
+        <button class="small" on.click={@kept.retain(other => other.id != list.id)}>
+          "Close this list"
+        </button>
+      </SetAsideList>
+    </div>
+  }
+}
+
+pub view SetAsideList(set_aside: List<SetAside>, children: view()) {
   live rows = set_aside.map(row => row_for(row))
   live columns = [
     column("line", "Line", sortable: false, width: 56),
@@ -43,6 +70,7 @@ pub view SetAsideList(set_aside: List<SetAside>) {
       <button class="small end" on.click={download(@rows)}>
         <Icon name={icons.download}/>"Download these rows"
       </button>
+      children()
     </div>
     <PlainTable table={@table} label="Rows set aside"/>
   </section>
