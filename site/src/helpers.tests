@@ -97,7 +97,8 @@ pub fn paste(tab: BrowserTab, text: Str, choice: Str = "Add these rows, or updat
 // This leaves the preview open.
 pub fn preview_replies(tab: BrowserTab, text: Str) {
   tab.click("Paste replies")
-  tab.type("Replies", text)
+  tab.press_in("Replies", "ctrl+a")
+  tab.paste("Replies", text)
 }
 
 pub fn paste_replies(tab: BrowserTab, text: Str) {
