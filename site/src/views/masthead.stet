@@ -36,10 +36,12 @@ pub view Masthead() {
         <Icon name={icons.redo_2}/>
       </button>
       <ProjectPanel/>
-      <button on.click={replies_dialog.open()}><Icon name={icons.reply}/>"Paste replies"</button>
-      <button class="primary" on.click={paste_dialog.open()}>
-        <Icon name={icons.clipboard_paste}/>"Paste a table"
-      </button>
+      <div class="row">
+        <button on.click={replies_dialog.open()}><Icon name={icons.reply}/>"Paste replies"</button>
+        <button class="primary" on.click={paste_dialog.open()}>
+          <Icon name={icons.clipboard_paste}/>"Paste a table"
+        </button>
+      </div>
     </div>
   </header>
   if state.is_unreadable { <Unreadable/> }

@@ -33,7 +33,7 @@ fn moves(tab: BrowserTab) -> List<Text> {
 fn set_aside(tab: BrowserTab) -> List<Text> {
   var rows = List<Text>()
   for cells in tab.texts(css("dialog .set-aside tbody tr > *")).chunks(5) {
-    rows.push("{cells[0]} {cells[4]}")
+    rows.push("{cells[1]} {cells[4]}")
   }
 
   rows

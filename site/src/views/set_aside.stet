@@ -56,8 +56,8 @@ pub view KeptLists() {
 pub view SetAsideList(set_aside: List<SetAside>, children: view()) {
   live rows = set_aside.map(row => row_for(row))
   live columns = [
-    column("line", "Line", sortable: false, width: 56),
     column("who", "Who", sortable: false, cell_class: "wrap"),
+    column("line", "Line", sortable: false, width: 56),
     column("answer", "Answer", sortable: false, cell_class: "wrap"),
     column("date", "Date", sortable: false, cell_class: "wrap"),
     column("reason", "Reason", sortable: false, cell_class: "wrap"),

@@ -5,7 +5,7 @@ import ../helpers { january_8_ms, open_section, open_with, paste_replies, record
 with Clock = FakeClock { ms: january_8_ms }
 with test_tabs
 
-fn kept_whos(tab: BrowserTab) -> List<Text> { tab.texts(css(".kept tbody tr > :nth-child(2)")) }
+fn kept_whos(tab: BrowserTab) -> List<Text> { tab.texts(css(".kept tbody tr > :first-child")) }
 
 test "the rows that were set aside stay while staff work, until they close the list" {
   set_time_limit(120s)
