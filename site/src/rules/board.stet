@@ -235,7 +235,15 @@ pub fn Board.record(edit self, card: NameId, answer: Answer, today: time.Date?) 
   @roster.record(card, answer, today)
 }
 
+// Records an answer for each of several cards, as `record` would.
 pub fn Board.record_each(edit self, answers: Map<NameId, DatedAnswer>) {
+  spec before = old @roster
+  claim @files == old @files and @roster.names.size == before.names.size
+  claim every id, was in before.names {
+    @roster.names[id]
+      == if answers.get(was.card) is some(given) { before.as_recorded(id, given) } else { was }
+  }
+
   @roster.record_each(answers)
 }
 

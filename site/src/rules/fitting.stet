@@ -28,18 +28,60 @@ fn is_address(word: Text) -> Bool { word.find('@') is some(at) and at > 0 }
 
 // `shown` has the cards that are on the board. The roster also has names whose work has gone.
 pub spec fn fits(who: Str, card: NameId, names: Roster, shown: Set<NameId>) -> Bool {
+  opaque
+
   shown.has(card) and any name in names.names {
     name.card == card and any key in keys_in(who) { keys_of(name.text).has(key) }
   }
 }
 
-// The cards that each of these fits.
-pub fn fitting_cards(whos: [Text], names: Roster, shown: Set<NameId>) -> List<Set<NameId>> {
-  var index = Map<Key, List<NameId>>()
-  for name in names.names {
-    if not shown.has(name.card) { continue }
-    for key in keys_of(name.text) { index.get_or_insert(key, []).push(name.card) }
+// The cards that each of these fits. A card may be listed more than once.
+pub fn fitting_cards(whos: [Text], names: Roster, shown: Set<NameId>) -> List<List<NameId>> {
+  claim result.size == whos.size
+  claim every at, who in whos {
+    every card: NameId { result[at].has(card) == fits(who, card, names, shown) }
   }
 
-  whos.map(who => Set.of(keys_in(who).flat_map(key => index.get(key) else [])))
+  index = cards_by_key(names, shown)
+  whos.map(who => cards_with(keys_in(who), index))
+}
+
+fn cards_with(keys: [Key], index: Map<Key, List<NameId>>) -> List<NameId> {
+  claim every card: NameId {
+    result.has(card) == any key in keys { lists(index, key, card) }
+  }
+
+  keys.flat_map(key => index.get(key) else [])
+}
+
+spec fn lists(index: Map<Key, List<NameId>>, key: Key, card: NameId) -> Bool {
+  index.get(key) is some(cards) and cards.has(card)
+}
+
+fn cards_by_key(names: Roster, shown: Set<NameId>) -> Map<Key, List<NameId>> {
+  claim every key: Key {
+    every card: NameId {
+      lists(result, key, card)
+        == (shown.has(card)
+          and any name in names.names { name.card == card and keys_of(name.text).has(key) })
+    }
+  }
+
+  var index = Map<Key, List<NameId>>()
+  for name in names.names {
+    if shown.has(name.card) { add_card(edit index, keys_of(name.text), name.card) }
+  }
+
+  index
+}
+
+fn add_card(edit index: Map<Key, List<NameId>>, keys: [Key], card: NameId) {
+  claim every key: Key {
+    every other: NameId {
+      lists(index, key, other)
+        == (lists(old index, key, other) or (other == card and keys.has(key)))
+    }
+  }
+
+  for key in keys { index.get_or_insert(key, []).push(card) }
 }

@@ -18,7 +18,7 @@ const work = """
 fn cards_for(who: Str) -> List<NameId> {
   var board = board_from(work)
   expect board.join(0, 1)
-  fitting_cards([who], board.roster, Set.of(cards_on(board).keys()))[0].keys().sorted()
+  Set.of(fitting_cards([who], board.roster, Set.of(cards_on(board).keys()))[0]).keys().sorted()
 }
 
 test cards_for {
@@ -48,5 +48,5 @@ test cards_for {
 test "a name that's no longer on the board isn't fitted" {
   board = with_rows(board_from("a.c,Cy <cy@x>,1"), rows_from("a.c,Cy <cy@y>,1"), :replace)
   found = fitting_cards(["Cy", "cy@x"], board.roster, Set.of(cards_on(board).keys()))
-  expect found.map(cards => cards.keys()) == [[1], []]
+  expect found.map(cards => Set.of(cards).keys()) == [[1], []]
 }

@@ -2,6 +2,7 @@
 import time
 import ./board { Board }
 import ./fitting { fitting_cards }
+import ./outcome { Paste, is_plain_yes, rows_that_count_agree }
 import ./reply_table { Reply }
 import ./roster { DatedAnswer, NameId, Roster }
 
@@ -42,17 +43,96 @@ data Facts {
 
 // `shown` has the cards that are on the board.
 pub fn with_replies(board: Board, replies: [Reply], shown: Set<NameId>, today: time.Date) -> Board {
+  spec names = board.roster
+  spec paste = Paste { names, replies, shown, today }
+  claim result.files == board.files and paste.results_in(result.roster)
+
+  // A yes needs a plain one that fits that card alone, and no row that may be that card's no. It
+  // never comes over a refusal or a conflict.
+  claim every id, was in names.names {
+    if result.roster.names[id].answer == :agreed and was.answer != :agreed {
+      not names.has_refused(id)
+        and not names.has_conflict(was.card)
+        and (any reply in replies { is_plain_yes(reply) and paste.fits_alone(reply, was.card) })
+        and every reply in replies {
+          if reply.word == :no { not paste.fits(reply, was.card) }
+        }
+    }
+  }
+
+  // No paste undoes a refusal, or changes its date.
+  claim every id, was in names.names {
+    if was.answer == :refused { result.roster.names[id] == was }
+  }
+
   var next = copy board
   next.record_each(review(board.roster, replies, shown, today).answers)
   next
 }
 
 pub fn review(names: Roster, replies: [Reply], shown: Set<NameId>, today: time.Date) -> Review {
+  spec paste = Paste { names, replies, shown, today }
+  claim every card: NameId {
+    if result.answers.get(card) is some(given) {
+      paste.moves(card, given)
+    } else {
+      paste.leaves(card)
+    }
+  }
+
   judged = verdicts(names, replies, shown, today)
+  prove every card: NameId {
+    every given: DatedAnswer {
+      judged.has(:counts(card, given)) == paste.counts(card, given)
+    }
+  } by {
+    counting_rows(judged, paste, card, given)
+  }
+
+  prove every card: NameId {
+    every one: DatedAnswer {
+      every two: DatedAnswer {
+        if paste.counts(card, one) and paste.counts(card, two) { one.answer == two.answer }
+      }
+    }
+  } by {
+    rows_that_count_agree(paste, card, one, two)
+  }
+
   Review {
     answers: earliest_answers(judged),
     already_recorded: judged.count(verdict => verdict is :already_recorded),
     set_aside: rows_set_aside(replies, judged),
+  }
+}
+
+spec fn suits(verdict: Verdict, reply: Reply, paste: Paste) -> Bool {
+  match verdict {
+    :counts(card, given) => paste.gives(reply, card, given) and paste.may_take(card, given)
+    :already_recorded => paste.repeats(reply)
+    :set_aside(_) => paste.sets_aside(reply)
+  }
+}
+
+proof fn counting_rows(judged: [Verdict], paste: Paste, card: NameId, given: DatedAnswer) {
+  require judged.size == paste.replies.size
+  require every at, reply in paste.replies { suits(judged[at], reply, paste) }
+  claim judged.has(:counts(card, given)) == paste.counts(card, given)
+
+  prove every at, reply in paste.replies {
+    if paste.gives(reply, card, given) and paste.may_take(card, given) {
+      judged[at] == :counts(card, given)
+    }
+  }
+}
+
+spec fn Facts.are_true_of(self, paste: Paste) -> Bool {
+  every card: NameId {
+    @conflicts.has(card) == paste.names.has_conflict(card)
+      and @doubted.has(card) == paste.is_doubted(card)
+      and every day: time.Date {
+        (@agreed_on.get(card) is some(agreed) and agreed > day) == paste.agreed_after(card, day)
+      }
   }
 }
 
@@ -62,6 +142,10 @@ fn verdicts(
   shown: Set<NameId>,
   today: time.Date,
 ) -> List<Verdict> {
+  spec paste = Paste { names, replies, shown, today }
+  claim result.size == replies.size
+  claim every at, reply in replies { suits(result[at], reply, paste) }
+
   fitted = fitting_cards(replies.map(reply => reply.who), names, shown)
   facts = Facts {
     conflicts: names.conflicts(),
@@ -69,18 +153,37 @@ fn verdicts(
     agreed_on: days_agreed(names),
   }
 
-  List.filled_by(replies.size, at => verdict_on(replies[at], fitted[at], names, facts, today))
+  prove facts.are_true_of(paste)
+  var judged = List<Verdict>()
+  for at, reply in replies {
+    invariant judged.size == at
+      and every done in 0..at { suits(judged[done], replies[done], paste) }
+
+    prove every card: NameId { fitted[at].has(card) == paste.fits(reply, card) }
+    verdict = verdict_on(reply, fitted[at], names, facts, today)
+    prove suits(verdict, reply, paste)
+    judged.push(verdict)
+  }
+
+  judged
 }
 
 fn verdict_on(
   reply: Reply,
-  cards: Set<NameId>,
+  cards: [NameId],
   names: Roster,
   facts: Facts,
   today: time.Date,
 ) -> Verdict {
+  claim every paste: Paste {
+    is_this = paste.names == names and paste.today == today and facts.are_true_of(paste)
+    if is_this and every card: NameId { cards.has(card) == paste.fits(reply, card) } {
+      suits(result, reply, paste)
+    }
+  }
+
   if reply.has_extra_cells { return :set_aside(:extra_cells) }
-  card = cards.keys().first() else return :set_aside(:no_card)
+  card = cards.first() else return :set_aside(:no_card)
   if cards.any(other => other != card) { return :set_aside(:several_cards) }
   if facts.conflicts.has(card) { return :set_aside(:conflict) }
   word = reply.word
@@ -102,7 +205,13 @@ fn verdict_on(
 }
 
 // A yes with too many cells may be "Yes, if…" that was split at its comma.
-fn doubted_cards(replies: [Reply], fitted: [Set<NameId>]) -> Set<NameId> {
+fn doubted_cards(replies: [Reply], fitted: [List<NameId>]) -> Set<NameId> {
+  require fitted.size == replies.size
+  claim every card: NameId {
+    result.has(card)
+      == any at, reply in replies { not is_plain_yes(reply) and fitted[at].has(card) }
+  }
+
   var cards = Set<NameId>()
   for at, reply in replies {
     if reply.word == :yes and not reply.has_extra_cells { continue }
@@ -113,6 +222,18 @@ fn doubted_cards(replies: [Reply], fitted: [Set<NameId>]) -> Set<NameId> {
 }
 
 fn days_agreed(names: Roster) -> Map<NameId, time.Date> {
+  claim every card, day in result {
+    any name in names.names {
+      name.card == card and name.answer == :agreed and name.since == day
+    }
+  }
+
+  claim every name in names.names {
+    if name.answer == :agreed and name.since is some(day) {
+      result.get(name.card) is some(latest) and day <= latest
+    }
+  }
+
   var days = Map<NameId, time.Date>()
   for name in names.names {
     if name.answer == :agreed and name.since is some(day) {
@@ -126,6 +247,13 @@ fn days_agreed(names: Roster) -> Map<NameId, time.Date> {
 
 // The rows that count for one card all give the same answer, since a no holds back any yes.
 fn earliest_answers(judged: [Verdict]) -> Map<NameId, DatedAnswer> {
+  claim every card, given in result { judged.has(:counts(card, given)) }
+  claim every verdict in judged {
+    if verdict is :counts(card, given) {
+      result.get(card) is some(first) and first.day <= given.day
+    }
+  }
+
   var answers = Map<NameId, DatedAnswer>()
   for verdict in judged {
     :counts(card, given) = verdict else continue

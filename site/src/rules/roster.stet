@@ -206,6 +206,15 @@ fn Roster.card_sizes(self) -> List<Int> {
   sizes
 }
 
+// A name, once an answer has been recorded for its card.
+pub spec fn Roster.as_recorded(self, id: NameId, given: DatedAnswer) -> Name {
+  was = @names[id]
+  if was.answer == given.answer { return was }
+  is_shared = @names.count(name => name.card == was.card) > 1
+  overwritten_refusal = if is_shared { was.refusal() } else { none }
+  Name { ..was, answer: given.answer, is_shared, since: given.day, overwritten_refusal }
+}
+
 // Records an answer for each of several cards, as `record` would, in one pass over the names.
 pub fn Roster.record_each(edit self, answers: Map<NameId, DatedAnswer>) {
   sizes = @card_sizes()
