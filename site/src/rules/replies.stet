@@ -80,7 +80,18 @@ pub fn review(names: Roster, replies: [Reply], shown: Set<NameId>, today: time.D
     }
   }
 
+  // Every row that's set aside is listed, and no other, with the refusals first.
+  claim every reply in replies {
+    if paste.sets_aside(reply) {
+      any row in result.set_aside { row.reply == reply }
+    }
+  }
+
+  claim every row in result.set_aside { replies.has(row.reply) and paste.sets_aside(row.reply) }
+  claim has_refusals_first(result.set_aside)
+
   judged = verdicts(names, replies, shown, today)
+  prove every at, reply in replies { (judged[at] is :set_aside(_)) == paste.sets_aside(reply) }
   prove every card: NameId {
     every given: DatedAnswer {
       judged.has(:counts(card, given)) == paste.counts(card, given)
@@ -264,7 +275,23 @@ fn earliest_answers(judged: [Verdict]) -> Map<NameId, DatedAnswer> {
   answers
 }
 
+spec fn has_refusals_first(rows: [SetAside]) -> Bool {
+  every at in 1..rows.size {
+    if rows[at].reply.word == :no { rows[at - 1].reply.word == :no }
+  }
+}
+
 fn rows_set_aside(replies: [Reply], judged: [Verdict]) -> List<SetAside> {
+  require judged.size == replies.size
+  claim has_refusals_first(result)
+  claim every at, reply in replies {
+    if judged[at] is :set_aside(reason) { result.has(SetAside { reply, reason }) }
+  }
+
+  claim every row in result {
+    any at, reply in replies { row.reply == reply and judged[at] is :set_aside(_) }
+  }
+
   var rows = List<SetAside>()
   for at, reply in replies {
     if judged[at] is :set_aside(reason) { rows.push(SetAside { reply, reason }) }
