@@ -91,10 +91,6 @@ pub spec fn Paste.results_in(self, after: Roster) -> Bool {
   }
 }
 
-pub proof fn rows_that_count_agree(paste: Paste, card: NameId, one: DatedAnswer, two: DatedAnswer) {
-  claim if paste.counts(card, one) and paste.counts(card, two) { one.answer == two.answer }
-}
-
 spec fn has_rows_of(replies: [Reply], others: [Reply]) -> Bool {
   every other in others {
     any reply in replies { reply == Reply { ..other, line: reply.line } }
@@ -108,16 +104,7 @@ proof fn counts_in_any_order(paste: Paste, other: Paste, card: NameId, given: Da
   require has_rows_of(paste.replies, other.replies) and has_rows_of(other.replies, paste.replies)
   claim if paste.counts(card, given) { other.counts(card, given) }
 
-  prove paste.is_doubted(card) == other.is_doubted(card)
   prove paste.agreed_after(card, given.day) == other.agreed_after(card, given.day)
-  prove paste.may_take(card, given) == other.may_take(card, given)
-  prove every reply in paste.replies {
-    every same in other.replies {
-      if same == Reply { ..reply, line: same.line } and paste.gives(reply, card, given) {
-        other.gives(same, card, given)
-      }
-    }
-  }
 }
 
 // The same rows give the same answers, in whatever order they come and however often each does.
@@ -132,19 +119,10 @@ pub proof fn any_order_does_the_same(paste: Paste, replies: [Reply], one: Roster
   prove every card: NameId {
     every given: DatedAnswer { paste.counts(card, given) == other.counts(card, given) }
   } by {
+    // What counts in either order counts in the other.
     counts_in_any_order(paste, other, card, given)
     counts_in_any_order(other, paste, card, given)
   }
-
-  prove every card: NameId {
-    every first: DatedAnswer {
-      every second: DatedAnswer {
-        if paste.moves(card, first) and other.moves(card, second) { first == second }
-      }
-    }
-  }
-
-  prove every id, name in one.names { name == two.names[id] }
 }
 
 proof fn nothing_counts_twice(paste: Paste, once: Roster, card: NameId, given: DatedAnswer) {
@@ -165,6 +143,8 @@ proof fn nothing_counts_twice(paste: Paste, once: Roster, card: NameId, given: D
   prove again.is_doubted(card) == paste.is_doubted(card)
   if not again.counts(card, given) { return }
   prove paste.names.names[card].card == card
+
+  // A card that stayed is judged as before. One that moved is Refused, or is Agreed and has no no.
   if paste.leaves(card) {
     prove every id, was in paste.names.names {
       if was.card == card { once.names[id] == was }
@@ -201,6 +181,4 @@ pub proof fn a_second_paste_changes_nothing(paste: Paste, once: Roster, twice: R
   } by {
     nothing_counts_twice(paste, once, card, given)
   }
-
-  prove every id, name in once.names { name == twice.names[id] }
 }

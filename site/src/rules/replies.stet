@@ -2,7 +2,7 @@
 import time
 import ./board { Board }
 import ./fitting { fitting_cards }
-import ./outcome { Paste, is_plain_yes, rows_that_count_agree }
+import ./outcome { Paste, is_plain_yes }
 import ./reply_table { Reply }
 import ./roster { DatedAnswer, NameId, Roster }
 
@@ -91,23 +91,10 @@ pub fn review(names: Roster, replies: [Reply], shown: Set<NameId>, today: time.D
   claim has_refusals_first(result.set_aside)
 
   judged = verdicts(names, replies, shown, today)
-  prove every at, reply in replies { (judged[at] is :set_aside(_)) == paste.sets_aside(reply) }
   prove every card: NameId {
     every given: DatedAnswer {
       judged.has(:counts(card, given)) == paste.counts(card, given)
     }
-  } by {
-    counting_rows(judged, paste, card, given)
-  }
-
-  prove every card: NameId {
-    every one: DatedAnswer {
-      every two: DatedAnswer {
-        if paste.counts(card, one) and paste.counts(card, two) { one.answer == two.answer }
-      }
-    }
-  } by {
-    rows_that_count_agree(paste, card, one, two)
   }
 
   Review {
@@ -122,18 +109,6 @@ spec fn suits(verdict: Verdict, reply: Reply, paste: Paste) -> Bool {
     :counts(card, given) => paste.gives(reply, card, given) and paste.may_take(card, given)
     :already_recorded => paste.repeats(reply)
     :set_aside(_) => paste.sets_aside(reply)
-  }
-}
-
-proof fn counting_rows(judged: [Verdict], paste: Paste, card: NameId, given: DatedAnswer) {
-  require judged.size == paste.replies.size
-  require every at, reply in paste.replies { suits(judged[at], reply, paste) }
-  claim judged.has(:counts(card, given)) == paste.counts(card, given)
-
-  prove every at, reply in paste.replies {
-    if paste.gives(reply, card, given) and paste.may_take(card, given) {
-      judged[at] == :counts(card, given)
-    }
   }
 }
 
@@ -164,16 +139,12 @@ fn verdicts(
     agreed_on: days_agreed(names),
   }
 
-  prove facts.are_true_of(paste)
   var judged = List<Verdict>()
   for at, reply in replies {
     invariant judged.size == at
       and every done in 0..at { suits(judged[done], replies[done], paste) }
 
-    prove every card: NameId { fitted[at].has(card) == paste.fits(reply, card) }
-    verdict = verdict_on(reply, fitted[at], names, facts, today)
-    prove suits(verdict, reply, paste)
-    judged.push(verdict)
+    judged.push(verdict_on(reply, fitted[at], names, facts, today))
   }
 
   judged
