@@ -33,7 +33,7 @@ The last 50 changes can be undone, until a reload or a change in another tab. Th
 - **For other employers, the table decides which lines are theirs,** if it gives them as many of an author's contributions to the file as before, and no lines can have passed from those to the author's others. That can move an employer that staff added to another row that's at least as large. Otherwise they're needed for all the author's rows there, until staff remove them by hand.
 - **Separating brings back each refusal that a shared answer overwrote** on that card, since nobody can tell whose change of mind it was. The name is Refused again, whether it leaves or stays, with the date of its first such refusal, and the message says so. That includes a refusal that was itself recorded for several names. No other overwritten answer comes back.
 - **Standing employers and overwritten refusals are saved,** in the browser and in backups. **A board that was saved before the page kept them has none of either.** So on such a board, use "Add to all" again for each employer who should cover later work, and check a name's answer by hand after separating it.
-- **A table with an unknown column is accepted with a warning,** so employers under a heading such as "affiliation" aren't needed if staff go ahead.
+- **A table of work with an unknown column is accepted with a warning,** so employers under a heading such as "affiliation" aren't needed if staff go ahead.
 - **Paths and components are compared as they're spelled,** apart from a leading `./`. So `core/a.c` and `core\a.c` are two files, and one can be cleared while the other is open.
 - **The list of rewrites gives a file, an author and a count,** since the table has no line numbers.
 
@@ -53,6 +53,7 @@ The last 50 changes can be undone, until a reload or a change in another tab. Th
 - **A yes is also set aside** if the card is Refused, or another row that fits the card says anything but yes. That includes a row that's set aside itself, one with no answer, and one with too many cells, which may be "Yes, if…" split at its comma. A yes with a bad date holds back no other.
 - **A no is also set aside** if the card was recorded as Agreed on a later day than the row's. A joined card goes by the latest of its names' days.
 - **Every other row is recorded for all the card's names,** as dragging would be, with the earliest date of the rows that count. The paste is one change to undo.
+- **The export is judged afresh each time.** So if staff take a pasted answer back to Unasked or Asked, or separating does, the next paste records it again unless its row has gone.
 - **A header has the words who, answer and date,** in any order, and other columns get a warning. Text that can't be split into rows is refused whole, and so is a header that lacks or repeats one of the three. A quoted comment may run over several lines, unless it seems to have swallowed a row.
 - **The rows that were set aside stay on the page,** refusals first, until staff close that list or reload. An undo or a later paste doesn't close it.
 
@@ -68,7 +69,7 @@ These are proved of the functions in site/src/rules, for every board. A proof co
 
 **Answers and aliases**
 
-- **Silence never counts as agreement.** Someone has agreed, and their card says so, only if every name on it is recorded as Agreed. No edit of a board but recording makes a yes. A paste changes nobody's answer, and each new name begins unasked.
+- **Silence never counts as agreement.** Someone has agreed, and their card says so, only if every name on it is recorded as Agreed. No edit of a board but recording, by hand or from replies, makes a yes. A paste of work changes nobody's answer, and each new name begins unasked.
 - **Recording an answer** gives it to every name on the card, and changes no other name and no file. A note changes nothing else.
 - **Joining aliases leaves line totals unchanged.** No contribution changes, the joined card has written the lines of both, and no other card's written lines change. The lines written under all the cards add up to the files'. A join clears nothing, hides no refusal, and never mixes a person with an employer.
 - **A card is flagged for a conflict exactly when** two of its names have different answers.
@@ -86,13 +87,25 @@ These are proved of the functions in site/src/rules, for every board. A proof co
 - **A paste makes no Rewritten mark.** Work is only marked if the same file, author, lines and employers were marked before. If open work is pasted again with the same employers, open work that needs them all remains. And whatever a name's new rows are, each consent that its open work in that file needed is still needed by open work.
 - **Ticking Rewritten, or setting employers, changes just that contribution.** "Add to all" reaches the work of every name on the card, and nobody else's, and removes no employer. No edit changes who wrote how much.
 
-The compiler also checks that, apart from building the example, only the commands that record or drag call `Board.record`, only the one that ticks calls `Board.set_rewritten`, and only the one that stops an employer calls `Board.stop_employer`.
+**Batches and replies**
+
+- **Marking a list makes its Unasked and Asked cards Asked today,** unless they have a conflict. It changes no other name, adds none, and clears or reopens no work.
+- **The next batch is the first Unasked cards of the ranking that have an address and no conflict,** up to its size. Overdue is every such card that has been Asked for long enough. Each list's other cards are the ones left out. The ranking, and a card's addresses and date, are only tested.
+- **A pasted reply makes a card Agreed only by a plain yes that fits that card alone,** and never over a refusal or a conflict, or beside a no that fits the card. No paste of replies changes a name that's Refused.
+- **Just the rows that count are recorded,** by the rules under Replies, for all the card's names and with the earliest of their dates. No name is added, and no work changes.
+- **Every row that's set aside is listed,** and no other, with the refusals first.
+- **The same replies give the same board in any order, and pasting them again on that day changes nothing.**
+
+Those on replies start from the rows as they were read, and from the cards that are on the board. Reading a row's answer and date, and picking the names and addresses out of a text, are only tested.
+
+The compiler also checks that, apart from building the example, only the commands that record or drag call `Board.record`, only `with_replies` calls `Board.record_each`, only the command that marks a list calls `Board.mark_asked`, only the one that ticks calls `Board.set_rewritten`, and only the one that stops an employer calls `Board.stop_employer`.
 
 **Checked at run time:** a saved board or a backup is refused if it repeats a path, refers to a name that it doesn't have, puts a person on an employer's card, or has a person as a standing employer. The board that a paste makes is checked for the first two.
 
 **Only tested:**
 
 - Reading a pasted table into rows, refusing one with a bad row, finding a file's component, and the script that makes a table from git.
+- Splitting replies into rows, the reason that's given for setting one aside, and the count of those already recorded. That count, and the whole paste, are compared on generated boards with recording each card by hand.
 - The preview's list of lines that a paste would drop, and its total.
 - That pasting unchanged work does keep its mark, and that rows which are alike become one contribution.
 - Which cards are shown, the lines and files on each, and whether a card is under Asked or Unasked.
@@ -104,7 +117,7 @@ The compiler also checks that, apart from building the example, only the command
 
 ## Other rules that you may notice
 
-- A table with a bad row is refused whole, since leaving out a row could clear its file. That includes a quote that runs on into the next row, and most cases of `1,200` or `Acme, Inc.` split at the comma. A split can't be noticed in a person's name, or just before a column that isn't used.
+- A table of work with a bad row is refused whole, since leaving out a row could clear its file. That includes a quote that runs on into the next row, and most cases of `1,200` or `Acme, Inc.` split at the comma. A split can't be noticed in a person's name, or just before a column that isn't used.
 - In a contribution's Employers field, a name with a comma has to be typed in quotes.
 - Names that differ only in case are one name. Rows with the same file, author and employer are added up.
 - A file's component is its first folder, apart from general ones such as `src`, unless a table names one.
@@ -117,7 +130,7 @@ The compiler also checks that, apart from building the example, only the command
 
 ## The code
 
-site/src/rules has the rules, with no vars or views. state.stet holds the project and its history, commands.stet has what staff can do to it, and views/ draws it.
+site/src/rules has the rules, with no vars or views. There, outcome.stet states what a paste of replies has to do, and replies.stet does it. state.stet holds the project and its history, commands.stet has what staff can do to it, and views/ draws it.
 
 It uses Stet's look, sortable, data_table, code_view, undo, icons, avatar and uploads' file button, and the dialog, toasts, tabs, menus, tooltips, shortcuts and combobox widgets. These parts were left:
 
