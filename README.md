@@ -17,6 +17,7 @@ A first visit opens a made-up project to play with.
 4. **Ask next** ranks people and employers by what their yes would clear. **Files** says whom each file still needs. **Rewrites** lists the lines to rewrite, with a box to tick for each contribution. Those two lists can be downloaded as CSV.
 5. **Write to people in batches.** Ask next has two lists to download for a mail merge, and then to mark as Asked.
 6. **Paste replies** from your form, as a table of who, answer and date. A preview says what would move, and which rows are set aside for you to handle by hand.
+7. **Correct a name or its address** on its card's sheet, a person's or an employer's. Rows of work and replies that give the old text still reach it.
 
 The last 50 changes can be undone, until a reload or a change in another tab. The board is kept only in this browser, so save backups under **Project**.
 
@@ -37,6 +38,14 @@ The last 50 changes can be undone, until a reload or a change in another tab. Th
 - **Paths and components are compared as they're spelled,** apart from a leading `./`. So `core/a.c` and `core\a.c` are two files, and one can be cleared while the other is open.
 - **The list of rewrites gives a file, an author and a count,** since the table has no line numbers.
 
+### Correcting a name
+
+- **Staff edit a name's whole text,** such as `Ann Lee <ann@new.example>`. Spaces at the ends are dropped, and a blank is refused. Nothing else about the name changes, and it's one change to undo.
+- **The page and its downloads use the new text,** and so do the suggested aliases. Next batch and Overdue have the new address, and not the old.
+- **A name is still known by each of its earlier texts,** which its sheet lists. That goes for a row of work, a reply, an employer that's typed in, and a search for a card. Only an undo takes an earlier text away.
+- **A correction is refused if another name has that text, or once had it,** whatever its case, since a row under it could belong to only one of them. That includes an alias on the same card, and a name whose work has left the table. The message says whose it is. Two names may share just an address, and a person may have an employer's text.
+- **Corrections are saved,** in the browser and in backups. An older board opens with none. A corrected name loses its card when its work goes, as any other does, and is still corrected if its work comes back.
+
 ### Whom to write to
 
 - **Next batch has the first 50 Unasked cards, and Overdue has those that have been Asked for at least 14 days.** Both numbers can be changed, and are saved with the board. An older board or backup opens with 50 and 14.
@@ -47,7 +56,7 @@ The last 50 changes can be undone, until a reload or a change in another tab. Th
 
 ### Replies
 
-- **A row fits each card that has its address, or if it has none, each card with its name,** a person's or an employer's. Case is ignored, any of a card's names will do, and a part of a name won't. A row with several addresses fits the cards of them all. Only cards that are on the board count.
+- **A row fits each card that has its address, or if it has none, each card with its name,** a person's or an employer's. Case is ignored, any of a card's names or their earlier texts will do, and a part of a name won't. A row with several addresses fits the cards of them all. Only cards that are on the board count.
 - **The answer is yes, agreed, no or refused, and the date is like 2027-01-05 and isn't after today.** A time after it, such as `09:30`, `T09:30:00Z` or `9:30 PM GMT+1`, is ignored.
 - **A row is set aside** if it fits no card, several, or one with a conflict, if its answer or date is missing or anything else, or if it has too many cells. Otherwise, one that gives the answer its card has is already recorded, and changes nothing.
 - **A yes is also set aside** if the card is Refused, or another row that fits the card says anything but yes. That includes a row that's set aside itself, one with no answer, and one with too many cells, which may be "Yes, if…" split at its comma. A yes with a bad date holds back no other.
