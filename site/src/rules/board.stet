@@ -272,6 +272,13 @@ pub fn Board.mark_asked(edit self, cards: Set<NameId>, today: time.Date?) {
   @roster.mark_asked(cards, today)
 }
 
+// Corrects a name's text, as `Roster.correct` does.
+pub fn Board.correct(edit self, id: NameId, typed: Str) -> Bool {
+  require id < @roster.names.size
+
+  @roster.correct(id, typed)
+}
+
 pub fn Board.set_note(edit self, id: NameId, note: Str) {
   require id < @roster.names.size
   spec before = old @roster.names

@@ -126,15 +126,18 @@ proof fn merge_has_row(
 
 fn ids_by_key(names: Roster) -> Map<(Kind, Text), NameId> {
   claim every key, id in result {
-    names.names.find_where(name => name.kind == key.0 and unicode.name_key(name.text) == key.1)
-      == id
+    names.names.find_where(name => name.has_key(key.0, key.1)) == id
   }
 
   var ids = Map<(Kind, Text), NameId>()
   for id, name in names.names {
-    invariant every seen in names.names[..id] { ids.has((seen.kind, unicode.name_key(seen.text))) }
+    invariant every seen in names.names[..id] {
+      every text in seen.texts() { ids.has((seen.kind, unicode.name_key(text))) }
+    }
 
-    _ = ids.get_or_insert((name.kind, unicode.name_key(name.text)), id)
+    for text in name.texts() {
+      _ = ids.get_or_insert((name.kind, unicode.name_key(text)), id)
+    }
   }
 
   ids

@@ -298,3 +298,46 @@ test "work that needs standing employers keeps its mark when it's pasted again" 
   for place in board.places() { board.set_rewritten(place, true) }
   expect with_rows(board, rows, each(Mode.add, Mode.replace)) == board
 }
+
+test "rows under any of a name's texts are that name's, and add up" {
+  var board = board_from("a.c,Bo,10,Acme")
+  expect board.correct(0, "Bob") and board.correct(0, "Robert") and board.correct(1, "Zed")
+  rows = rows_from("a.c,ROBERT,1,acme\na.c,bob,2,Zed\na.c,Bo,4,Acme")
+  later = with_rows(board, rows, each(Mode.add, Mode.replace))
+  expect later.roster == board.roster and describe(later) == ["a.c Robert 7 @Zed"]
+}
+
+test "a correction outlasts a table that has no work by that name" {
+  var board = board_from("a.c,Ann,10")
+  expect board.correct(0, "Ann Lee")
+  board = with_rows(board, rows_from("a.c,Bo,5"), :replace)
+  expect describe(with_rows(board, rows_from("b.c,Ann,7"), :add)) == ["a.c Bo 5", "b.c Ann Lee 7"]
+}
+
+test "an employer who's typed in by an earlier text is the corrected one" {
+  var board = board_from("a.c,Ann,10,Acme\nb.c,Bo,5\nc.c,Cy,1")
+  expect board.correct(3, "Zed")
+  board.add_employer(1, "acme")
+  board.set_employers(Place { file: 2, row: 0 }, ["Acme", "Zed"])
+  expect describe(board) == ["a.c Ann 10 @Zed", "b.c Bo 5 @Zed", "c.c Cy 1 @Zed"]
+}
+
+test "whatever names are corrected to, pasting the same table again changes nothing" (
+  rows: List<SmallRow>,
+  steps: List<Step>,
+  corrections: List<(u8, Few, Few)>,
+  mode: Mode,
+) {
+  var board = generated_board(rows, steps)
+  if rows.is_empty() { return }
+  files = copy board.files
+
+  // Many of these are texts that another name has, or had.
+  for (id, word, number) in corrections {
+    typed = "{["Person", "PERSON", "Firm", "Other"][word]} {number}"
+    _ = board.correct(id % board.roster.names.size, typed)
+  }
+
+  later = with_rows(board, rows_from(table_of(rows)), mode)
+  expect later.roster == board.roster and later.files == files
+}

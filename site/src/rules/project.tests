@@ -38,6 +38,24 @@ test "a board from before batches opens with a batch of 50, and a wait of 14 day
   expect (project.rewrite_limit, project.batch_size, project.overdue_days) == (7, 50, 14)
 }
 
+test "a corrected name reads back with its earlier texts" {
+  var board = board_from("a.c,Ann,5,Acme")
+  expect board.correct(0, "Ann Lee") and board.correct(0, "Ann Lée") and board.correct(1, "Zed")
+  expect read_project(json.encode(Project { board }))?.board == board
+}
+
+test "a board from before corrections opens with no earlier texts" {
+  text = [
+    `{"title":"Our license change","board":{"roster":{"names":[`,
+    `{"text":"Ann","kind":"person","card":0,"answer":"unasked","is_shared":false,"note":"",`,
+    `"standing_employers":[]}]},"files":[{"path":"a.c","component":"top level","contributions":[`,
+    `{"author":0,"lines":5,"employers":[],"is_rewritten":false}]}]},"is_example":false,`,
+    `"card_order":[],"different_people":[],"rewrite_limit":50,"batch_size":50,"overdue_days":14}`,
+  ].join("")
+
+  expect read_project(text) == Project { board: board_from("a.c,Ann,5") }
+}
+
 test "a board from before standing employers and overwritten refusals opens with none of either" {
   // Acme was added to all of Ann's work, and Bo's refusal was overwritten by a shared yes.
   text = [

@@ -15,8 +15,13 @@ pub data Refusal { since: time.Date? }
 
 pub data DatedAnswer { answer: Answer, day: time.Date }
 
+// Why a name can't be corrected to some text.
+pub type Objection = blank | taken(by: NameId)
+
 pub data Name {
   text: Text,
+  // What each correction replaced, the oldest first. Tables and replies go on using these.
+  earlier_texts: List<Text> = [],
   kind: Kind,
   card: NameId,
   answer: Answer = :unasked,
@@ -28,6 +33,15 @@ pub data Name {
   note: Text = "",
   // The employers who were added to all of this name's work, and so are needed for its later work.
   standing_employers: List<NameId> = [],
+}
+
+pub fn Name.texts(self) -> List<Text> { @earlier_texts + [@text] }
+
+// Texts that differ only in case, or in the spaces around them, have the same key.
+pub fn Name.has_key(self, kind: Kind, key: Str) -> Bool {
+  @kind == kind
+    and (unicode.name_key(@text) == key
+      or @earlier_texts.any(text => unicode.name_key(text) == key))
 }
 
 // The refusal that a name has if its card is separated.
@@ -128,18 +142,14 @@ pub spec fn Roster.only_adds_to(self, before: Roster) -> Bool {
   }
 }
 
-// Spellings that differ only in case, or in the spaces around them, are the same name.
+// A name is called by its text, and by each of its earlier ones.
 pub spec fn Roster.is_called(self, id: NameId, text: Str, kind: Kind) -> Bool {
-  id < @names.size
-    and @names[id].kind == kind
-    and unicode.name_key(@names[id].text) == unicode.name_key(text)
+  id < @names.size and @names[id].has_key(kind, unicode.name_key(text))
 }
 
 // The first name that's called this, or an id past the end if there's none.
 pub spec fn Roster.id_of(self, text: Str, kind: Kind) -> NameId {
-  @names.find_where(
-    name => name.kind == kind and unicode.name_key(name.text) == unicode.name_key(text)
-  ) else @names.size
+  @names.find_where(name => name.has_key(kind, unicode.name_key(text))) else @names.size
 }
 
 pub spec fn Roster.share_a_card(self, first: NameId, second: NameId) -> Bool {
@@ -154,7 +164,7 @@ pub fn Roster.find(self, text: Str, kind: Kind) -> NameId? {
   }
 
   key = unicode.name_key(text)
-  @names.find_where(name => name.kind == kind and unicode.name_key(name.text) == key)
+  @names.find_where(name => name.has_key(kind, key))
 }
 
 // Adds a name on a card of its own.
@@ -171,6 +181,23 @@ pub fn Roster.find_or_add(edit self, text: Str, kind: Kind) -> NameId {
   claim @is_called(result, text, kind) and @only_adds_to(old self)
 
   @find(text, kind) else @add(text, kind)
+}
+
+// A text that two names shared would send one's rows to the other, and count their lines twice.
+pub fn Roster.objection_to(self, id: NameId, typed: Str) -> Objection? {
+  text = unicode.trim(typed)
+  if text.is_empty() { return :blank }
+  holder = try @find(text, @names[id].kind)
+  if holder == id { none } else { :taken(holder) }
+}
+
+// Gives a name a new text. Returns false, and does nothing, if there's an objection to that.
+pub fn Roster.correct(edit self, id: NameId, typed: Str) -> Bool {
+  if @objection_to(id, typed) is not none { return false }
+  text = unicode.trim(typed)
+  edit name = @names[id]
+  if text != name.text { name.earlier_texts.push(replace(edit name.text, text)) }
+  true
 }
 
 // Records an answer for every name on a card, which settles any conflict among them.
