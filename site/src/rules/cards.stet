@@ -25,7 +25,7 @@ pub data Card {
 pub fn Card.file_count(self) -> Int { Set.of(@work.map(place => place.file)).size }
 
 pub fn Card.matches(self, search: Str, board: Board) -> Bool {
-  @names.any(id => text_search.contains(board.name(id).text, search.trim()))
+  @names.any(id => board.name(id).texts().any(text => text_search.contains(text, search.trim())))
 }
 
 // A card is under Agreed, Refused or Unreachable, and is flagged, just when its names say so.

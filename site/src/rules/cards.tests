@@ -75,3 +75,11 @@ test "an overwritten refusal keeps the card of someone who leaves the table" {
   expect describe(with_rows(board, rows_from("a.c,Cy,10"), :replace))
     == ["Cy 10 in 1", "Ann 0 in 0"]
 }
+
+test "a corrected card shows its new text, and a search finds it by an earlier one too" {
+  var board = board_from("a.c,Ann <ann@x.example>,5")
+  expect board.correct(0, "Ann Lee <ann@new.example>")
+  card = cards_on(board).values()[0]
+  expect card.title == "Ann Lee" and card.address == "ann@new.example"
+  expect card.matches("@new", board) and card.matches("@x", board) and not card.matches("@y", board)
+}

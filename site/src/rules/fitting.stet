@@ -1,14 +1,16 @@
 // Which cards a reply's "who" may mean.
 import unicode
 import ./identity { address_in, display_name }
-import ./roster { NameId, Roster }
+import ./roster { Name, NameId, Roster }
 
 type Key = address(Text) | name(Text)
 
-// What a name on the board can be called.
-fn keys_of(name: Str) -> List<Key> {
-  var keys: List<Key> = [:name(unicode.name_key(name)), :name(unicode.name_key(display_name(name)))]
-  if address_in(name) is some(address) { keys.push(:address(unicode.name_key(address))) }
+// What a name on the board can be called. A form goes on giving what it was before a correction.
+fn keys_of(name: Name) -> List<Key> { name.texts().flat_map(text => keys_of_text(text)) }
+
+fn keys_of_text(text: Str) -> List<Key> {
+  var keys: List<Key> = [:name(unicode.name_key(text)), :name(unicode.name_key(display_name(text)))]
+  if address_in(text) is some(address) { keys.push(:address(unicode.name_key(address))) }
   keys
 }
 
@@ -31,7 +33,7 @@ pub spec fn fits(who: Str, card: NameId, names: Roster, shown: Set<NameId>) -> B
   opaque
 
   shown.has(card) and any name in names.names {
-    name.card == card and any key in keys_in(who) { keys_of(name.text).has(key) }
+    name.card == card and any key in keys_in(who) { keys_of(name).has(key) }
   }
 }
 
@@ -63,13 +65,13 @@ fn cards_by_key(names: Roster, shown: Set<NameId>) -> Map<Key, List<NameId>> {
     every card: NameId {
       lists(result, key, card)
         == (shown.has(card)
-          and any name in names.names { name.card == card and keys_of(name.text).has(key) })
+          and any name in names.names { name.card == card and keys_of(name).has(key) })
     }
   }
 
   var index = Map<Key, List<NameId>>()
   for name in names.names {
-    if shown.has(name.card) { add_card(edit index, keys_of(name.text), name.card) }
+    if shown.has(name.card) { add_card(edit index, keys_of(name), name.card) }
   }
 
   index

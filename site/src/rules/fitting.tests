@@ -50,3 +50,11 @@ test "a name that's no longer on the board isn't fitted" {
   found = fitting_cards(["Cy", "cy@x"], board.roster, Set.of(cards_on(board).keys()))
   expect found.map(cards => Set.of(cards).keys()) == [[1], []]
 }
+
+test "a corrected name is fitted by each text that it has had, even if another card is too" {
+  var board = board_from("a.c,Bo <bo@x>,1\na.c,Bob <bob@y>,1")
+  expect board.correct(0, "Bob <bob@x>") and board.correct(0, "Robert <rob@x>")
+  whos: List<Text> = ["bo@x", "BOB@x", "rob@x", "Bo", "Robert", "Bob", "bob@y", "Rob"]
+  found = fitting_cards(whos, board.roster, Set.of(cards_on(board).keys()))
+  expect found.map(cards => Set.of(cards).keys()) == [[0], [0], [0], [0], [0], [0, 1], [1], []]
+}
