@@ -17,7 +17,8 @@ import ./views/paste_dialog { PasteDialog }
 import ./views/replies_dialog { RepliesDialog }
 import ./views/set_aside { KeptLists }
 
-// Only the commands that are there for it record an answer, mark a rewrite or stop an employer.
+// Only the commands that are there for it record an answer, mark a rewrite, stop an employer or
+// correct a name.
 claim never uses Board.record except [commands.record, commands.move_card, example_board]
 claim never uses Roster.record except [Board.record]
 claim never uses Board.record_each except [with_replies]
@@ -27,6 +28,8 @@ claim never uses Roster.mark_asked except [Board.mark_asked]
 claim never uses Board.set_rewritten except [commands.set_rewritten, example_board]
 claim never uses Board.stop_employer except [commands.stop_employer]
 claim never uses Roster.stop_standing_employer except [Board.stop_employer]
+claim never uses Board.correct except [commands.correct]
+claim never uses Roster.correct except [Board.correct]
 
 type Shortcut = undo | redo
 

@@ -1,5 +1,6 @@
 // The things that staff can do to a project. One that returns a Bool says whether it was done.
 import time
+import unicode
 import extra/sortable
 import ./rules/answer { Answer }
 import ./rules/cards { Card, arranged }
@@ -70,6 +71,13 @@ pub fn set_note(id: NameId, note: Str) {
   state.change(none, project => project.board.set_note(id, note))
 }
 
+pub fn correct(id: NameId, typed: Str) -> Bool {
+  state.change(
+    "Corrected {state.board.name(id).text} to {unicode.trim(typed)}.",
+    project => { _ = project.board.correct(id, typed) },
+  )
+}
+
 pub fn join(kept: Card, other: Card) {
   has_conflict = kept.has_conflict or other.has_conflict or kept.answer != other.answer
   warning = if has_conflict { " Their answers conflict." } else { "" }
@@ -129,8 +137,9 @@ pub fn set_employers(place: Place, employers: [Text]) {
 }
 
 pub fn add_employer(card: Card, employer: Str) -> Bool {
+  known = state.board.roster.find(employer, :employer).map(id => title_of(id))
   state.change(
-    "All work by {card.title} now needs {employer} too, and so will later work.",
+    "All work by {card.title} now needs {known else employer} too, and so will later work.",
     project => { project.board.add_employer(card.id, employer) },
   )
 }

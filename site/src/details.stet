@@ -19,7 +19,7 @@ pub fn open(take next: Subject) {
 }
 
 pub fn open_card(id: NameId) {
-  open(:card(state.board.name(id).text, state.board.name(id).kind))
+  open(:card(state.board.name(id).first_text(), state.board.name(id).kind))
 }
 
 // A field that goes while it has the focus sends no event, so its note is saved here.
@@ -47,7 +47,7 @@ task save_before_leaving {
 pub fn save_note() {
   UnsavedNote { about, text } = replace(edit @unsaved_note, none) else return
   state.catch_up()
-  id = state.board.roster.find(about.text, about.kind) else {
+  id = state.board.roster.find(about.first_text(), about.kind) else {
     message = "{about.text} is no longer on the board, so this note wasn't saved: {text}"
     return toasts.show(message, kind: :error, duration: 0s)
   }

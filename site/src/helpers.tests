@@ -107,6 +107,13 @@ pub fn paste_replies(tab: BrowserTab, text: Str) {
 }
 
 // The card's sheet has to be open.
+pub fn correct(tab: BrowserTab, from: Str, to: Str) {
+  tab.click("Correct {from}")
+  tab.type("Name and address", to)
+  tab.click("Save")
+}
+
+// The card's sheet has to be open.
 pub fn add_to_all(tab: BrowserTab, employer: Str) {
   tab.type("Employer for all of this work", employer)
   tab.click("Add to all")

@@ -37,6 +37,9 @@ pub data Name {
 
 pub fn Name.texts(self) -> List<Text> { @earlier_texts + [@text] }
 
+// This is the one text that neither a correction nor its undo can take from a name.
+pub fn Name.first_text(self) -> Text { @earlier_texts.first() else @text }
+
 // Texts that differ only in case, or in the spaces around them, have the same key.
 pub fn Name.has_key(self, kind: Kind, key: Str) -> Bool {
   @kind == kind

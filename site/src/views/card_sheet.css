@@ -8,6 +8,8 @@
 }
 
 .names { margin: 0; }
-.spelling { overflow-wrap: anywhere; }
-.standing { overflow-wrap: anywhere; }
+.names li { flex-wrap: wrap; gap: 0.5rem; }
+.names li > div { flex: 1 1 12rem; }
+.names li > .row { --gap: 0.25rem; }
+.spelling, .earlier, .standing { overflow-wrap: anywhere; }
 .standing .link { margin-inline-start: 0.25rem; font-size: inherit; }

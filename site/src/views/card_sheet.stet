@@ -1,4 +1,5 @@
 // All about one person or employer.
+import icons { Icon }
 import widgets/combobox
 import ../commands
 import ../details
@@ -8,6 +9,7 @@ import ../rules/ranking { Prospect }
 import ../rules/roster { NameId }
 import ../state
 import ../wording { files_and_components }
+import ./correction { CorrectionForm }
 import ./parts { AnswerLabel }
 import ./work_list { EmployerForAll, WorkList }
 
@@ -82,27 +84,9 @@ view Names(card: Card) {
   <section>
     <h3>"Names"</h3>
     <ul class="list names" tabindex="-1">
-      for id in card.names {
-        name = state.board.name(id)
-        <li>
-          <div>
-            <span class="spelling">{name.text}</span>
-            <small><AnswerLabel answer={name.answer} since={name.since}/></small>
-            if id != card.id and not name.note.is_empty() { <small>{name.note}</small> }
-            for employer in name.standing_employers {
-              <StandingEmployer id={id} employer={employer}/>
-            }
-          </div>
-          if id != card.id {
-            <button
-              class="small ghost"
-              aria-label="Separate {name.text}"
-              on.click={commands.separate(card, id)}
-            >
-              "Separate"
-            </button>
-          }
-        </li>
+      // Another tab's new board can give an id to someone else, who mustn't get this one's draft.
+      for id in card.names key (id, state.board.name(id).first_text()) {
+        <NameRow card={card} id={id}/>
       }
     </ul>
     <combobox.Combobox
@@ -116,6 +100,48 @@ view Names(card: Card) {
       view row(other) { "{state.board.name(other.id).text} · {other.answer.label}" }
     </combobox.Combobox>
   </section>
+}
+
+view NameRow(card: Card, id: NameId) {
+  var is_correcting = false
+
+  name = state.board.name(id)
+
+  <li>
+    <div>
+      <span class="spelling">{name.text}</span>
+      <small><AnswerLabel answer={name.answer} since={name.since}/></small>
+      for text in Set.of(name.earlier_texts).keys() {
+        if text != name.text { <small class="earlier">"Earlier: {text}"</small> }
+      }
+      if id != card.id and not name.note.is_empty() { <small>{name.note}</small> }
+      for employer in name.standing_employers {
+        <StandingEmployer id={id} employer={employer}/>
+      }
+    </div>
+    <span class="row">
+      <button
+        class="small ghost"
+        aria-label="Correct {name.text}"
+        aria-expanded={@is_correcting}
+        on.click={@is_correcting = not @is_correcting}
+      >
+        <Icon name={icons.pencil}/>"Correct"
+      </button>
+      if id != card.id {
+        <button
+          class="small ghost"
+          aria-label="Separate {name.text}"
+          on.click={commands.separate(card, id)}
+        >
+          "Separate"
+        </button>
+      }
+    </span>
+    if @is_correcting {
+      <CorrectionForm id={id} on.close={@is_correcting = false}/>
+    }
+  </li>
 }
 
 view StandingEmployer(id: NameId, employer: NameId) {
