@@ -1,13 +1,9 @@
 import test_tabs { BrowserTab, css, open_blank_tab, open_tab, role, wait }
-import ./helpers { add_to_all, column, join_alee_to_ann, open_card, open_with, record }
+import ./helpers {
+  add_to_all, choose_backup, column, join_alee_to_ann, open_card, open_with, record,
+}
 
 with test_tabs
-
-fn choose_backup(tab: BrowserTab, contents: [u8]) {
-  tab.click("Project")
-  tab.add_file("backup.json", "application/json", contents)
-  tab.type(css("input[type=file]"), "backup.json")
-}
 
 test "a backup carries the title and the answers to another browser" {
   set_time_limit(120s)

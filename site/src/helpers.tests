@@ -1,4 +1,5 @@
 // What the page tests share.
+import csv
 import json
 import test_tabs { BrowserTab, css, open_blank_tab, role }
 import ./rules/board { Board }
@@ -133,4 +134,18 @@ pub fn forced_lines(tab: BrowserTab) -> Text {
   figures = tab.texts(css(".stats dd"))
   open_section(tab, "Board")
   figures[0]
+}
+
+// The rows of the download of Next batch or Overdue, after its header.
+pub fn downloaded(tab: BrowserTab, title: Str) -> List<Text> {
+  tab.click("Download CSV: {title}")
+  rows = csv.rows((tab.downloads().last() else panic("it was downloaded")).text(), ',')
+  expect rows[0] == ["Name", "Addresses", "Lines waiting"]
+  rows[1..].map(cells => cells.join("|"))
+}
+
+pub fn choose_backup(tab: BrowserTab, contents: [u8]) {
+  tab.click("Project")
+  tab.add_file("backup.json", "application/json", contents)
+  tab.type(css("input[type=file]"), "backup.json")
 }

@@ -1,22 +1,14 @@
 import clock { FakeClock }
-import csv
 import test_tabs { BrowserTab, css, wait }
 import time
 import ../helpers {
-  january_8_ms, open_board, open_section, open_with, round_table, save_elsewhere, saved_answers,
+  downloaded, january_8_ms, open_board, open_section, open_with, round_table, save_elsewhere,
+  saved_answers,
 }
 import ../rules/fixtures { board_from }
 
 with Clock = FakeClock { ms: january_8_ms }
 with test_tabs
-
-// The rows of a list's download, after its header.
-fn downloaded(tab: BrowserTab, title: Str) -> List<Text> {
-  tab.click("Download CSV: {title}")
-  rows = csv.rows((tab.downloads().last() else panic("it was downloaded")).text(), ',')
-  expect rows[0] == ["Name", "Addresses", "Lines waiting"]
-  rows[1..].map(cells => cells.join("|"))
-}
 
 fn set_number(tab: BrowserTab, label: Str, number: Int) {
   tab.type(label, "{number}")

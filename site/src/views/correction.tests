@@ -1,8 +1,10 @@
 import clock { FakeClock }
-import test_tabs { BrowserTab, css, wait }
+import test_tabs { BrowserTab, css, open_blank_tab, open_tab, role, wait }
+import time
 import ../helpers {
-  add_to_all, column, correct, january_8_ms, open_board, open_card, open_with, paste, round_table,
-  save_elsewhere,
+  add_to_all, choose_backup, column, correct, downloaded, file_statuses, january_8_ms,
+  join_alee_to_ann, open_board, open_card, open_section, open_with, paste, paste_replies,
+  round_table, save_elsewhere, saved_answers,
 }
 import ../rules/fixtures { board_from }
 
@@ -116,4 +118,169 @@ test "a tab that missed another's change corrects nobody, and keeps the draft fo
   expect tab.stored(:local, "project") == saved and tab.has_text(css(".toast"), "Another tab")
   expect tab.is_visible("Name and address") == is_kept
   if is_kept { expect tab.value("Name and address") == "A. Lee" }
+}
+
+// Each card in a column, such as "unasked", with its lines and files.
+fn shares(tab: BrowserTab, answer: Str) -> List<Text> {
+  (titles, sizes) = (column(tab, answer), tab.texts(css(".lane.is-{answer} .share")))
+  List.filled_by(titles.size, at => "{titles[at]}: {sizes[at]}")
+}
+
+test "an employer who's given an address joins the batch, and their reply outlasts a paste" {
+  set_time_limit(120s)
+  tab = open_with(round_table)
+  open_card(tab, "Acme")
+  correct(tab, "Acme", "Acme <legal@acme.example>")
+  tab.click("Close")
+  open_section(tab, "Ask next")
+  batch = downloaded(tab, "Next batch")
+  expect batch.size == 6 and batch.has("Acme|legal@acme.example|300")
+  expect tab.count(css(".left-out")) == 0
+
+  paste_replies(tab, "legal@acme.example,yes,2027-01-07\nBo,yes,2027-01-07")
+  expect file_statuses(tab)[2] == "core/b.c Cleared ()"
+  paste(tab, round_table)
+  expect file_statuses(tab)[2] == "core/b.c Cleared ()"
+}
+
+test "a corrected name keeps its work, its wait and its note, and one undo brings its text back" {
+  set_time_limit(120s)
+  var board = board_from(round_table)
+  board.record(0, :asked, time.Date.of(2026, 12, 20))
+  board.set_note(0, "Wrote twice")
+  tab = open_board(board)
+  open_card(tab, "Ann")
+  correct(tab, ann, ann_lee)
+  expect earlier_texts(tab) == [ann] and tab.value("Note") == "Wrote twice"
+  tab.click("Close")
+  expect shares(tab, "asked") == ["Ann Lee: 500 lines · 1 file"]
+  expect saved_answers(tab)[0] == "Asked 2026-12-20"
+  open_section(tab, "Ask next")
+  expect downloaded(tab, "Overdue") == ["Ann Lee|ann@new.example|500"]
+
+  tab.click("Undo the last change")
+  expect downloaded(tab, "Overdue") == ["Ann|ann@x.example|500"]
+  expect tab.is_disabled("Undo the last change")
+}
+
+test "a correction lasts through a reload and pastes, and rows under either text are that name's" {
+  set_time_limit(180s)
+  tab = open_with(round_table)
+  open_card(tab, "Ann")
+  correct(tab, ann, ann_lee)
+  add_to_all(tab, "Acme")
+  tab.reload()
+  for choice in ["Add these rows, or update them", "Replace the table, but keep the answers"] {
+    paste(tab, round_table, choice: choice)
+    expect column(tab, "unasked") == ["Acme", "Ann Lee", "Bo", "Cy", "Cy", "Di"]
+    expect tab.is_visible("1,180 lines:")
+  }
+
+  paste(tab, "doc/e.md,ANN LEE <ann@new.example>,60\ndoc/f.md,{ann},70")
+  expect shares(tab, "unasked")[1] == "Ann Lee: 630 lines · 3 files"
+  expect file_statuses(tab)[3..5]
+    == ["doc/e.md Waiting (Ann Lee, Acme)", "doc/f.md Waiting (Ann Lee, Acme)"]
+}
+
+// Another browser, in which a backup of the board has been opened.
+fn open_backup_of_ann_lee() -> BrowserTab {
+  tab = open_with(round_table)
+  open_card(tab, "Ann")
+  correct(tab, ann, ann_lee)
+  tab.click("Close")
+  tab.click("Project")
+  tab.click("Save a backup")
+  other = open_tab("/", browser: "colleague")
+  choose_backup(other, tab.downloads()[0].body)
+  other.press("escape")
+  other
+}
+
+test "after a backup, a yes fits a corrected name by either address and either spelling" {
+  set_time_limit(180s)
+  tab = open_backup_of_ann_lee()
+  for who in ["ann@x.example", "ann@new.example", "Ann", "Ann Lee"] {
+    expect file_statuses(tab)[1] == "core/a.c Waiting (Ann Lee)"
+    paste_replies(tab, "{who},yes,2027-01-07")
+    expect file_statuses(tab)[1] == "core/a.c Cleared ()"
+    tab.click("Undo the last change")
+  }
+}
+
+test "a doubt from the old address holds back a yes from the new one" {
+  set_time_limit(120s)
+  tab = open_backup_of_ann_lee()
+  paste_replies(tab, "ann@new.example,yes,2027-01-07\nann@x.example,maybe,2027-01-07")
+  expect tab.texts(css(".kept tbody tr > :last-child"))
+    == ["Another row for this card doesn't say yes.", "The answer isn't a plain yes or no."]
+  expect saved_answers(tab).all(answer => answer == "Unasked")
+}
+
+test "a corrected alias has its new address in the batch, and takes its work when it's separated" {
+  set_time_limit(120s)
+  var board = board_from(round_table)
+  expect board.join(2, 3)
+  tab = open_board(board)
+  open_card(tab, "Cy")
+  correct(tab, "Cy <cy@y.example>", "Cy <cy@z.example>")
+  tab.click("Close")
+  open_section(tab, "Ask next")
+  expect downloaded(tab, "Next batch")[0] == "Cy|cy@x.example; cy@z.example|300"
+
+  tab.click(css("tbody .name", text: "Cy"))
+  tab.click("Separate Cy <cy@z.example>")
+  tab.click("Close")
+  expect downloaded(tab, "Next batch").filter(row => row.starts_with("Cy"))
+    == ["Cy|cy@x.example|200", "Cy|cy@z.example|100"]
+}
+
+test "a blank is refused, a name's case can change, and a removed address still fits a reply" {
+  set_time_limit(120s)
+  tab = open_with(round_table)
+  saved = tab.stored(:local, "project")
+  open_card(tab, "Di")
+  correct(tab, "Di <di@x.example>", "   ")
+  expect tab.texts(css(".correction .alert")) == ["A name can't be blank."]
+  expect tab.stored(:local, "project") == saved
+  tab.click("Cancel")
+
+  correct(tab, "Di <di@x.example>", "DI <di@x.example>")
+  expect column(tab, "unasked").last() == "DI"
+  correct(tab, "DI <di@x.example>", "Di")
+  tab.click("Close")
+  open_section(tab, "Ask next")
+  expect tab.texts(css(".left-out"))
+    == ["2 cards are left out, for a conflict or no address: Di, Acme"]
+  paste_replies(tab, "di@x.example,no,2027-01-07")
+  expect saved_answers(tab)[4] == "Refused 2027-01-07"
+}
+
+test "a name that's corrected twice gets the rows under the text in between" {
+  set_time_limit(120s)
+  tab = open_with(round_table)
+  open_card(tab, "Bo")
+  correct(tab, "Bo <bo@x.example>", "Bob <bob@x.example>")
+  correct(tab, "Bob <bob@x.example>", "Robert <rob@x.example>")
+  expect earlier_texts(tab) == ["Bo <bo@x.example>", "Bob <bob@x.example>"]
+  tab.click("Close")
+  paste(tab, "doc/g.md,Bob <bob@x.example>,90")
+  cards = shares(tab, "unasked")
+  expect cards.size == 6 and cards[1] == "Robert: 390 lines · 2 files"
+}
+
+test "an alias with a long address can be corrected on a phone" {
+  set_time_limit(120s)
+  long = "someone.with.a.long.name@a.department.of.a.university.example"
+  tab = open_with("a.c,Ann,100\nb.c,alee <{long}>,50\nc.c,Bo <2{long}>,5")
+  tab.resize(360, 740)
+  join_alee_to_ann(tab)
+  correct(tab, "alee <{long}>", "Bo <2{long}>")
+  expect tab.count(css(".correction .alert")) == 1 and not tab.overflows_horizontally(css("dialog"))
+  expect tab.bounding_box("Name and address").width > 280
+  tab.type("Name and address", "Ann Lee <3{long}>")
+  tab.click("Save")
+  expect earlier_texts(tab) == ["alee <{long}>"]
+  for box in tab.bounding_boxes(css(".spelling, .earlier, .names button, .toast")) {
+    expect box.x >= 0 and box.x + box.width <= 360
+  }
 }
