@@ -40,8 +40,23 @@ ul { margin: 0; padding: 0; list-style: none; }
   background: color-mix(in oklab, var(--tint) 80%, white);
 }
 
-.tile span { display: none; overflow: hidden; padding: 1px 3px; color: #17130c; font-size: 0.625rem; text-overflow: ellipsis; }
-@container (min-width: 34px) and (min-height: 16px) { .tile span { display: block; } }
+/* A label has up to three lines, if its tile has room for them. The tooltip has all of it. */
+.tile span {
+  display: none;
+  -webkit-box-orient: vertical;
+  -webkit-line-clamp: 1;
+  max-height: 100%;
+  overflow: hidden;
+  padding: 1px 3px 0;
+  color: #17130c;
+  font-size: 0.625rem;
+  line-height: 0.75rem;
+  text-overflow: ellipsis;
+}
+
+@container (min-width: 34px) and (min-height: 16px) { .tile span { display: -webkit-box; } }
+@container (min-height: 1.625rem) { .tile span { -webkit-line-clamp: 2; } }
+@container (min-height: 2.375rem) { .tile span { -webkit-line-clamp: 3; } }
 .tile.faded { opacity: 0.2; }
 .tile.opens:hover { cursor: pointer; opacity: 0.75; }
 

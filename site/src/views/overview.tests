@@ -1,5 +1,6 @@
-import test_tabs { css, open_tab }
-import ../helpers { drag_card, open_with, verdicts }
+import test_tabs { BoundingBox, BrowserTab, css, open_tab }
+import ../helpers { drag_card, open_board, open_with, verdicts }
+import ../rules/fixtures { board_from }
 
 with test_tabs
 
@@ -52,4 +53,44 @@ test "a file with three times the lines has three times the tile" {
   [large, small] = tab.bounding_boxes(css(".tile")) else panic("there are two files")
   expect (large.width - 3.0 * small.width).abs() < 1.0 and large.height == small.height
   expect (large.x + large.width - small.x).abs() < 1.0
+}
+
+// 3,000 files of 60 to 3,000 lines, in 24 components. A third of each one's files are Blocked.
+fn open_large_board() -> BrowserTab {
+  // The components differ in their number of files, and in how many of those are large.
+  rows = List.filled_by(
+    24,
+    part => List
+      .filled_by(part * 6 + if part < 8 { 54 } else { 57 }, n => {
+        lines = 60 + 2940 / (1 + n * part / 8)
+        "part{part}/a-long file-name {n}.c,{if n % 3 == 0 { "Bo" } else { "Ann" }},{lines}"
+      })
+      .join("\n"),
+  )
+
+  var board = board_from(rows.join("\n"))
+  board.record(0, :refused, none)
+  open_board(board)
+}
+
+fn encloses(outer: BoundingBox, inner: BoundingBox) -> Bool {
+  outer.x <= inner.x
+    and outer.y <= inner.y
+    and inner.x + inner.width <= outer.x + outer.width
+    and inner.y + inner.height <= outer.y + outer.height
+}
+
+// A label's text is cut off at the label's own box, and tiles don't overlap.
+test "on a large board, every label is inside its tile" {
+  set_time_limit(180s)
+  tab = open_large_board()
+  tab.click("Show all 24 components")
+  expect tab.is_visible("0 of 3,000 files") and verdicts(tab).all(it => it == "Blocked")
+  for width in [1440, 390] {
+    tab.resize(width, 900)
+    tiles = tab.bounding_boxes(css(".tile"))
+    labels = tab.bounding_boxes(css(".tile span"))
+    expect labels.size >= 24
+    for label in labels { expect tiles.any(tile => encloses(tile, label)) }
+  }
 }
