@@ -72,10 +72,9 @@ pub fn set_note(id: NameId, note: Str) {
 }
 
 pub fn correct(id: NameId, typed: Str) -> Bool {
-  state.change(
-    "Corrected {state.board.name(id).text} to {unicode.trim(typed)}.",
-    project => { _ = project.board.correct(id, typed) },
-  )
+  state.change("Corrected {state.board.name(id).text} to {unicode.trim(typed)}.", project => {
+    _ = project.board.correct(id, typed)
+  })
 }
 
 pub fn join(kept: Card, other: Card) {

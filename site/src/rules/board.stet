@@ -1,6 +1,7 @@
 // Who wrote how much of each file, together with the roster of their answers.
 import json { Json }
 import time
+import unicode
 import ./answer { Answer }
 import ./consent { is_covered, is_refused }
 import ./roster { DatedAnswer, Name, NameId, Roster }
@@ -54,6 +55,9 @@ pub type Board { pub readonly roster: Roster, pub readonly files: List<SourceFil
   // A standing employer lasts until staff stop them, and only "Add to all" makes one.
   claim every method except [stop_employer] { @roster.has_standing_employers_of(old @roster) }
   claim every method except [add_employer] { (old @roster).has_standing_employers_of(@roster) }
+  // A correction lasts until the next, and no edit sends a name's rows to another or to a new card.
+  claim every method except [correct] { @roster.has_texts_of(old @roster) }
+  claim every method { @roster.keeps_holders(old @roster) }
 
 pub Board is Json
 
@@ -275,6 +279,25 @@ pub fn Board.mark_asked(edit self, cards: Set<NameId>, today: time.Date?) {
 // Corrects a name's text, as `Roster.correct` does.
 pub fn Board.correct(edit self, id: NameId, typed: Str) -> Bool {
   require id < @roster.names.size
+  spec before = old @roster.names
+  spec was = before[id]
+  spec text = unicode.trim(typed)
+  spec holder = (old @roster).id_of(text, was.kind)
+
+  // Just a blank is refused, and a text that leads to another name.
+  claim result == (not text.is_empty() and (holder == id or holder == before.size))
+
+  // The name gets the text and remembers the last one, and nothing else changes.
+  claim @files == old @files
+  claim @roster.names
+    == if result and text != was.text {
+      before.with_item_at(id, Name { ..was, text, earlier_texts: was.earlier_texts + [was.text] })
+    } else {
+      before
+    }
+
+  // A row under the new text is that name's.
+  claim if result { @roster.id_of(text, was.kind) == id }
 
   @roster.correct(id, typed)
 }

@@ -6,7 +6,15 @@ import ./roster { Name, NameId, Roster }
 type Key = address(Text) | name(Text)
 
 // What a name on the board can be called. A form goes on giving what it was before a correction.
-fn keys_of(name: Name) -> List<Key> { name.texts().flat_map(text => keys_of_text(text)) }
+fn keys_of(name: Name) -> List<Key> {
+  claim every key: Key {
+    result.has(key)
+      == (keys_of_text(name.text).has(key)
+        or any text in name.earlier_texts { keys_of_text(text).has(key) })
+  }
+
+  name.texts().flat_map(text => keys_of_text(text))
+}
 
 fn keys_of_text(text: Str) -> List<Key> {
   var keys: List<Key> = [:name(unicode.name_key(text)), :name(unicode.name_key(display_name(text)))]

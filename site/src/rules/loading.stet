@@ -1,9 +1,12 @@
 // Brings pasted rows onto a board, without losing what staff have already recorded.
 import unicode
 import ./board { Board, Contribution, SourceFile }
-import ./merging { Mode, adding_clears_nothing, has_open_work, is_merge, merged_work }
+import ./merging {
+  Mode, adding_clears_nothing, has_no_more_lines, has_open_work, is_merge, merged_work,
+  merging_again_adds_nothing,
+}
 import ./paste { Row }
-import ./roster { Kind, NameId, Roster }
+import ./roster { Kind, Name, NameId, Roster }
 
 // Folders that hold a whole product, and so don't name a component.
 const general_folders: List<Text> = [
@@ -40,6 +43,11 @@ spec fn has_row(contributions: [Contribution], row: Row, names: Roster) -> Bool 
 pub fn with_rows(board: Board, rows: [Row], mode: Mode) -> Board {
   // A paste changes nobody's answer or card, and each new name begins unasked.
   claim result.roster.only_adds_to(board.roster)
+
+  // It keeps every correction, and adds no name if it knows them all by any of their texts.
+  claim result.roster.has_texts_of(board.roster) and result.roster.keeps_holders(board.roster)
+  claim every row in rows { has_names_of(row, result.roster) }
+  claim if every row in rows { has_names_of(row, board.roster) } { result.roster == board.roster }
 
   // No row is lost: its author, its employer and its lines all reach its file.
   claim every row in rows {
@@ -102,6 +110,62 @@ pub fn with_rows(board: Board, rows: [Row], mode: Mode) -> Board {
   Board(names, files)
 }
 
+// `later` is `once` after any number of corrections, since each keeps the files and the holders.
+pub proof fn pasting_again_counts_nothing_twice(
+  board: Board,
+  rows: [Row],
+  first_mode: Mode,
+  later: Board,
+  mode: Mode,
+) {
+  spec once = with_rows(board, rows, first_mode)
+  spec again = with_rows(later, rows, mode)
+
+  require with_rows(board, rows, first_mode) returns _ and with_rows(later, rows, mode) returns _
+  require later.files == once.files and later.roster.keeps_holders(once.roster)
+
+  claim again.roster == later.roster
+  claim every file in again.files {
+    has_no_more_lines(file.contributions, work_in(file.path, once.files))
+  }
+
+  prove every row in rows {
+    has_names_of(row, later.roster) and work_of(row, later.roster) == work_of(row, once.roster)
+  }
+
+  prove again.roster == later.roster
+  prove every file in again.files {
+    has_no_more_lines(file.contributions, work_in(file.path, once.files))
+  } by {
+    had = work_in(file.path, once.files)
+    if any row in rows { row.path == file.path } {
+      same_names_same_work(file.path, rows, once.roster, again.roster)
+      pasted = pasted_to(file.path, rows, once.roster)
+      first = work_in(file.path, board.files)
+      prove any was in once.files { was.path == file.path }
+      prove is_merge(had, first, pasted, once.roster, first_mode)
+      prove is_merge(file.contributions, had, pasted, again.roster, mode)
+      merging_again_adds_nothing(
+        first,
+        had,
+        file.contributions,
+        pasted,
+        (once.roster, again.roster),
+        (first_mode, mode),
+      )
+    } else {
+      prove file.contributions == had
+    }
+  }
+}
+
+proof fn same_names_same_work(path: Str, rows: [Row], names: Roster, later: Roster) {
+  require later.keeps_holders(names) and every row in rows { has_names_of(row, names) }
+  claim pasted_to(path, rows, later) == pasted_to(path, rows, names)
+
+  prove every row in rows { work_of(row, later) == work_of(row, names) }
+}
+
 spec fn has_names_of(row: Row, names: Roster) -> Bool {
   names.is_called(names.id_of(row.author, :person), row.author, :person)
     and if row.employer is some(text) {
@@ -125,22 +189,41 @@ proof fn merge_has_row(
 }
 
 fn ids_by_key(names: Roster) -> Map<(Kind, Text), NameId> {
-  claim every key, id in result {
-    names.names.find_where(name => name.has_key(key.0, key.1)) == id
+  claim every key: (Kind, Text) {
+    result.get(key) == names.names.find_where(name => name.has_key(key.0, key.1))
   }
 
   var ids = Map<(Kind, Text), NameId>()
   for id, name in names.names {
-    invariant every seen in names.names[..id] {
-      every text in seen.texts() { ids.has((seen.kind, unicode.name_key(text))) }
+    invariant every key: (Kind, Text) {
+      ids.get(key) == names.names[..id].find_where(seen => seen.has_key(key.0, key.1))
     }
 
-    for text in name.texts() {
-      _ = ids.get_or_insert((name.kind, unicode.name_key(text)), id)
-    }
+    add_keys(edit ids, name, id)
   }
 
   ids
+}
+
+fn add_keys(edit ids: Map<(Kind, Text), NameId>, name: Name, id: NameId) {
+  claim every key: (Kind, Text) {
+    ids.get(key)
+      == if not (old ids).has(key) and name.has_key(key.0, key.1) {
+        some(id)
+      } else {
+        (old ids).get(key)
+      }
+  }
+
+  texts = name.texts()
+  for at, text in texts {
+    invariant every key: (Kind, Text) {
+      is_seen = key.0 == name.kind and any seen in texts[..at] { unicode.name_key(seen) == key.1 }
+      ids.get(key) == if not (old ids).has(key) and is_seen { some(id) } else { (old ids).get(key) }
+    }
+
+    _ = ids.get_or_insert((name.kind, unicode.name_key(text)), id)
+  }
 }
 
 fn names_in(rows: [Row]) -> List<(Kind, Text)> {
@@ -150,6 +233,7 @@ fn names_in(rows: [Row]) -> List<(Kind, Text)> {
 
 fn with_new_names(known: Roster, rows: [Row]) -> Roster {
   claim result.only_adds_to(known)
+  claim if every row in rows { has_names_of(row, known) } { result == known }
 
   var names = copy known, ids = ids_by_key(known)
   for (kind, text) in names_in(rows) {

@@ -229,6 +229,30 @@ pub proof fn adding_clears_nothing(
   claim has_open_work(now, names)
 }
 
+pub spec fn has_no_more_lines(now: [Contribution], earlier: [Contribution]) -> Bool {
+  every author: NameId { lines_by(author, now) <= lines_by(author, earlier) }
+}
+
+pub proof fn merging_again_adds_nothing(
+  earlier: [Contribution],
+  once: [Contribution],
+  again: [Contribution],
+  pasted: [Contribution],
+  names: (Roster, Roster),
+  modes: (Mode, Mode),
+) {
+  require is_merge(once, earlier, pasted, names.0, modes.0)
+  require is_merge(again, once, pasted, names.1, modes.1)
+  claim has_no_more_lines(again, once)
+
+  prove every author: NameId {
+    if every row in pasted { row.author != author } {
+      lines_by(author, again) == lines_by(author, others_in(again, pasted))
+        and lines_by(author, once) == lines_by(author, others_in(once, pasted))
+    }
+  }
+}
+
 // `pasted` has a contribution for each of the file's rows.
 pub fn merged_work(
   earlier: [Contribution],

@@ -41,10 +41,10 @@ pub fn Name.texts(self) -> List<Text> { @earlier_texts + [@text] }
 pub fn Name.first_text(self) -> Text { @earlier_texts.first() else @text }
 
 // Texts that differ only in case, or in the spaces around them, have the same key.
-pub fn Name.has_key(self, kind: Kind, key: Str) -> Bool {
+pub spec fn Name.has_key(self, kind: Kind, key: Str) -> Bool {
   @kind == kind
     and (unicode.name_key(@text) == key
-      or @earlier_texts.any(text => unicode.name_key(text) == key))
+      or any text in @earlier_texts { unicode.name_key(text) == key })
 }
 
 // The refusal that a name has if its card is separated.
@@ -155,6 +155,26 @@ pub spec fn Roster.id_of(self, text: Str, kind: Kind) -> NameId {
   @names.find_where(name => name.has_key(kind, unicode.name_key(text))) else @names.size
 }
 
+pub spec fn Roster.has_texts_of(self, before: Roster) -> Bool {
+  every id, was in before.names {
+    id < @names.size
+      and @names[id].kind == was.kind
+      and @names[id].text == was.text
+      and @names[id].earlier_texts == was.earlier_texts
+  }
+}
+
+// Whatever text led to a name before still leads to that name.
+pub spec fn Roster.keeps_holders(self, before: Roster) -> Bool {
+  @names.size >= before.names.size and every kind: Kind {
+    every text: Text {
+      if before.id_of(text, kind) < before.names.size {
+        @id_of(text, kind) == before.id_of(text, kind)
+      }
+    }
+  }
+}
+
 pub spec fn Roster.share_a_card(self, first: NameId, second: NameId) -> Bool {
   first == second
     or (max(first, second) < @names.size and @names[first].card == @names[second].card)
@@ -167,7 +187,9 @@ pub fn Roster.find(self, text: Str, kind: Kind) -> NameId? {
   }
 
   key = unicode.name_key(text)
-  @names.find_where(name => name.has_key(kind, key))
+  @names.find_where(
+    name => name.kind == kind and name.texts().any(it => unicode.name_key(it) == key)
+  )
 }
 
 // Adds a name on a card of its own.
