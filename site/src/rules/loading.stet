@@ -162,8 +162,6 @@ pub proof fn pasting_again_counts_nothing_twice(
 proof fn same_names_same_work(path: Str, rows: [Row], names: Roster, later: Roster) {
   require later.keeps_holders(names) and every row in rows { has_names_of(row, names) }
   claim pasted_to(path, rows, later) == pasted_to(path, rows, names)
-
-  prove every row in rows { work_of(row, later) == work_of(row, names) }
 }
 
 spec fn has_names_of(row: Row, names: Roster) -> Bool {
@@ -194,13 +192,7 @@ fn ids_by_key(names: Roster) -> Map<(Kind, Text), NameId> {
   }
 
   var ids = Map<(Kind, Text), NameId>()
-  for id, name in names.names {
-    invariant every key: (Kind, Text) {
-      ids.get(key) == names.names[..id].find_where(seen => seen.has_key(key.0, key.1))
-    }
-
-    add_keys(edit ids, name, id)
-  }
+  for id, name in names.names { add_keys(edit ids, name, id) }
 
   ids
 }

@@ -103,8 +103,6 @@ proof fn counts_in_any_order(paste: Paste, other: Paste, card: NameId, given: Da
     and other.today == paste.today
   require has_rows_of(paste.replies, other.replies) and has_rows_of(other.replies, paste.replies)
   claim if paste.counts(card, given) { other.counts(card, given) }
-
-  prove paste.agreed_after(card, given.day) == other.agreed_after(card, given.day)
 }
 
 // The same rows give the same answers, in whatever order they come and however often each does.
@@ -132,17 +130,14 @@ proof fn nothing_counts_twice(paste: Paste, once: Roster, card: NameId, given: D
 
   claim not again.counts(card, given)
 
-  prove every id, was in paste.names.names {
-    once.names[id].card == was.card and once.names[id].text == was.text
-  }
-
+  // No name's card or texts have changed, so each row fits the same cards.
+  prove every id, was in paste.names.names { once.names[id].card == was.card }
+  prove once.has_texts_of(paste.names)
   prove every reply: Reply {
     every other: NameId { again.fits(reply, other) == paste.fits(reply, other) }
   }
 
-  prove again.is_doubted(card) == paste.is_doubted(card)
   if not again.counts(card, given) { return }
-  prove paste.names.names[card].card == card
 
   // A card that stayed is judged as before. One that moved is Refused, or is Agreed and has no no.
   if paste.leaves(card) {
