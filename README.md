@@ -96,6 +96,14 @@ These are proved of the functions in site/src/rules, for every board. A proof co
 - **A paste makes no Rewritten mark.** Work is only marked if the same file, author, lines and employers were marked before. If open work is pasted again with the same employers, open work that needs them all remains. And whatever a name's new rows are, each consent that its open work in that file needed is still needed by open work.
 - **Ticking Rewritten, or setting employers, changes just that contribution.** "Add to all" reaches the work of every name on the card, and nobody else's, and removes no employer. No edit changes who wrote how much.
 
+**Correcting a name**
+
+- **A correction changes just that name's text,** and adds the last one to its earlier texts. It's refused exactly when the text is blank, or already leads to another name of the same kind.
+- **A row under the new text is that name's, and so is one under any text that led to it before.** No edit or paste sends a known text to another name.
+- **A correction lasts.** No paste of work or replies, and no edit but another correction, changes a name's text or its earlier texts. That they last through a reload and a backup is only tested.
+- **Pasting the same table again after any corrections adds no name and changes none,** and gives no name more lines in any file than it had. That no card appears or goes is only tested.
+- **A reply is fitted by a name's earlier texts** just as it is by the current one.
+
 **Batches and replies**
 
 - **Marking a list makes its Unasked and Asked cards Asked today,** unless they have a conflict. It changes no other name, adds none, and clears or reopens no work.
@@ -107,7 +115,7 @@ These are proved of the functions in site/src/rules, for every board. A proof co
 
 Those on replies start from the rows as they were read, and from the cards that are on the board. Reading a row's answer and date, and picking the names and addresses out of a text, are only tested.
 
-The compiler also checks that, apart from building the example, only the commands that record or drag call `Board.record`, only `with_replies` calls `Board.record_each`, only the command that marks a list calls `Board.mark_asked`, only the one that ticks calls `Board.set_rewritten`, and only the one that stops an employer calls `Board.stop_employer`.
+The compiler also checks that, apart from building the example, only the commands that record or drag call `Board.record`, only `with_replies` calls `Board.record_each`, only the command that marks a list calls `Board.mark_asked`, only the one that ticks calls `Board.set_rewritten`, only the one that stops an employer calls `Board.stop_employer`, and only the one that corrects a name calls `Board.correct`.
 
 **Checked at run time:** a saved board or a backup is refused if it repeats a path, refers to a name that it doesn't have, puts a person on an employer's card, or has a person as a standing employer. The board that a paste makes is checked for the first two.
 
@@ -117,11 +125,11 @@ The compiler also checks that, apart from building the example, only the command
 - Splitting replies into rows, the reason that's given for setting one aside, and the count of those already recorded. That count, and the whole paste, are compared on generated boards with recording each card by hand.
 - The preview's list of lines that a paste would drop, and its total.
 - That pasting unchanged work does keep its mark, and that rows which are alike become one contribution.
-- Which cards are shown, the lines and files on each, and whether a card is under Asked or Unasked.
+- Which cards are shown or found by a search, the title, lines and files on each, and whether a card is under Asked or Unasked.
 - Whom a file still needs, the rewrites that are by choice, and suggested aliases.
 - The ranking, which is compared, on generated boards, with what really clears when each card agrees.
 - Saving, undo, several tabs, opening an older board, and downloading a damaged one.
-- What the messages about a join or a separation say.
+- What the messages about a join, a separation or a refused correction say.
 - All that the page draws, and what each control passes to the proved functions.
 
 ## Other rules that you may notice
@@ -135,6 +143,7 @@ The compiler also checks that, apart from building the example, only the command
 - A note is saved at a pause in typing, and when the sheet or the page closes. A browser that's killed can lose its last minute of changes.
 - If the saved board can't be read, the page says so, and opens with the example. Its text can be downloaded, exactly as it was, beside that message, and under **Project** for as long as the browser keeps it. If several have been damaged, each is offered there, the oldest first. A change isn't saved unless the browser has room to keep that text too.
 - The ranking has those who are unasked or asked. It goes by the components that their yes alone would clear, then the files, and then the lines waiting for it. Work that someone else has refused doesn't count.
+- A tile's label in the overview is cut short to fit the tile, and its tooltip has all of it.
 - Only a move to another column records an answer, so reordering a column can't settle a conflict.
 
 ## The code
