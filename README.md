@@ -68,7 +68,9 @@ The last 50 changes can be undone, until a reload or a change in another tab. Th
 
 ## The rules, and what's proved
 
-These are proved of the functions in site/src/rules, for every board. A proof covers the calls that return, and that they don't panic is only tested.
+These are proved of the functions in site/src/rules, for every board. That those functions don't panic is only tested. An undo, opening a backup, and a paste that starts a new board each put another board in this one's place, so the rules about what an edit or a paste keeps don't cover them.
+
+Here a *name* is one author or employer, and its *text* is all of `Ann Lee <ann@example.com>`. A *card* has one name, or several that are joined.
 
 **Clearance**
 
@@ -90,30 +92,30 @@ These are proved of the functions in site/src/rules, for every board. A proof co
 - **Every row's author, employer and lines reach its file.** The author then has just the lines of their rows there.
 - **Adding rows keeps everyone else's work** as it was, and replacing keeps none of it.
 - **Adding rows never clears a file** that wasn't cleared. Replacing the table can, and either can clear a component by moving an open file to another.
-- **A paste doesn't drop an employer from an author who stays in the file.** They're needed for all that name's contributions to it, or else for as many as before, without their lines shrinking while the name's others grow. If the author stays only under a joined alias, some of that card's work there still needs them.
+- **A paste doesn't drop an employer from an author who stays in the file.** The employer is needed for all that name's contributions to it, or else keeps their share: as many contributions as before, and no fewer lines if the name's other lines have grown. If the author stays only under a joined alias, some of that card's work there still needs them.
 - **Every pasted row needs its name's standing employers,** unless that name has work in the file and none of it needs the employer. A paste gives work no other employer, unless one of the name's rows for that file names them, or the card's earlier work there did.
 - **Only "Add to all" makes a standing employer, and only stopping ends one.** The first gives that employer to each name on the card, and to no other. The second takes one employer from one name, and changes no work. Pasting, joining and separating change none.
-- **A paste makes no Rewritten mark.** Work is only marked if the same file, author, lines and employers were marked before. If open work is pasted again with the same employers, open work that needs them all remains. And whatever a name's new rows are, each consent that its open work in that file needed is still needed by open work.
+- **A paste makes no Rewritten mark.** Work is only marked if the same file, author, lines and employers were marked before. Unmarked work that's pasted again with the same employers stays unmarked. Whatever a name's new rows in a file are, each consent that its unmarked work there needed is still needed.
 - **Ticking Rewritten, or setting employers, changes just that contribution.** "Add to all" reaches the work of every name on the card, and nobody else's, and removes no employer. No edit changes who wrote how much.
 
 **Correcting a name**
 
 - **A correction changes just that name's text,** and adds the last one to its earlier texts. It's refused exactly when the text is blank, or already leads to another name of the same kind.
-- **A row under the new text is that name's, and so is one under any text that led to it before.** No edit or paste sends a known text to another name.
+- **A row under the new text is that name's, and so is one under any earlier text, even a mistaken one.** No edit or paste sends a known text to another name. A row, or an employer that's typed in, has to give a whole text: a card's title alone, without the address, can make a new card.
 - **A correction lasts.** No paste of work or replies, and no edit but another correction, changes a name's text or its earlier texts. That they last through a reload and a backup is only tested.
-- **Pasting the same table again after any corrections adds no name and changes none,** and gives no name more lines in any file than it had. That no card appears or goes is only tested.
+- **If staff paste a table, correct names and paste it again, the second paste adds no name and changes none.** It gives no name more lines in any file than it had. That no card appears or goes is only tested.
 - **A reply is fitted by a name's earlier texts** just as it is by the current one.
 
 **Batches and replies**
 
 - **Marking a list makes its Unasked and Asked cards Asked today,** unless they have a conflict. It changes no other name, adds none, and clears or reopens no work.
 - **The next batch is the first Unasked cards of the ranking that have an address and no conflict,** up to its size. Overdue is every such card that has been Asked for long enough. Each list's other cards are the ones left out. The ranking, and a card's addresses and date, are only tested.
-- **A pasted reply makes a card Agreed only by a plain yes that fits that card alone,** and never over a refusal or a conflict, or beside a no that fits the card. No paste of replies changes a name that's Refused.
+- **A pasted reply makes a card Agreed only by a plain yes that fits that card alone,** and never if the card is Refused, has a conflict, or is fitted by a no in the same paste. A no that fits no card is set aside, and holds back no yes. No paste of replies changes a name that's Refused.
 - **Just the rows that count are recorded,** by the rules under Replies, for all the card's names and with the earliest of their dates. No name is added, and no work changes.
 - **Every row that's set aside is listed,** and no other, with the refusals first.
 - **The same replies give the same board in any order, and pasting them again on that day changes nothing.**
 
-Those on replies start from the rows as they were read, and from the cards that are on the board. Reading a row's answer and date, and picking the names and addresses out of a text, are only tested.
+The proofs about replies start from the rows as they were read, and from the cards that are on the board. Reading a row's answer and date, and picking the names and addresses out of a text, are only tested.
 
 The compiler also checks that, apart from building the example, only the commands that record or drag call `Board.record`, only `with_replies` calls `Board.record_each`, only the command that marks a list calls `Board.mark_asked`, only the one that ticks calls `Board.set_rewritten`, only the one that stops an employer calls `Board.stop_employer`, and only the one that corrects a name calls `Board.correct`.
 
