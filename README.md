@@ -95,7 +95,7 @@ Here a *name* is one author or employer, and its *text* is all of `Ann Lee <ann@
 - **A paste doesn't drop an employer from an author who stays in the file.** The employer is needed for all that name's contributions to it, or else keeps their share: as many contributions as before, and no fewer lines if the name's other lines have grown. If the author stays only under a joined alias, some of that card's work there still needs them.
 - **Every pasted row needs its name's standing employers,** unless that name has work in the file and none of it needs the employer. A paste gives work no other employer, unless one of the name's rows for that file names them, or the card's earlier work there did.
 - **Only "Add to all" makes a standing employer, and only stopping ends one.** The first gives that employer to each name on the card, and to no other. The second takes one employer from one name, and changes no work. Pasting, joining and separating change none.
-- **A paste makes no Rewritten mark.** Work is only marked if the same file, author, lines and employers were marked before. Unmarked work that's pasted again with the same employers stays unmarked. Whatever a name's new rows in a file are, each consent that its unmarked work there needed is still needed.
+- **A paste makes no Rewritten mark.** Work is only marked if the same file, author, lines and employers were marked before. If unmarked work is pasted again with the same employers, its author still has unmarked work there that needs them all. Whatever a name's new rows in a file are, each consent that its unmarked work there needed is still needed.
 - **Ticking Rewritten, or setting employers, changes just that contribution.** "Add to all" reaches the work of every name on the card, and nobody else's, and removes no employer. No edit changes who wrote how much.
 
 **Correcting a name**
