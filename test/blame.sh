@@ -1,5 +1,5 @@
 #!/bin/bash
-# Runs the paste dialog's script on a repository whose files have every awkward character in turn.
+# Runs the paste dialog's script on repositories whose true authors are known.
 set -euo pipefail
 
 if ! command -v git > /dev/null; then
@@ -15,6 +15,7 @@ export GIT_CONFIG_GLOBAL=/dev/null GIT_CONFIG_NOSYSTEM=1
 git init -q repository
 cd repository
 
+# These files have every awkward character in turn.
 for mark in x é ' ' , '"' "'" '\n' '*' $'\t' -; do
   file="${mark}a${mark}"
   printf 'one\ntwo\n' > "./$file"
@@ -26,3 +27,37 @@ git add .
 git -c user.name='Li, Bo' -c user.email=bo@x.example commit -qm 'Add the files'
 bash "$script"
 diff <(sort ../expected) <(sort table.tsv)
+
+# Begins a repository, and goes into it.
+start() {
+  git init -q "$folder/$1"
+  cd "$folder/$1"
+  mkdir core
+}
+
+# Commits everything as the person who's named.
+commit_as() {
+  git add -A
+  git -c user.name="$1" -c user.email="${1,}@x.example" commit -qm "Work by $1"
+}
+
+functions() {
+  for n in $(seq "$1" "$2"); do echo "int function_number_$n(void) { return $n; }"; done
+}
+
+# Ann's lines stay hers when Bo moves half of them.
+start moved
+functions 1 200 > core/a.c
+commit_as Ann
+functions 1 100 > core/a.c
+functions 101 200 > core/b.c
+commit_as Bo
+bash "$script"
+diff <(printf 'core/%s.c\tAnn <ann@x.example>\t100\n' a b) table.tsv
+
+# A shallow clone would give them all to Bo.
+git clone -q --depth 1 "file://$PWD" ../shallow
+cd ../shallow
+if bash "$script" 2> ../said; then exit 1; fi
+grep -q 'whole history' ../said
+test ! -e table.tsv
