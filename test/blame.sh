@@ -61,3 +61,49 @@ cd ../shallow
 if bash "$script" 2> ../said; then exit 1; fi
 grep -q 'whole history' ../said
 test ! -e table.tsv
+
+# However Bo moves lines, he gets just the seven that he wrote. Each way gives what the files hold
+# afterward, as a file's name and the ranges of functions in it.
+ways=(
+  'a:1:20 b:41:80 new:21:40'
+  'a:1:20 b:21:80'
+  'a:1:20 a:61:80 b:41:60 b:21:40'
+  'a:21:40 a:1:20 b:41:80'
+  'b:1:80'
+  'renamed:1:40 b:41:80'
+  'new:1:10 new:71:80 other:11:70'
+)
+
+for at in "${!ways[@]}"; do
+  start "way$at"
+  functions 1 40 > core/a.c
+  commit_as Ann
+  functions 41 80 > core/b.c
+  commit_as Cy
+  rm core/*
+  for part in ${ways[at]}; do
+    IFS=: read -r name from to <<< "$part"
+    functions "$from" "$to" >> "core/$name.c"
+  done
+
+  seq -f '// Remark %g, by Bo.' 7 >> "core/$name.c"
+  commit_as Bo
+  echo 'Read me.' > README
+  commit_as Di
+
+  # A clone that lacks any of the four commits gets no table. One that has them all is exact.
+  for depth in 1 2 3 9; do
+    git clone -q --depth "$depth" "file://$folder/way$at" "$folder/way$at-$depth"
+    cd "$folder/way$at-$depth"
+    if ((depth < 4)); then
+      if bash "$script" 2> /dev/null || test -e table.tsv; then
+        echo "A clone of depth $depth got a table."
+        exit 1
+      fi
+    else
+      bash "$script"
+      diff <(printf '%s\n' 'Ann 40' 'Bo 7' 'Cy 40' 'Di 1') \
+        <(awk '{ lines[$2] += $4 } END { for (who in lines) print who, lines[who] }' table.tsv | sort)
+    fi
+  done
+done
