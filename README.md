@@ -38,6 +38,12 @@ The last 50 changes can be undone, until a reload or a change in another tab. Th
 - **Paths and components are compared as they're spelled,** apart from a leading `./`. So `core/a.c` and `core\a.c` are two files, and one can be cleared while the other is open.
 - **The list of rewrites gives a file, an author and a count,** since the table has no line numbers.
 
+### The git script
+
+- **Lines that were moved in one commit stay their author's, as far as git can tell,** between files or within one. Git misses a piece with fewer than about 40 letters and digits, lines that were edited or reindented as they moved, lines that were removed in one commit and added in another, and a copy from a file that the commit didn't change. Those go to whoever made the commit, so check such files by hand.
+- **A shallow clone gets no table,** and the script says that the whole history is needed. Any table.tsv from an earlier run is left as it was.
+- **A table from the earlier script may credit the wrong people.** Make it again, and paste it with "Replace the table, but keep the answers".
+
 ### Correcting a name
 
 - **Staff edit a name's whole text,** such as `Ann Lee <ann@new.example>`. Spaces at the ends are dropped, and a blank is refused. Nothing else about the name changes, and it's one change to undo.
