@@ -284,3 +284,51 @@ test "an alias with a long address can be corrected on a phone" {
     expect box.x >= 0 and box.x + box.width <= 360
   }
 }
+
+const bo = "Bo <bo@x.example>"
+
+test "a correction on the wrong card can be forgotten after a reload, on a phone" {
+  set_time_limit(180s)
+  tab = open_with(round_table)
+  open_card(tab, "Bo")
+  correct(tab, bo, ann_lee)
+  tab.reload()
+  open_card(tab, "Ann Lee")
+  correct(tab, ann_lee, bo)
+  tab.resize(390, 800)
+  tab.tap("Forget {ann_lee}")
+  expect earlier_texts(tab) == []
+  expect tab.has_text(
+    css(".toast"),
+    "Forgot {ann_lee} for Bo. Answers and work that came in under it stay, so check them.",
+  )
+
+  tab.reload()
+  tab.resize(1280, 800)
+  paste_replies(tab, "ann@new.example,yes,2027-01-07\nAcme,yes,2027-01-07")
+  expect tab.texts(css(".kept tbody tr > :nth-child(2)")) == ["ann@new.example"]
+  expect column(tab, "agreed") == ["Acme"] and saved_answers(tab)[1] == "Unasked"
+  expect file_statuses(tab)[2] == "core/b.c Waiting (Bo)"
+
+  open_card(tab, "Ann")
+  correct(tab, ann, ann_lee)
+  tab.click("Close")
+  paste(tab, round_table)
+  expect column(tab, "unasked") == ["Ann Lee", "Bo", "Cy", "Cy", "Di"]
+  expect tab.count(css(".lane .title")) == 6 and tab.is_visible("1,180 lines:")
+}
+
+test "a name's first text can't be forgotten, and forgetting another is one change to undo" {
+  set_time_limit(120s)
+  tab = open_with(round_table)
+  open_card(tab, "Ann")
+  correct(tab, ann, ann_lee)
+  correct(tab, ann_lee, "Ann Li <li@new.example>")
+  expect not tab.is_visible("Forget {ann}")
+  tab.click("Forget {ann_lee}")
+  expect earlier_texts(tab) == [ann]
+  tab.click("Close")
+  tab.click("Undo the last change")
+  paste_replies(tab, "ann@new.example,yes,2027-01-07")
+  expect column(tab, "agreed") == ["Ann Li"] and file_statuses(tab)[1] == "core/a.c Cleared ()"
+}
