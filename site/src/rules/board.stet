@@ -4,7 +4,7 @@ import time
 import unicode
 import ./answer { Answer }
 import ./consent { is_covered, is_refused }
-import ./roster { DatedAnswer, Name, NameId, Roster }
+import ./roster { DatedAnswer, Kind, Name, NameId, Roster }
 
 // One name's share of one file. It needs the consent of its author and of each of its employers.
 pub data Contribution {
@@ -300,6 +300,37 @@ pub fn Board.correct(edit self, id: NameId, typed: Str) -> Bool {
   claim if result { @roster.id_of(text, was.kind) == id }
 
   @roster.correct(id, typed)
+}
+
+// Takes an earlier text from a name. Returns false, and does nothing, if that can't be forgotten.
+pub fn Board.forget(edit self, id: NameId, text: Str) -> Bool {
+  require id < @roster.names.size
+  spec before = old @roster
+  spec was = before.names[id]
+  spec key = unicode.name_key(text)
+
+  // No mistake is permanent: any text of the name's can go, but its first and the one it has now.
+  claim result
+    == (before.is_called(id, text, was.kind)
+      and key != unicode.name_key(was.first_text())
+      and key != unicode.name_key(was.text))
+  claim if result { not @roster.is_called(id, text, was.kind) } else { identical(self, old self) }
+
+  // No answer changes, no work and no other name.
+  claim @files == old @files and @roster.names.size == before.names.size
+  claim @roster.names
+    == before.names.with_item_at(id, Name { ..was, earlier_texts: @roster.names[id].earlier_texts })
+
+  // Every other text leads where it did.
+  claim every kind: Kind {
+    every other: Text {
+      if kind != was.kind or unicode.name_key(other) != key {
+        @roster.id_of(other, kind) == before.id_of(other, kind)
+      }
+    }
+  }
+
+  false
 }
 
 pub fn Board.set_note(edit self, id: NameId, note: Str) {
