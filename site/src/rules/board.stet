@@ -55,9 +55,11 @@ pub type Board { pub readonly roster: Roster, pub readonly files: List<SourceFil
   // A standing employer lasts until staff stop them, and only "Add to all" makes one.
   claim every method except [stop_employer] { @roster.has_standing_employers_of(old @roster) }
   claim every method except [add_employer] { (old @roster).has_standing_employers_of(@roster) }
-  // A correction lasts until the next, and no edit sends a name's rows to another or to a new card.
-  claim every method except [correct] { @roster.has_texts_of(old @roster) }
-  claim every method { @roster.keeps_holders(old @roster) }
+  // A correction lasts until the next, and a text leads to its name until staff forget it.
+  claim every method except [correct, forget] { @roster.has_texts_of(old @roster) }
+  claim every method except [forget] { @roster.keeps_holders(old @roster) }
+  // Git goes on giving the text that a name first had.
+  claim every method { @roster.has_first_texts_of(old @roster) }
 
 pub Board is Json
 
@@ -330,7 +332,7 @@ pub fn Board.forget(edit self, id: NameId, text: Str) -> Bool {
     }
   }
 
-  false
+  @roster.forget(id, text)
 }
 
 pub fn Board.set_note(edit self, id: NameId, note: Str) {

@@ -110,7 +110,8 @@ pub fn with_rows(board: Board, rows: [Row], mode: Mode) -> Board {
   Board(names, files)
 }
 
-// `later` is `once` after any number of corrections, since each keeps the files and the holders.
+// `later` is `once` after any number of corrections, and of forgettings of texts that no row gives.
+// Each of those keeps the files, and the names that the rows' texts lead to.
 pub proof fn pasting_again_counts_nothing_twice(
   board: Board,
   rows: [Row],
@@ -122,16 +123,15 @@ pub proof fn pasting_again_counts_nothing_twice(
   spec again = with_rows(later, rows, mode)
 
   require with_rows(board, rows, first_mode) returns _ and with_rows(later, rows, mode) returns _
-  require later.files == once.files and later.roster.keeps_holders(once.roster)
+  require later.files == once.files and later.roster.names.size >= once.roster.names.size
+  require every row in rows { work_of(row, later.roster) == work_of(row, once.roster) }
 
   claim again.roster == later.roster
   claim every file in again.files {
     has_no_more_lines(file.contributions, work_in(file.path, once.files))
   }
 
-  prove every row in rows {
-    has_names_of(row, later.roster) and work_of(row, later.roster) == work_of(row, once.roster)
-  }
+  prove every row in rows { has_names_of(row, later.roster) }
 
   prove again.roster == later.roster
   prove every file in again.files {
@@ -160,7 +160,7 @@ pub proof fn pasting_again_counts_nothing_twice(
 }
 
 proof fn same_names_same_work(path: Str, rows: [Row], names: Roster, later: Roster) {
-  require later.keeps_holders(names) and every row in rows { has_names_of(row, names) }
+  require every row in rows { work_of(row, later) == work_of(row, names) }
   claim pasted_to(path, rows, later) == pasted_to(path, rows, names)
 }
 

@@ -341,3 +341,34 @@ test "whatever names are corrected to, pasting the same table again changes noth
   later = with_rows(board, rows_from(table_of(rows)), mode)
   expect later.roster == board.roster and later.files == files
 }
+
+test "whatever is corrected and forgotten, pasting the first table again changes nothing" (
+  rows: List<SmallRow>,
+  edits: List<(u8, Few, Few, Bool)>,
+  mode: Mode,
+) {
+  var board = generated_board(rows, [])
+  if rows.is_empty() { return }
+  files = copy board.files
+  for (drawn, word, number, is_forgetting) in edits {
+    id = drawn % board.roster.names.size
+    if is_forgetting {
+      texts = board.name(id).texts()
+      _ = board.forget(id, texts[number % texts.size])
+    } else {
+      _ = board.correct(id, "{["Person", "PERSON", "Firm", "Other"][word]} {number}")
+    }
+  }
+
+  later = with_rows(board, rows_from(table_of(rows)), mode)
+  expect later.roster == board.roster and later.files == files
+}
+
+test "work that came in under a forgotten text stays, and a later row under it is a new name's" {
+  var board = board_from("a.c,Bo,10")
+  expect board.correct(0, "Ann") and board.correct(0, "Bo")
+  rows = rows_from("b.c,Ann,7")
+  board = with_rows(board, rows, :add)
+  expect board.forget(0, "Ann") and describe(board) == ["a.c Bo 10", "b.c Bo 7"]
+  expect describe(with_rows(board, rows, :add)) == ["a.c Bo 10", "b.c Bo 7", "b.c Ann 7"]
+}

@@ -37,8 +37,16 @@ pub data Name {
 
 pub fn Name.texts(self) -> List<Text> { @earlier_texts + [@text] }
 
-// This is the one text that neither a correction nor its undo can take from a name.
+// This is the one text that no edit or undo can take from a name.
 pub fn Name.first_text(self) -> Text { @earlier_texts.first() else @text }
+
+// A text that's the first or the current one, apart from its case, has to go on leading here.
+pub fn Name.can_forget(self, text: Str) -> Bool {
+  key = unicode.name_key(text)
+  key != unicode.name_key(@first_text())
+    and key != unicode.name_key(@text)
+    and @earlier_texts.any(it => unicode.name_key(it) == key)
+}
 
 // Texts that differ only in case, or in the spaces around them, have the same key.
 pub spec fn Name.has_key(self, kind: Kind, key: Str) -> Bool {
@@ -164,6 +172,12 @@ pub spec fn Roster.has_texts_of(self, before: Roster) -> Bool {
   }
 }
 
+pub spec fn Roster.has_first_texts_of(self, before: Roster) -> Bool {
+  every id, was in before.names {
+    id < @names.size and @names[id].first_text() == was.first_text()
+  }
+}
+
 // Whatever text led to a name before still leads to that name.
 pub spec fn Roster.keeps_holders(self, before: Roster) -> Bool {
   @names.size >= before.names.size and every kind: Kind {
@@ -222,6 +236,15 @@ pub fn Roster.correct(edit self, id: NameId, typed: Str) -> Bool {
   text = unicode.trim(typed)
   edit name = @names[id]
   if text != name.text { name.earlier_texts.push(replace(edit name.text, text)) }
+  true
+}
+
+// Takes an earlier text from a name, in each case that it was typed in. Returns false, and does
+// nothing, if it can't be forgotten.
+pub fn Roster.forget(edit self, id: NameId, text: Str) -> Bool {
+  if not @names[id].can_forget(text) { return false }
+  key = unicode.name_key(text)
+  @names[id].earlier_texts = @names[id].earlier_texts.filter(it => unicode.name_key(it) != key)
   true
 }
 

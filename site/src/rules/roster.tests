@@ -196,3 +196,20 @@ test "a person can be corrected to an employer's text, and stays apart from them
   expect roster.correct(0, "Acme")
   expect roster.find("Acme", :person) == 0 and roster.find("Acme", :employer) == acme
 }
+
+test "a forgotten text goes in every case that it had, and another name may then take it" {
+  var roster = people([:agreed, :refused])
+  for typed in ["Ann", "Bo", "ANN", "Cy"] { expect roster.correct(0, typed) }
+  expect not roster.correct(1, "Ann") and roster.forget(0, "Ann")
+  expect roster.names[0].texts() == ["Person 0", "Bo", "Cy"] and roster.find("ann", :person) is none
+  expect roster.correct(1, "Ann") and roster.find("ann", :person) == 1
+}
+
+test "a name's first and current texts can't be forgotten in any case, and nor can another's" {
+  var roster = people([:agreed, :refused])
+  for typed in ["PERSON 0", "Ann", "ANN"] { expect roster.correct(0, typed) }
+  for typed in ["Bo", "Cy"] { expect roster.correct(1, typed) }
+  before = copy roster
+  expect not roster.forget(0, each("Person 0", "PERSON 0", "Ann", "ANN", "Bo", ""))
+  expect roster == before
+}
