@@ -151,7 +151,7 @@ The compiler also checks that, apart from building the example, only the command
 - A note is saved at a pause in typing, and when the sheet or the page closes. A browser that's killed can lose its last minute of changes.
 - If the saved board can't be read, the page says so, and opens with the example. Its text can be downloaded, exactly as it was, beside that message, and under **Project** for as long as the browser keeps it. If several have been damaged, each is offered there, the oldest first. A change isn't saved unless the browser has room to keep that text too.
 - The ranking has those who are unasked or asked. It goes by the components that their yes alone would clear, then the files, and then the lines waiting for it. Work that someone else has refused doesn't count.
-- A tile's label in the overview is cut short to fit the tile, and its tooltip has all of it.
+- Every line of a sheet wraps, so that it can be read in full. A tile's label in the overview is cut short to fit the tile, and its tooltip has all of it.
 - Only a move to another column records an answer, so reordering a column can't settle a conflict.
 
 ## The code

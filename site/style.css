@@ -53,10 +53,11 @@
 .identity > div { display: grid; justify-items: start; line-height: 1.3; }
 .identity small { color: var(--muted-foreground); }
 .name { font-weight: 600; text-align: start; }
-.path { font-family: var(--font-mono); font-size: 0.8125rem; font-weight: 600; overflow-wrap: anywhere; }
+.path { max-width: 100%; font-family: var(--font-mono); font-size: 0.8125rem; font-weight: 600; overflow-wrap: anywhere; }
 .name:hover, .path:hover, .title:hover { text-decoration: underline; }
 
 .one-line { display: grid; grid-template-columns: minmax(0, 1fr) auto; gap: 0.5rem; max-width: none; }
+.toast { overflow-wrap: anywhere; }
 .project-panel { --popover-width: 24rem; }
 .stats > div { padding-top: 0; border: 0; }
 .limit { display: inline-block; width: 4.5rem; margin-inline: 0.25rem; text-align: center; }
