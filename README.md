@@ -17,7 +17,7 @@ A first visit opens a made-up project to play with.
 4. **Ask next** ranks people and employers by what their yes would clear. **Files** says whom each file still needs. **Rewrites** lists the lines to rewrite, with a box to tick for each contribution. Those two lists can be downloaded as CSV.
 5. **Write to people in batches.** Ask next has two lists to download for a mail merge, and then to mark as Asked.
 6. **Paste replies** from your form, as a table of who, answer and date. A preview says what would move, and which rows are set aside for you to handle by hand.
-7. **Correct a name or its address** on its card's sheet, a person's or an employer's. Rows of work and replies that give the old text still reach it.
+7. **Correct a name or its address** on its card's sheet, a person's or an employer's. Rows of work and replies that give the old text still reach it, unless you forget that text there.
 
 The last 50 changes can be undone, until a reload or a change in another tab. The board is kept only in this browser, so save backups under **Project**.
 
@@ -48,9 +48,12 @@ The last 50 changes can be undone, until a reload or a change in another tab. Th
 
 - **Staff edit a name's whole text,** such as `Ann Lee <ann@new.example>`. Spaces at the ends are dropped, and a blank is refused. Nothing else about the name changes, and it's one change to undo.
 - **The page and its downloads use the new text,** and so do the suggested aliases. Next batch and Overdue have the new address, and not the old.
-- **A name is still known by each of its earlier texts,** which its sheet lists. That goes for a row of work, a reply, an employer that's typed in, and a search for a card. Only an undo takes an earlier text away.
-- **A correction is refused if another name has that text, or once had it,** whatever its case, since a row under it could belong to only one of them. That includes an alias on the same card, and a name whose work has left the table. The message says whose it is. Two names may share just an address, and a person may have an employer's text.
-- **Corrections are saved,** in the browser and in backups. An older board opens with none. A corrected name loses its card when its work goes, as any other does, and is still corrected if its work comes back.
+- **A name is still known by each of its earlier texts,** which its sheet lists. That goes for a row of work, a reply, an employer that's typed in, and a search for a card.
+- **Staff can forget an earlier text on the sheet,** as one change to undo. It then no longer leads to that name, in any case, and another name may take it. A reply can still fit by an address or a spelling that another of the name's texts has.
+- **The text that a name first had can't be forgotten,** since git still gives it. Nor can one that differs only in case from the first or the current text.
+- **Answers and work that came in under a forgotten text stay,** and the message tells staff to check them. If a table that gives that text is pasted again, its rows go to another name, and adding them counts those lines twice. Replacing the table doesn't.
+- **A correction is refused if another name has that text, now or as an earlier one,** whatever its case, since a row under it could belong to only one of them. That includes an alias on the same card, and a name whose work has left the table. The message says whose it is, and whether it could be forgotten. Two names may share just an address, and a person may have an employer's text.
+- **Corrections and what's been forgotten are saved,** in the browser and in backups. An older board opens with none. A corrected name loses its card when its work goes, as any other does, and is still corrected if its work comes back.
 
 ### Whom to write to
 
@@ -107,9 +110,11 @@ Here a *name* is one author or employer, and its *text* is all of `Ann Lee <ann@
 **Correcting a name**
 
 - **A correction changes just that name's text,** and adds the last one to its earlier texts. It's refused exactly when the text is blank, or already leads to another name of the same kind.
-- **A row under the new text is that name's, and so is one under any earlier text, even a mistaken one.** No edit or paste sends a known text to another name. A row, or an employer that's typed in, has to give a whole text: a card's title alone, without the address, can make a new card.
-- **A correction lasts.** No paste of work or replies, and no edit but another correction, changes a name's text or its earlier texts. That they last through a reload and a backup is only tested.
-- **If staff paste a table, correct names and paste it again, the second paste adds no name and changes none.** It gives no name more lines in any file than it had. That no card appears or goes is only tested.
+- **A row under the new text is that name's, and so is one under any earlier text that hasn't been forgotten.** No other edit, and no paste, takes a known text from its name. A row, or an employer that's typed in, has to give a whole text: a card's title alone, without the address, can make a new card.
+- **Any text of a name's can be forgotten, except its first and its current one.** It's then no longer that name's, and every other text leads where it did. No edit takes a name's first text.
+- **Forgetting a text changes no answer, no work and no other name.** Of its own name, it changes just the earlier texts.
+- **A correction lasts.** No paste of work or replies, and no edit but another correction or forgetting, changes a name's text or its earlier texts. That they last through a reload and a backup is only tested.
+- **If staff paste a table, correct names and paste it again, the second paste adds no name and changes none,** unless they've forgotten a text that it gives. It gives no name more lines in any file than it had. That no card appears or goes is only tested.
 - **A reply is fitted by a name's earlier texts** just as it is by the current one.
 
 **Batches and replies**
@@ -123,7 +128,7 @@ Here a *name* is one author or employer, and its *text* is all of `Ann Lee <ann@
 
 The proofs about replies start from the rows as they were read, and from the cards that are on the board. Reading a row's answer and date, and picking the names and addresses out of a text, are only tested.
 
-The compiler also checks that, apart from building the example, only the commands that record or drag call `Board.record`, only `with_replies` calls `Board.record_each`, only the command that marks a list calls `Board.mark_asked`, only the one that ticks calls `Board.set_rewritten`, only the one that stops an employer calls `Board.stop_employer`, and only the one that corrects a name calls `Board.correct`.
+The compiler also checks that, apart from building the example, only the commands that record or drag call `Board.record`, only `with_replies` calls `Board.record_each`, only the command that marks a list calls `Board.mark_asked`, only the one that ticks calls `Board.set_rewritten`, only the one that stops an employer calls `Board.stop_employer`, only the one that corrects a name calls `Board.correct`, and only the one that forgets a text calls `Board.forget`.
 
 **Checked at run time:** a saved board or a backup is refused if it repeats a path, refers to a name that it doesn't have, puts a person on an employer's card, or has a person as a standing employer. The board that a paste makes is checked for the first two.
 
@@ -137,7 +142,7 @@ The compiler also checks that, apart from building the example, only the command
 - Whom a file still needs, the rewrites that are by choice, and suggested aliases.
 - The ranking, which is compared, on generated boards, with what really clears when each card agrees.
 - Saving, undo, several tabs, opening an older board, and downloading a damaged one.
-- What the messages about a join, a separation or a refused correction say.
+- What the messages about a join, a separation, a forgotten text or a refused correction say.
 - All that the page draws, and what each control passes to the proved functions.
 
 ## Other rules that you may notice

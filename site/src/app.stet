@@ -18,7 +18,7 @@ import ./views/replies_dialog { RepliesDialog }
 import ./views/set_aside { KeptLists }
 
 // Only the commands that are there for it record an answer, mark a rewrite, stop an employer or
-// correct a name.
+// change a name's texts.
 claim never uses Board.record except [commands.record, commands.move_card, example_board]
 claim never uses Roster.record except [Board.record]
 claim never uses Board.record_each except [with_replies]
@@ -30,6 +30,8 @@ claim never uses Board.stop_employer except [commands.stop_employer]
 claim never uses Roster.stop_standing_employer except [Board.stop_employer]
 claim never uses Board.correct except [commands.correct]
 claim never uses Roster.correct except [Board.correct]
+claim never uses Board.forget except [commands.forget]
+claim never uses Roster.forget except [Board.forget]
 
 type Shortcut = undo | redo
 

@@ -77,6 +77,13 @@ pub fn correct(id: NameId, typed: Str) -> Bool {
   })
 }
 
+pub fn forget(id: NameId, text: Str) {
+  advice = "Answers and work that came in under it stay, so check them."
+  state.change("Forgot {text} for {title_of(id)}. {advice}", project => {
+    _ = project.board.forget(id, text)
+  })
+}
+
 pub fn join(kept: Card, other: Card) {
   has_conflict = kept.has_conflict or other.has_conflict or kept.answer != other.answer
   warning = if has_conflict { " Their answers conflict." } else { "" }

@@ -11,6 +11,7 @@
 .names li { flex-wrap: wrap; gap: 0.5rem; }
 .names li > div { flex: 1 1 12rem; }
 .names li > .row { --gap: 0.25rem; }
+
 /* The look keeps a list's small print to one line. */
 .names small { white-space: pre-line; }
-.standing .link { margin-inline-start: 0.25rem; font-size: inherit; }
+.names small .link { margin-inline-start: 0.25rem; font-size: inherit; }

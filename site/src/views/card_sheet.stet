@@ -112,7 +112,7 @@ view NameRow(card: Card, id: NameId) {
       <span class="spelling">{name.text}</span>
       <small><AnswerLabel answer={name.answer} since={name.since}/></small>
       for text in Set.of(name.earlier_texts).keys() {
-        if text != name.text { <small class="earlier">"Earlier: {text}"</small> }
+        if text != name.text { <EarlierText id={id} text={text}/> }
       }
       if id != card.id and not name.note.is_empty() { <small>{name.note}</small> }
       for employer in name.standing_employers {
@@ -142,6 +142,22 @@ view NameRow(card: Card, id: NameId) {
       <CorrectionForm id={id} on.close={@is_correcting = false}/>
     }
   </li>
+}
+
+view EarlierText(id: NameId, text: Str) {
+  name = state.board.name(id)
+
+  <small>
+    <span class="earlier">"Earlier: {text}"</span>
+    " "
+    if name.can_forget(text) {
+      <button class="link" aria-label="Forget {text}" on.click={commands.forget(id, text)}>
+        "Forget"
+      </button>
+    } else if text == name.first_text() {
+      "(first text, always kept)"
+    }
+  </small>
 }
 
 view StandingEmployer(id: NameId, employer: NameId) {

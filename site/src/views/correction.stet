@@ -8,7 +8,7 @@ pub view CorrectionForm(id: NameId, on.close) {
   var refusal: Text? = none
 
   fn submit() {
-    @refusal = state.board.roster.objection_to(id, @typed).map(it => explanation(it, id))
+    @refusal = state.board.roster.objection_to(id, @typed).map(it => explanation(it, id, @typed))
     if @refusal is none and commands.correct(id, @typed) { on.close() }
   }
 
@@ -33,7 +33,7 @@ pub view CorrectionForm(id: NameId, on.close) {
   </form>
 }
 
-fn explanation(objection: Objection, id: NameId) -> Text {
+fn explanation(objection: Objection, id: NameId, typed: Str) -> Text {
   :taken(other) = objection else return "A name can't be blank."
   holder = state.board.name(other)
   advice = if holder.card == state.board.name(id).card {
@@ -44,5 +44,11 @@ fn explanation(objection: Objection, id: NameId) -> Text {
     "That name is no longer in the table. If they're the same, add a row for it, and join them."
   }
 
-  "Rows under that text already belong to {holder.text}. {advice}"
+  way_out = if holder.can_forget(typed) {
+    " If it's theirs by mistake, forget it on their sheet."
+  } else {
+    ""
+  }
+
+  "Rows under that text already belong to {holder.text}. {advice}{way_out}"
 }

@@ -306,7 +306,8 @@ test "a correction on the wrong card can be forgotten after a reload, on a phone
   tab.reload()
   tab.resize(1280, 800)
   paste_replies(tab, "ann@new.example,yes,2027-01-07\nAcme,yes,2027-01-07")
-  expect tab.texts(css(".kept tbody tr > :nth-child(2)")) == ["ann@new.example"]
+  expect tab.texts(css(".kept tbody tr > :first-child")) == ["ann@new.example"]
+  tab.click("Close this list")
   expect column(tab, "agreed") == ["Acme"] and saved_answers(tab)[1] == "Unasked"
   expect file_statuses(tab)[2] == "core/b.c Waiting (Bo)"
 
@@ -331,4 +332,14 @@ test "a name's first text can't be forgotten, and forgetting another is one chan
   tab.click("Undo the last change")
   paste_replies(tab, "ann@new.example,yes,2027-01-07")
   expect column(tab, "agreed") == ["Ann Li"] and file_statuses(tab)[1] == "core/a.c Cleared ()"
+}
+
+test "a correction that's refused says so if the text could be forgotten" {
+  var board = board_from("a.c,Ann,5\na.c,Bo,3")
+  expect board.correct(1, "Anne") and board.correct(1, "Bob")
+  tab = open_board(board)
+  open_card(tab, "Ann")
+  (typed, is_said) = each((" anne ", true), ("Bo", false), ("Bob", false))
+  correct(tab, "Ann", typed)
+  expect tab.has_text(css(".correction .alert"), "forget it on their sheet") == is_said
 }
