@@ -1,5 +1,8 @@
 import test_tabs { css, open_tab }
-import ../helpers { column, drag_card, open_with, record, save_elsewhere }
+import ../helpers {
+  column, downloaded, drag_card, file_statuses, open_section, open_with, paste, paste_replies,
+  record, save_elsewhere,
+}
 import ../rules/fixtures { board_from }
 
 with test_tabs
@@ -118,4 +121,21 @@ test "a paste's warning counts every line that would go, and the entries that it
   var listed = List.filled_by(5, at => "{files - at}00 lines by Ann in f{files - at}.c")
   if rest > 0 { listed.push("And {rest} more.") }
   expect tab.texts(css(".losses li")) == listed
+}
+
+test "an address in angle brackets in the email column is written to, and a no from it counts" {
+  set_time_limit(120s)
+  tab = open_with()
+  table = "file,author,email,lines\ncore/a.c,Ann Lee,<ann@x.example>,500"
+  paste(tab, table, choice: "Start a new board, with no answers")
+  open_section(tab, "Ask next")
+  expect downloaded(tab, "Next batch") == ["Ann Lee|ann@x.example|500"]
+
+  paste_replies(tab, "Ann Lee,yes,2027-01-05\nann@x.example,no,2027-01-07")
+  expect tab.texts(css(".kept tbody tr > :first-child")) == ["Ann Lee"]
+  tab.click("Close this list")
+  expect file_statuses(tab) == ["core/a.c Blocked (Ann Lee)"]
+  paste(tab, "core/a.c,Ann Lee <ann@x.example>,500")
+  expect tab.texts(css(".share")) == ["500 lines · 1 file"]
+    and column(tab, "refused") == ["Ann Lee"]
 }
