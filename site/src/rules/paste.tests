@@ -1,3 +1,5 @@
+import ./identity { address_in }
+
 fn problems(text: Str) -> List<Text> {
   read_table(text).problems.map(problem => "{problem.line}: {problem.message}")
 }
@@ -178,4 +180,26 @@ test "a header settles the separator, whatever the rows have in them" {
   cell = if separator == "," { "x;y" } else { "Li, Bo" }
   text = "lines|employer|file|author\n" + "0|{cell}|\"two\nlines\"|{cell}\n".repeat(each(1..6))
   expect problems(text.replace("|", separator)) == []
+}
+
+fn author_from(name: Str, email: Str) -> Text {
+  found = read_table("file\tauthor\temail\tlines\na.c\t{name}\t{email}\t1")
+  (found.rows.first() else panic("the row is good")).author
+}
+
+test "however its cells write a name and an address, an author is the same, and has that address" {
+  address = each("ann@x.example", "root@host.(none)")
+  name = each("Ann Lee", "", address, "Ann Lee <{address}>")
+  bare = author_from(name, address)
+  expect address_in(bare) == address
+  for email in ["<{address}>", " < {address} > ", "<{address}", "Ann Lee <{address}>"] {
+    author = author_from(name, email)
+    expect address_in(author) == address
+    expect author == if name.is_empty() and email.starts_with("Ann") { email } else { bare }
+  }
+}
+
+test "brackets around what isn't an address make no difference either" {
+  inside = each("", "root", "ann at x")
+  expect author_from("Ann", "<{inside}>") == author_from("Ann", inside)
 }
