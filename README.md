@@ -149,6 +149,7 @@ The compiler also checks that, apart from building the example, only the command
 
 - A table of work with a bad row is refused whole, since leaving out a row could clear its file. That includes a quote that runs on into the next row, and most cases of `1,200` or `Acme, Inc.` split at the comma. A split can't be noticed in a person's name, or just before a column that isn't used.
 - In a contribution's Employers field, a name with a comma has to be typed in quotes.
+- Angle brackets around an address in the email column make no difference. **A board that was saved before that was so** may have a name such as `Ann Lee <<ann@x.example>>`, or just `<ann@x.example>`. Correct it to `Ann Lee <ann@x.example>`, or `ann@x.example`, before you paste the table again, or its lines are counted twice. Then paste the replies again, since a no from that address may have been set aside.
 - Names that differ only in case are one name. Rows with the same file, author and employer are added up.
 - A file's component is its first folder, apart from general ones such as `src`, unless a table names one.
 - Pasting twice counts nothing twice. A Rewritten mark is kept only if the lines and employers are unchanged, the row can't be taken for open work, and none of its author's open work in that file is left out. So a box may have to be ticked again.

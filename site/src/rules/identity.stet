@@ -5,10 +5,15 @@ pub fn display_name(text: Str) -> Str {
   if before.is_blank() { address_in(text) else text } else { before.trim() }
 }
 
-pub fn address_in(text: Str) -> Str? {
+// What's in the angle brackets, or all of a text that has none.
+pub fn inside_brackets(text: Str) -> Str {
   (_, after) = text.cut('<')
   (inside, _) = (after else text).cut('>')
-  address = inside.trim()
+  inside.trim()
+}
+
+pub fn address_in(text: Str) -> Str? {
+  address = inside_brackets(text)
   if address.has('@') and not address.has(' ') { address } else { none }
 }
 

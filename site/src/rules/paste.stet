@@ -1,6 +1,7 @@
 // Reads the table that staff paste, from a spreadsheet or a CSV file.
 import csv
 import ./columns { Layout, work_form }
+import ./identity { inside_brackets }
 import ./splitting { Problem, cell_in, has_extra_cells, header_separator, split_rows }
 
 pub data Row {
@@ -106,9 +107,14 @@ fn unless_placeholder(cell: Str) -> Text? {
   if placeholders.has(cell.lower_ascii()) { none } else { cell }
 }
 
-// Two people can share a name, so an address is part of it, as it is in git.
-fn with_address(name: Str, address: Str) -> Text {
-  if name.is_empty() { return address }
+// Two people can share a name, so an address is part of it, as it is in git. The email
+// cell may have brackets of its own, and even a name before them.
+fn with_address(name: Str, email: Str) -> Text {
+  address = inside_brackets(email)
+  if name.is_empty() {
+    return if email.starts_with("<") { address } else { email }
+  }
+
   if address.is_empty() or name.contains(address) { name } else { "{name} <{address}>" }
 }
 
