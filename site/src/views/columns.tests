@@ -1,5 +1,5 @@
-import test_tabs { css, wait }
-import ../helpers { column, drag_card, open_with, record }
+import test_tabs { BrowserTab, css, open_tab, wait }
+import ../helpers { column, drag_card, open_with, paste, record, round_table, saved_answers }
 
 with test_tabs
 
@@ -65,4 +65,32 @@ test "a card that's dropped last in a long column stays in sight" {
 
   tab.press("space")
   expect column(tab, "unasked").last() == title
+}
+
+const new_board = "Start a new board, with no answers"
+const zed_table = "z/a.c,Zed,900\nz/b.c,Vi,4\nz/b.c,Wu,3\nz/b.c,Xi,2\nz/b.c,Yo,1"
+const not_moved = "The board changed while that card was being moved, so nothing was recorded."
+
+test "a card that's held while another tab starts a new board gives nobody its answer" {
+  set_time_limit(120s)
+  tab = open_with(round_table)
+  tab.press_in("Move Ann", "space")
+  for _ in 0..2 { tab.press("right") }
+  paste(open_tab("/"), zed_table, choice: new_board)
+  tab.press("space")
+  expect column(tab, "unasked") == ["Zed", "Vi", "Wu", "Xi", "Yo"] and tab.is_visible(not_moved)
+  expect saved_answers(tab).all(answer => answer == "Unasked")
+}
+
+test "an undo during a drag gives nobody its answer" {
+  set_time_limit(120s)
+  tab = open_with(round_table)
+  paste(tab, zed_table, choice: new_board)
+  tab.point_at(css(".lane .title", text: "Zed"), 4.0, 4.0)
+  tab.pointer_down()
+  for answer in ["asked", "agreed"] { tab.point_at(css(".lane.is-{answer} ul"), 60.0, 40.0) }
+  tab.press("ctrl+z")
+  tab.pointer_up()
+  expect column(tab, "unasked").size == 6 and tab.is_visible(not_moved)
+  expect saved_answers(tab).all(answer => answer == "Unasked")
 }
