@@ -1,5 +1,8 @@
 import test_tabs { BrowserTab, css, open_tab, wait }
-import ../helpers { column, drag_card, open_with, paste, record, round_table, saved_answers }
+import ../helpers {
+  column, drag_card, open_with, paste, record, round_table, save_elsewhere, saved_answers,
+}
+import ../rules/fixtures { board_from }
 
 with test_tabs
 
@@ -93,4 +96,60 @@ test "an undo during a drag gives nobody its answer" {
   tab.pointer_up()
   expect column(tab, "unasked").size == 6 and tab.is_visible(not_moved)
   expect saved_answers(tab).all(answer => answer == "Unasked")
+}
+
+// A press that hasn't moved yet has chosen its card too.
+type Grip = keys | drag | press | handle
+type Upset = nothing | undo | stranger | gone | joined
+
+fn pick_up(tab: BrowserTab, title: Str, grip: Grip) {
+  match grip {
+    :keys => tab.press_in("Move {title}", "space")
+    :handle => tab.click("Move {title}")
+    :drag | :press => {
+      tab.point_at(css(".lane .title", text: title), 4.0, 4.0)
+      tab.pointer_down()
+      if grip == :drag { tab.point_at(css(".lane.is-asked ul"), 60.0, 40.0) }
+    }
+  }
+}
+
+fn drop_on_agreed(tab: BrowserTab, grip: Grip) {
+  match grip {
+    :keys => for key in ["right", "right", "space"] { tab.press(key) }
+    :handle => tab.click(css(".lane.is-agreed ul"))
+    :drag | :press => {
+      for x in [50.0, 60.0] { tab.point_at(css(".lane.is-agreed ul"), x, 40.0) }
+      tab.pointer_up()
+    }
+  }
+}
+
+test "however a card is held, and whatever replaces the board, a drop is for that card or for none" {
+  set_time_limit(600s)
+  (grip, upset) = (Grip.all[each(0..4)], Upset.all[each(0..5)])
+  tab = open_with("a.c,Ann,9\na.c,Bo,5")
+  if upset == :undo { paste(tab, "a.c,Zed,9\na.c,Bo,5", choice: new_board) }
+  pick_up(tab, "Bo", grip)
+  var joined = board_from("a.c,Ann,9\na.c,Bo,5")
+  expect joined.join(1, 0)
+  match upset {
+    :nothing => {}
+    :undo => tab.press("ctrl+z")
+    :stranger => save_elsewhere(tab, board_from("a.c,Ann,9\na.c,Zed,5"), is_heard: true)
+    :gone => save_elsewhere(tab, board_from("a.c,Ann,9"), is_heard: true)
+    :joined => save_elsewhere(tab, joined, is_heard: true)
+  }
+
+  saved = tab.stored(:local, "project")
+  drop_on_agreed(tab, grip)
+  expect tab.is_visible(not_moved) == (upset != :nothing)
+  if upset == :nothing {
+    expect column(tab, "agreed") == ["Bo"]
+  } else {
+    expect tab.stored(:local, "project") == saved
+    pick_up(tab, column(tab, "unasked")[0], :keys)
+    drop_on_agreed(tab, :keys)
+    expect column(tab, "agreed").size == 1
+  }
 }
