@@ -141,6 +141,7 @@ The compiler also checks that, apart from building the example, only the command
 - Which cards are shown or found by a search, the title, lines and files on each, and whether a card is under Asked or Unasked.
 - Whom a file still needs, the rewrites that are by choice, and suggested aliases.
 - The ranking, which is compared, on generated boards, with what really clears when each card agrees.
+- That a drop is recorded only for the card that was picked up.
 - Saving, undo, several tabs, opening an older board, and downloading a damaged one.
 - What the messages about a join, a separation, a forgotten text or a refused correction say.
 - All that the page draws, and what each control passes to the proved functions.
@@ -159,6 +160,7 @@ The compiler also checks that, apart from building the example, only the command
 - The ranking has those who are unasked or asked. It goes by the components that their yes alone would clear, then the files, and then the lines waiting for it. Work that someone else has refused doesn't count.
 - Every line of a sheet wraps, so that it can be read in full. A tile's label in the overview is cut short to fit the tile, and its tooltip has all of it.
 - Only a move to another column records an answer, so reordering a column can't settle a conflict.
+- If the board is replaced while a card is being moved, by an undo or by any change in another tab, the drop records nothing, and says so.
 
 ## The code
 

@@ -1,11 +1,13 @@
 // The board itself: a column of cards for each answer.
 import extra/sortable
+import widgets/toasts
 import ../commands
 import ../details
 import ../navigation
 import ../rules/answer { Answer }
 import ../rules/cards { Card, arranged }
 import ../rules/identity { display_name }
+import ../rules/project { Project }
 import ../rules/roster { NameId }
 import ../state
 import ../wording { counted, how_long_ago }
@@ -26,6 +28,9 @@ pub view Columns() {
   var search = ""
   var limit = cards_at_a_time
 
+  // What was showing when a card was picked up. On another board, its id may be someone else's.
+  var picked_from: Project? = none
+
   live found = arranged(state.cards.values(), state.project.card_order)
     .filter(card => { card.matches(@search, state.board) })
 
@@ -33,8 +38,28 @@ pub view Columns() {
   live shown = @lists.map(list => list.first_items(@limit).list())
   live board = sortable.board(@shown, card => card.id, card => card.title, on.move: put_down(value))
 
-  // The last place that's shown comes before the cards that are hidden.
+  live is_moving = @board.is_pressed or @board.holding is not none
+
+  // A move can also end with no drop, as it does if its card has gone.
+  task follow_move {
+    restart on @is_moving
+
+    if @is_moving { @picked_from = state.project } else { _ = end_move() }
+  }
+
+  // Returns false, and says so, if the board isn't the one that the card was picked up from.
+  fn end_move() -> Bool {
+    was = replace(edit @picked_from, none) else return false
+    if was == state.project { return true }
+    message = "The board changed while that card was being moved, so nothing was recorded."
+    toasts.show(message, kind: :error)
+    false
+  }
+
   fn put_down(move: sortable.Move<NameId>) {
+    if not end_move() { return }
+
+    // The last place that's shown comes before the cards that are hidden.
     before = if move.before is none { @lists[move.to.list].get(@limit)?.id } else { move.before }
     commands.move_card(sortable.Move { ..move, before })
     @limit = max(@limit, move.to.index + 1)
