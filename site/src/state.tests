@@ -1,6 +1,6 @@
 import json
-import test_tabs { css, open_tab, wait }
-import ./helpers { column, drag_card, open_card, open_with, record }
+import test_tabs { BrowserTab, css, open_tab, wait }
+import ./helpers { column, drag_card, open_card, open_with, record, round_table }
 import ./rules/fixtures { board_from }
 
 with test_tabs
@@ -85,4 +85,36 @@ test "the example can be changed on a later day, though it has never been saved"
   wait(25h)
   record(tab, "Viktor Hale", "Asked")
   expect column(tab, "refused") == ["Orbital Freight"]
+}
+
+fn backup_from(tab: BrowserTab) -> Project {
+  tab.click("Project")
+  tab.click("Save a backup")
+  tab.press("escape")
+  read_project(tab.downloads().last()?.text() else "") else panic("a backup can be read")
+}
+
+const left_behind = "Another tab has changed the saved board, so that wasn't done."
+
+test "a tab whose table was too large to save doesn't go on past another tab's refusal" {
+  set_time_limit(600s)
+  first = open_with(round_table)
+  record(first, "Ann", "Agreed")
+  rows = List.filled_by(60_000, at => "big/f{at / 3}.c,P{at % 3000} <p{at % 3000}@x.example>,100")
+  first.click("Paste a table")
+  first.add_file("big.csv", "text/csv", rows.join("\n").bytes)
+  first.type(css("dialog input[type=file]"), "big.csv")
+  first.click("Use this table")
+  expect first.has_text(css(".alert"), "couldn't save")
+
+  record(open_tab("/"), "Ann", "Refused")
+  record(first, "P0", "Asked")
+  expect column(first, "asked") == [] and first.has_text(css(".toast"), left_behind)
+  first.click("Undo the last change")
+  expect first.count(css(".toast"), showing: left_behind) == 2
+  expect first.has_text(css(".alert"), "lacks that change")
+  expect backup_from(first).board.lines_by_author().sum() == 6_001_180
+
+  first.reload()
+  expect first.is_visible("1,180 lines:") and column(first, "refused") == ["Ann"]
 }
