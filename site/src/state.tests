@@ -1,6 +1,9 @@
 import json
 import test_tabs { BrowserTab, css, open_tab, wait }
-import ./helpers { column, drag_card, open_card, open_with, record, round_table }
+import ./helpers {
+  column, drag_card, open_card, open_with, paste, record, round_table, save_elsewhere,
+  saved_answers,
+}
 import ./rules/fixtures { board_from }
 
 with test_tabs
@@ -117,4 +120,59 @@ test "a tab whose table was too large to save doesn't go on past another tab's r
 
   first.reload()
   expect first.is_visible("1,180 lines:") and column(first, "refused") == ["Ann"]
+}
+
+type Attempt = answer | drag | undo | redo | note | table
+
+test "whatever a tab that couldn't save tries after another's change, both boards stay as they are" {
+  set_time_limit(600s)
+  (is_heard, attempt) = (each(true, false), Attempt.all[each(0..6)])
+  tab = open_with("a.c,Ann,100\na.c,Bo,5")
+  tab.set_storage_full(true)
+  for title in ["Bo", "Ann"] { record(tab, title, "Asked") }
+  tab.click("Undo the last change")
+  unsaved = backup_from(tab)
+
+  // There's room again, so nothing but the page's own care keeps it from saving over this.
+  tab.set_storage_full(false)
+  save_elsewhere(tab, board_from("a.c,Ann,100\na.c,Cy,7"), is_heard: is_heard)
+  saved = tab.stored(:local, "project")
+  expect tab.has_text(css(".alert"), "lacks that change") == is_heard
+  match attempt {
+    :answer => record(tab, "Ann", "Agreed")
+    :drag => drag_card(tab, "Ann", "agreed")
+    :undo => tab.click("Undo the last change")
+    :redo => tab.click("Redo")
+    :note => {
+      open_card(tab, "Bo")
+      tab.type("Note", "Away")
+      tab.click("Close")
+      expect tab.has_text(css(".toast"), "Away")
+    }
+    :table => {
+      paste(tab, "b.c,Di,1")
+      expect tab.value("Table") == "b.c,Di,1"
+      tab.press("escape")
+    }
+  }
+
+  expect tab.has_text(css(".toast"), "Another tab") and tab.has_text(css(".alert"), "lacks that")
+  tab.hide()
+  tab.show()
+  expect tab.stored(:local, "project") == saved and backup_from(tab) == unsaved
+}
+
+test "a tab that couldn't save goes on if no other has changed the board, and saves when it can" {
+  set_time_limit(120s)
+  tab = open_with("a.c,Ann,100\na.c,Bo,5")
+  for (title, is_full) in [("Ann", true), ("Bo", false)] {
+    tab.set_storage_full(is_full)
+    record(tab, title, "Asked")
+  }
+
+  expect saved_answers(tab).all(answer => answer.starts_with("Asked"))
+  save_elsewhere(tab, board_from("a.c,Cy,7"), is_heard: true)
+  tab.set_storage_full(true)
+  for answer in ["Asked", "Refused"] { record(tab, "Cy", answer) }
+  expect column(tab, "refused") == ["Cy"] and not tab.has_text(css(".alert"), "Another tab")
 }
