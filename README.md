@@ -155,6 +155,8 @@ The compiler also checks that, apart from building the example, only the command
 - A file's component is its first folder, apart from general ones such as `src`, unless a table names one.
 - Pasting twice counts nothing twice. A Rewritten mark is kept only if the lines and employers are unchanged, the row can't be taken for open work, and none of its author's open work in that file is left out. So a box may have to be ticked again.
 - A tab that has missed another tab's change refuses the next change or undo, says so, and shows the newer board. A pasted table stays in its dialog. A note is saved anyway, after any that the other tab wrote, and is shown in a message if its person has gone.
+- **The browser can save roughly 50,000 rows** with short paths and a few authors to a file, or 25,000 with long paths and one author to a file. That's about 5 MB. The page says that it couldn't save only after the paste, and the board then lasts until a reload, so save a backup.
+- If a tab couldn't save and another tab then changes the saved board, the first refuses every change, undo and note until it's reloaded, and says why. It keeps its unsaved board for a backup, and warns that this lacks the other tab's change. A refused note is shown in a message.
 - A note is saved at a pause in typing, and when the sheet or the page closes. A browser that's killed can lose its last minute of changes.
 - If the saved board can't be read, the page says so, and opens with the example. Its text can be downloaded, exactly as it was, beside that message, and under **Project** for as long as the browser keeps it. If several have been damaged, each is offered there, the oldest first. A change isn't saved unless the browser has room to keep that text too.
 - The ranking has those who are unasked or asked. It goes by the components that their yes alone would clear, then the files, and then the lines waiting for it. Work that someone else has refused doesn't count.

@@ -67,7 +67,7 @@ pub fn record_replies(replies: [Reply], today: time.Date) -> Bool {
   })
 }
 
-pub fn set_note(id: NameId, note: Str) {
+pub fn set_note(id: NameId, note: Str) -> Bool {
   state.change(none, project => project.board.set_note(id, note))
 }
 

@@ -54,8 +54,8 @@ pub fn save_note() {
 
   // Another tab may have written a note meanwhile.
   saved = copy state.board.name(id).note
-  commands.set_note(
-    id,
-    if saved == about.note or saved.is_empty() { text } else { "{saved}\n{text}" },
-  )
+  note = if saved == about.note or saved.is_empty() { text } else { "{saved}\n{text}" }
+  if not commands.set_note(id, note) {
+    toasts.show("This note on {about.text} wasn't saved: {text}", kind: :error, duration: 0s)
+  }
 }

@@ -27,6 +27,14 @@ live slot = storage.slot(
   on.outside_change: forget_history(),
 )
 
+// Once a save has failed, the slot keeps this tab's board and ignores other tabs. Their changes are
+// then found by comparing what the browser holds with what it held at the failure.
+var text_at_failure: Text? = none
+live other_tabs = storage.watch(project_key, on.outside_change: look_for_other_tab())
+
+// Whether another tab has saved since this one couldn't. That lasts until a reload.
+pub var is_left_behind = false
+
 pub live is_unreadable = @slot.is_unreadable
 pub live has_save_failed = @slot.has_failed
 pub live can_undo = @history.can_undo()
@@ -97,18 +105,40 @@ pub fn change(message: Str?, make_change: pure fn(edit Project)) -> ignorable Bo
 // work. So this returns false, and only catches up, if what's saved isn't the project that was
 // `shown`.
 fn save_over(shown: Project, make_change: pure fn(edit Project)) -> Bool {
+  if not allows_change() { return false }
   is_current = @slot.change(newest => {
     is_same = newest == shown
     if is_same { make_change(edit newest) }
     is_same
   })
 
+  @text_at_failure = if @has_save_failed { Storage.get(:local, project_key) } else { none }
   if not is_current {
     forget_history()
     toasts.show("Another tab had changed the board, so that wasn't done. Try again.", kind: :error)
   }
 
   is_current
+}
+
+fn look_for_other_tab() {
+  if @has_save_failed and Storage.get(:local, project_key) != @text_at_failure {
+    @is_left_behind = true
+  }
+}
+
+// Returns false, and says why, if this tab is left behind. Catching up would lose its unsaved
+// board.
+fn allows_change() -> Bool {
+  look_for_other_tab()
+  if @is_left_behind {
+    toasts.show(
+      "Another tab has changed the saved board, so that wasn't done. Save a backup, and reload.",
+      kind: :error,
+    )
+  }
+
+  not @is_left_behind
 }
 
 // For a change that doesn't depend on what was shown, and so needn't be refused.
@@ -128,7 +158,7 @@ action offer_undo(message: Text) {
 
 fn step_back() {
   var restored = copy @project
-  if @history.undo(edit restored) { restore(restored) }
+  if allows_change() and @history.undo(edit restored) { restore(restored) }
 }
 
 pub fn undo_change() {
@@ -138,7 +168,7 @@ pub fn undo_change() {
 
 pub fn redo_change() {
   var restored = copy @project
-  if @history.redo(edit restored) { restore(restored) }
+  if allows_change() and @history.redo(edit restored) { restore(restored) }
 }
 
 // After another tab's change, Undo would erase that tab's work.

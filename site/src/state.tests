@@ -174,5 +174,5 @@ test "a tab that couldn't save goes on if no other has changed the board, and sa
   save_elsewhere(tab, board_from("a.c,Cy,7"), is_heard: true)
   tab.set_storage_full(true)
   for answer in ["Asked", "Refused"] { record(tab, "Cy", answer) }
-  expect column(tab, "refused") == ["Cy"] and not tab.has_text(css(".alert"), "Another tab")
+  expect column(tab, "refused") == ["Cy"] and not tab.has_text(css(".alert"), "lacks that")
 }

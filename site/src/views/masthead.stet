@@ -45,7 +45,13 @@ pub view Masthead() {
     </div>
   </header>
   if state.is_unreadable { <Unreadable/> }
-  if state.has_save_failed {
+  if state.is_left_behind {
+    <p class="alert danger" role="alert">
+      "This browser couldn't save this board, and another tab has since changed the saved one. What "
+      "you see here lacks that change, and so will a backup. Save one under Project if you need it, "
+      "and then reload."
+    </p>
+  } else if state.has_save_failed {
     <p class="alert danger" role="alert">
       "This browser couldn't save the board. Save a backup, under Project, before you leave."
     </p>
