@@ -1,7 +1,7 @@
 import test_tabs { BrowserTab, css }
 import ../helpers {
-  add_to_all, column, file_statuses, forced_lines, join_alee_to_ann, open_card, open_with, paste,
-  record, save_elsewhere, verdicts,
+  add_to_all, column, correct, file_statuses, forced_lines, join_alee_to_ann, open_card, open_with,
+  paste, record, round_table, save_elsewhere, verdicts,
 }
 import ../rules/fixtures { board_from }
 
@@ -200,4 +200,28 @@ test "a join names a standing employer of either card, unless both have them" {
   join_alee_to_ann(tab)
   warning = " Only some of these names need Zed and Acme. “Add to all” would cover the rest."
   expect tab.is_visible("Joined alee to Ann.{if is_on_both { "" } else { warning }}")
+}
+
+test "an employer's title means that employer, until a second card has it too" {
+  set_time_limit(180s)
+  tab = open_with(round_table)
+  open_card(tab, "Acme")
+  correct(tab, "Acme", "Acme Labs <legal@acme.example>")
+  tab.click(css(".answers button", text: "Refused"))
+  tab.click("Close")
+  open_card(tab, "Ann")
+  add_to_all(tab, "acme labs")
+  expect tab.has_text(css(".toast"), "now needs Acme Labs too")
+  tab.click("Close")
+  expect tab.count(css(".lane .title")) == 6 and forced_lines(tab) == "800 lines"
+  expect file_statuses(tab)[1] == "core/a.c Blocked (Ann, Acme Labs)"
+
+  paste(tab, "doc/e.md,Di <di@x.example>,60,Acme Labs <hr@acme.example>")
+  expect tab.count(css(".lane .title")) == 7
+  saved = tab.stored(:local, "project")
+  open_card(tab, "Di")
+  add_to_all(tab, "Acme Labs")
+  expect tab.has_text(css(".toast"), "Several employers are called Acme Labs")
+  expect tab.stored(:local, "project") == saved
+  expect tab.value("Employer for all of this work") == "Acme Labs"
 }
