@@ -33,6 +33,10 @@ claim never uses Roster.correct except [Board.correct]
 claim never uses Board.forget except [commands.forget]
 claim never uses Roster.forget except [Board.forget]
 
+// An employer who's typed in reaches the board only by the commands that work out who's meant.
+claim never uses Board.add_employer except [commands.add_employer]
+claim never uses Board.set_employers except [commands.set_employers]
+
 type Shortcut = undo | redo
 
 const keys: List<shortcuts.Command<Shortcut>> = [

@@ -2,8 +2,10 @@
 import time
 import unicode
 import extra/sortable
+import widgets/toasts
 import ./rules/answer { Answer }
 import ./rules/cards { Card, arranged }
+import ./rules/employers { employer_meant }
 import ./rules/identity { display_name }
 import ./rules/roster { NameId }
 import ./state
@@ -134,7 +136,20 @@ pub fn set_rewritten(place: Place, is_rewritten: Bool) {
   )
 }
 
-pub fn set_employers(place: Place, employers: [Text]) {
+// Says so if it can't be told which employer is meant.
+fn whole_text_of(typed: Str) -> Text? {
+  text = employer_meant(typed, state.board.roster, state.shown_cards)
+  if text is none {
+    advice = "Give the whole text, with its address, or join their cards if they're the same."
+    toasts.show("Several employers are called {typed}, so nothing changed. {advice}", kind: :error)
+  }
+
+  text
+}
+
+pub fn set_employers(place: Place, typed: [Text]) {
+  var employers = List<Text>()
+  for text in typed { employers.push(whole_text_of(text) else return) }
   path = state.board.files[place.file].path
   state.change(
     "Changed the employers for {path}.",
@@ -142,7 +157,8 @@ pub fn set_employers(place: Place, employers: [Text]) {
   )
 }
 
-pub fn add_employer(card: Card, employer: Str) -> Bool {
+pub fn add_employer(card: Card, typed: Str) -> Bool {
+  employer = whole_text_of(typed) else return false
   known = state.board.roster.find(employer, :employer).map(id => title_of(id))
   state.change(
     "All work by {card.title} now needs {known else employer} too, and so will later work.",
