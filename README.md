@@ -28,6 +28,7 @@ The last 50 changes can be undone, until a reload or a change in another tab. Th
 - **A yes covers work that's pasted later** under the same name. An employer's yes covers all the work that names them.
 - **An author's rows replace all their work in that file,** even when rows are added. The preview warns of any lines that would go while they still need consent.
 - **"Add to all" also makes a standing employer** of each name that's then on the card, and a name may have several. Every row that's pasted later under that name needs them. An employer from a table, or set on one contribution, doesn't become one.
+- **A typed employer is looked for by a whole text first,** in "Add to all" and in a contribution's Employers field. That includes an earlier text, and a name whose card has gone. Otherwise the title of just one employer's card on the board means that employer, whatever its case, and a title that several have is refused with a message. Anything else is a new employer, even an alias's or an earlier text without its address. A pasted row needs the whole text.
 - **A standing employer stays off a file** where the name has work and staff have taken the employer off all of it. A row that names them, or a joined alias's work there, can still bring them back, as it can any employer.
 - **A person's sheet lists each name's standing employers,** and staff can stop each. That changes no existing work, and can be undone. Someone who has one keeps their card even with no work in the table.
 - **Joining and separating change no name's standing employers,** since work under another address may be private. If the joined names' standing employers differ, the message names them, and "Add to all" covers the rest. Employers who are joined count as one.
@@ -105,12 +106,13 @@ Here a *name* is one author or employer, and its *text* is all of `Ann Lee <ann@
 - **Every pasted row needs its name's standing employers,** unless that name has work in the file and none of it needs the employer. A paste gives work no other employer, unless one of the name's rows for that file names them, or the card's earlier work there did.
 - **Only "Add to all" makes a standing employer, and only stopping ends one.** The first gives that employer to each name on the card, and to no other. The second takes one employer from one name, and changes no work. Pasting, joining and separating change none.
 - **A paste makes no Rewritten mark.** Work is only marked if the same file, author, lines and employers were marked before. If unmarked work is pasted again with the same employers, its author still has unmarked work there that needs them all. Whatever a name's new rows in a file are, each consent that its unmarked work there needed is still needed.
+- **Typing the title of an employer's card never makes a second card.** A whole text comes first, and otherwise it means that card, or is refused if several have it. Picking the title out of a text, which cards are on the board, and passing the answer on to the edit are only tested.
 - **Ticking Rewritten, or setting employers, changes just that contribution.** "Add to all" reaches the work of every name on the card, and nobody else's, and removes no employer. No edit changes who wrote how much.
 
 **Correcting a name**
 
 - **A correction changes just that name's text,** and adds the last one to its earlier texts. It's refused exactly when the text is blank, or already leads to another name of the same kind.
-- **A row under the new text is that name's, and so is one under any earlier text that hasn't been forgotten.** No other edit, and no paste, takes a known text from its name. A row, or an employer that's typed in, has to give a whole text: a card's title alone, without the address, can make a new card.
+- **A row under the new text is that name's, and so is one under any earlier text that hasn't been forgotten.** No other edit, and no paste, takes a known text from its name. A row has to give a whole text: a card's title alone, without the address, can make a new card.
 - **Any text of a name's can be forgotten, except its first and its current one.** It's then no longer that name's, and every other text leads where it did. No edit takes a name's first text.
 - **Forgetting a text changes no answer, no work and no other name.** Of its own name, it changes just the earlier texts.
 - **A correction lasts.** No paste of work or replies, and no edit but another correction or forgetting, changes a name's text or its earlier texts. That they last through a reload and a backup is only tested.
@@ -128,7 +130,7 @@ Here a *name* is one author or employer, and its *text* is all of `Ann Lee <ann@
 
 The proofs about replies start from the rows as they were read, and from the cards that are on the board. Reading a row's answer and date, and picking the names and addresses out of a text, are only tested.
 
-The compiler also checks that, apart from building the example, only the commands that record or drag call `Board.record`, only `with_replies` calls `Board.record_each`, only the command that marks a list calls `Board.mark_asked`, only the one that ticks calls `Board.set_rewritten`, only the one that stops an employer calls `Board.stop_employer`, only the one that corrects a name calls `Board.correct`, and only the one that forgets a text calls `Board.forget`.
+The compiler also checks that, apart from building the example, only the commands that record or drag call `Board.record`, only `with_replies` calls `Board.record_each`, only the command that marks a list calls `Board.mark_asked`, only the one that ticks calls `Board.set_rewritten`, only the one that stops an employer calls `Board.stop_employer`, only the two that read a typed employer call `Board.add_employer` and `Board.set_employers`, only the one that corrects a name calls `Board.correct`, and only the one that forgets a text calls `Board.forget`.
 
 **Checked at run time:** a saved board or a backup is refused if it repeats a path, refers to a name that it doesn't have, puts a person on an employer's card, or has a person as a standing employer. The board that a paste makes is checked for the first two.
 

@@ -33,5 +33,21 @@ pub fn employer_meant(typed: Str, names: Roster, shown: Set<NameId>) -> Text? {
     any id in 0..names.names.size { names.is_called(id, text, :employer) }
   }
 
-  typed
+  if names.find(typed, :employer) is not none { return typed }
+  key = unicode.name_key(typed)
+  var found: NameId? = none
+  for card, name in names.names {
+    invariant every seen in 0..card { has_title(seen, typed, names, shown) == (found == seen) }
+    invariant if found is some(seen) { seen < card }
+
+    is_employer = shown.has(card) and name.kind == :employer
+    if is_employer and unicode.name_key(display_name(name.text)) == key {
+      prove has_title(card, typed, names, shown)
+      prove if found is some(seen) { seen != card and has_title(seen, typed, names, shown) }
+      if found is not none { return none }
+      found = card
+    }
+  }
+
+  if found is some(card) { names.names[card].text } else { typed }
 }

@@ -225,3 +225,21 @@ test "an employer's title means that employer, until a second card has it too" {
   expect tab.stored(:local, "project") == saved
   expect tab.value("Employer for all of this work") == "Acme Labs"
 }
+
+test "a contribution's Employers field takes a title too, and refuses one that's shared" {
+  set_time_limit(180s)
+  ending = each("enter", "tab")
+  tab = open_with("a.c,Ann,100,Old\nb.c,Bo,5,Zed <z@x>\nb.c,Bo,4,Acme <a@x>\nb.c,Bo,3,Acme <b@x>")
+  open_card(tab, "Ann")
+  tab.click("Employers")
+  for typed in ["ZED", "acme", "Acme <b@x>"] {
+    tab.type("Employers who must consent", typed)
+    tab.press(ending)
+    expect tab.has_text(css(".toasts"), "Several employers are called acme") == (typed != "ZED")
+  }
+
+  expect tab.texts(css(".chip")).map(chip => Text(chip.replace("×", "").trim()))
+    == ["Old", "Zed <z@x>", "Acme <b@x>"]
+  tab.click("Close")
+  expect tab.count(css(".lane .title")) == 6
+}
