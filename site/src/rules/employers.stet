@@ -42,7 +42,6 @@ pub fn employer_meant(typed: Str, names: Roster, shown: Set<NameId>) -> Text? {
 
     is_employer = shown.has(card) and name.kind == :employer
     if is_employer and unicode.name_key(display_name(name.text)) == key {
-      prove has_title(card, typed, names, shown)
       prove if found is some(seen) { seen != card and has_title(seen, typed, names, shown) }
       if found is not none { return none }
       found = card
