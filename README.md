@@ -32,6 +32,7 @@ The last 50 changes can be undone, until a reload or a change in another tab. Th
 - **A standing employer stays off a file** where the name has work and staff have taken the employer off all of it. A row that names them, or a joined alias's work there, can still bring them back, as it can any employer.
 - **A person's sheet lists each name's standing employers,** and staff can stop each. That changes no existing work, and can be undone. Someone who has one keeps their card even with no work in the table.
 - **Joining and separating change no name's standing employers,** since work under another address may be private. If the joined names' standing employers differ, the message names them, and "Add to all" covers the rest. Employers who are joined count as one.
+- **Pasting work again can pass an employer to a joined alias** in the same file, even if the rows are unchanged. If one name's work there needs the employer and the other's doesn't, both may need them afterward, and neither the preview nor the message says so.
 - **For other employers, the table decides which lines are theirs,** if it gives them as many of an author's contributions to the file as before, and no lines can have passed from those to the author's others. That can move an employer that staff added to another row that's at least as large. Otherwise they're needed for all the author's rows there, until staff remove them by hand.
 - **Separating brings back each refusal that a shared answer overwrote** on that card, since nobody can tell whose change of mind it was. The name is Refused again, whether it leaves or stays, with the date of its first such refusal, and the message says so. That includes a refusal that was itself recorded for several names. No other overwritten answer comes back.
 - **Standing employers and overwritten refusals are saved,** in the browser and in backups. **A board that was saved before the page kept them has none of either.** So on such a board, use "Add to all" again for each employer who should cover later work, and check a name's answer by hand after separating it.
@@ -48,6 +49,8 @@ The last 50 changes can be undone, until a reload or a change in another tab. Th
 ### Correcting a name
 
 - **Staff edit a name's whole text,** such as `Ann Lee <ann@new.example>`. Spaces at the ends are dropped, and a blank is refused. Nothing else about the name changes, and it's one change to undo.
+- **A correction doesn't warn of an address that it can't read.** `Ann Lee (ann@new.example)`, `Ann Lee ann@new.example` and `Ann <a@n.example, b@n.example>` are accepted, and have no address. So a no from there fits no card, and holds back no yes.
+- **An open correction doesn't notice another tab's.** Saving it replaces that tab's text, which becomes an earlier one.
 - **The page and its downloads use the new text,** and so do the suggested aliases. Next batch and Overdue have the new address, and not the old.
 - **A name is still known by each of its earlier texts,** which its sheet lists. That goes for a row of work, a reply, an employer that's typed in, and a search for a card.
 - **Staff can forget an earlier text on the sheet,** as one change to undo. It then no longer leads to that name, in any case, and another name may take it. A reply can still fit by an address or a spelling that another of the name's texts has.
@@ -63,6 +66,7 @@ The last 50 changes can be undone, until a reload or a change in another tab. Th
 - **A card with a conflict or no address is left out,** and takes no place in the batch. The page counts all such Unasked or overdue cards, however far down they rank.
 - **A download has each card's name, its distinct addresses and its lines waiting,** and changes nothing. Addresses that differ only in case are one.
 - **Marking a list makes just its cards Asked today,** as one change to undo. That restarts an overdue card's wait. A joined card has waited since the latest of its names was asked.
+- **Marking goes by the list as it is now, and not by the one that was downloaded.** So mark a batch before you record replies, or someone who has moved up into it becomes Asked though nobody wrote to them.
 
 ### Replies
 
@@ -74,7 +78,7 @@ The last 50 changes can be undone, until a reload or a change in another tab. Th
 - **Every other row is recorded for all the card's names,** as dragging would be, with the earliest date of the rows that count. The paste is one change to undo.
 - **The export is judged afresh each time.** So if staff take a pasted answer back to Unasked or Asked, or separating does, the next paste records it again unless its row has gone.
 - **A header has the words who, answer and date,** in any order, and other columns get a warning. Text that can't be split into rows is refused whole, and so is a header that lacks or repeats one of the three. A quoted comment may run over several lines, unless it seems to have swallowed a row.
-- **The rows that were set aside stay on the page,** refusals first, until staff close that list or reload. An undo or a later paste doesn't close it.
+- **The rows that were set aside stay on the page,** refusals first, until staff close that list or reload. An undo or a later paste doesn't close it. They aren't saved, so after a reload nothing shows a no that was set aside, and its card may still be Agreed.
 
 ## The rules, and what's proved
 
@@ -150,8 +154,8 @@ The compiler also checks that, apart from building the example, only the command
 
 ## Other rules that you may notice
 
-- A table of work with a bad row is refused whole, since leaving out a row could clear its file. That includes a quote that runs on into the next row, and most cases of `1,200` or `Acme, Inc.` split at the comma. A split can't be noticed in a person's name, or just before a column that isn't used.
-- In a contribution's Employers field, a name with a comma has to be typed in quotes.
+- A table of work with a bad row is refused whole, since leaving out a row could clear its file. That includes a quote that runs on into the next row, and most cases of `1,200` or `Acme, Inc.` split at the comma. A split can't be noticed in a person's name, or just before a column that isn't used, or in `Acme, Inc. <legal@acme.example>`, whose end is then taken for the component.
+- In a contribution's Employers field, a name with a comma has to be typed in quotes. Leaving that field, or closing the sheet, adds whatever is in it, so a half-typed employer makes a new card.
 - Angle brackets around an address in the email column make no difference. **A board that was saved before that was so** may have a name such as `Ann Lee <<ann@x.example>>`, or just `<ann@x.example>`. Correct it to `Ann Lee <ann@x.example>`, or `ann@x.example`, before you paste the table again, or its lines are counted twice. Then paste the replies again, since a no from that address may have been set aside.
 - Names that differ only in case are one name. Rows with the same file, author and employer are added up.
 - A file's component is its first folder, apart from general ones such as `src`, unless a table names one.
@@ -162,7 +166,7 @@ The compiler also checks that, apart from building the example, only the command
 - A note is saved at a pause in typing, and when the sheet or the page closes. A browser that's killed can lose its last minute of changes.
 - If the saved board can't be read, the page says so, and opens with the example. Its text can be downloaded, exactly as it was, beside that message, and under **Project** for as long as the browser keeps it. If several have been damaged, each is offered there, the oldest first. A change isn't saved unless the browser has room to keep that text too.
 - The ranking has those who are unasked or asked. It goes by the components that their yes alone would clear, then the files, and then the lines waiting for it. Work that someone else has refused doesn't count.
-- Every line of a sheet wraps, so that it can be read in full. A tile's label in the overview is cut short to fit the tile, and its tooltip has all of it.
+- Every line of a sheet wraps, so that it can be read in full. A tile's label in the overview is cut short to fit the tile, and its tooltip has all of it. A long component's name there is cut off with no tooltip, so click it to read it. A long employer's name can run past the edge of a person's card, and the sheet has all of it.
 - Only a move to another column records an answer, so reordering a column can't settle a conflict.
 - If the board is replaced while a card is being moved, by an undo or by any change in another tab, the drop records nothing, and says so.
 
