@@ -148,7 +148,7 @@ The compiler also checks that, apart from building the example, only the command
 - Whom a file still needs, the rewrites that are by choice, and suggested aliases.
 - The ranking, which is compared, on generated boards, with what really clears when each card agrees.
 - That a drop is recorded only for the card that was picked up.
-- Saving, undo, several tabs, opening an older board, and downloading a damaged one.
+- Saving, undo, several tabs, a tab that couldn't save, opening an older board, and downloading a damaged one.
 - What the messages about a join, a separation, a forgotten text or a refused correction say.
 - All that the page draws, and what each control passes to the proved functions.
 

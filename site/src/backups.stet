@@ -7,6 +7,7 @@ import ./rules/project { Project, read_project }
 import ./state
 
 pub fn save() {
+  state.look_for_other_tab()
   Files.download(File([json.encode(state.project)], "consent-board.json"))
 }
 

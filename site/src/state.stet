@@ -121,7 +121,8 @@ fn save_over(shown: Project, make_change: pure fn(edit Project)) -> Bool {
   is_current
 }
 
-fn look_for_other_tab() {
+// A frozen tab hears nothing, so this also comes before each change and each backup.
+pub fn look_for_other_tab() {
   if @has_save_failed and Storage.get(:local, project_key) != @text_at_failure {
     @is_left_behind = true
   }

@@ -162,6 +162,16 @@ test "whatever a tab that couldn't save tries after another's change, both board
   expect tab.stored(:local, "project") == saved and backup_from(tab) == unsaved
 }
 
+test "a backup warns of another tab's change that this one hadn't heard of" {
+  tab = open_with("a.c,Ann,100")
+  tab.set_storage_full(true)
+  record(tab, "Ann", "Agreed")
+  tab.set_storage_full(false)
+  save_elsewhere(tab, board_from("a.c,Cy,7"))
+  expect backup_from(tab).board.name(0).answer == :agreed
+  expect tab.has_text(css(".alert"), "lacks that change")
+}
+
 test "a tab that couldn't save goes on if no other has changed the board, and saves when it can" {
   set_time_limit(120s)
   tab = open_with("a.c,Ann,100\na.c,Bo,5")
