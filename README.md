@@ -110,7 +110,7 @@ Here a *name* is one author or employer, and its *text* is all of `Ann Lee <ann@
 - **Every pasted row needs its name's standing employers,** unless that name has work in the file and none of it needs the employer. A paste gives work no other employer, unless one of the name's rows for that file names them, or the card's earlier work there did.
 - **Only "Add to all" makes a standing employer, and only stopping ends one.** The first gives that employer to each name on the card, and to no other. The second takes one employer from one name, and changes no work. Pasting, joining and separating change none.
 - **A paste makes no Rewritten mark.** Work is only marked if the same file, author, lines and employers were marked before. If unmarked work is pasted again with the same employers, its author still has unmarked work there that needs them all. Whatever a name's new rows in a file are, each consent that its unmarked work there needed is still needed.
-- **Typing the title of an employer's card never makes a second card.** A whole text comes first, and otherwise it means that card, or is refused if several have it. Picking the title out of a text, which cards are on the board, and passing the answer on to the edit are only tested.
+- **Typing the title of an employer's card never adds a new name.** It means the name that has it as a whole text, if one does, even one whose card has gone. Otherwise it means that card, or is refused if several have it. Picking the title out of a text, which cards are on the board, and passing the answer on to the edit are only tested.
 - **Ticking Rewritten, or setting employers, changes just that contribution.** "Add to all" reaches the work of every name on the card, and nobody else's, and removes no employer. No edit changes who wrote how much.
 
 **Correcting a name**
@@ -156,7 +156,7 @@ The compiler also checks that, apart from building the example, only the command
 
 - A table of work with a bad row is refused whole, since leaving out a row could clear its file. That includes a quote that runs on into the next row, and most cases of `1,200` or `Acme, Inc.` split at the comma. A split can't be noticed in a person's name, or just before a column that isn't used, or in `Acme, Inc. <legal@acme.example>`, whose end is then taken for the component.
 - In a contribution's Employers field, a name with a comma has to be typed in quotes. Leaving that field, or closing the sheet, adds whatever is in it, so a half-typed employer makes a new card.
-- Angle brackets around an address in the email column make no difference. **A board that was saved before that was so** may have a name such as `Ann Lee <<ann@x.example>>`, or just `<ann@x.example>`. Correct it to `Ann Lee <ann@x.example>`, or `ann@x.example`, before you paste the table again, or its lines are counted twice. Then paste the replies again, since a no from that address may have been set aside.
+- Angle brackets around an address in the email column make no difference. **An older board** may have a name such as `Ann Lee <<ann@x.example>>`, or just `<ann@x.example>`. Correct it to `Ann Lee <ann@x.example>`, or `ann@x.example`, before you paste the table again, or its lines are counted twice. Then paste the replies again, since a no from that address may have been set aside.
 - Names that differ only in case are one name. Rows with the same file, author and employer are added up.
 - A file's component is its first folder, apart from general ones such as `src`, unless a table names one.
 - Pasting twice counts nothing twice. A Rewritten mark is kept only if the lines and employers are unchanged, the row can't be taken for open work, and none of its author's open work in that file is left out. So a box may have to be ticked again.

@@ -28,7 +28,7 @@ pub fn employer_meant(typed: Str, names: Roster, shown: Set<NameId>) -> Text? {
     }
   }
 
-  // Typing what an employer's card says never makes a second card.
+  // Typing what an employer's card says never adds a new name.
   claim if is_title and result is some(text) {
     any id in 0..names.names.size { names.is_called(id, text, :employer) }
   }
