@@ -1,6 +1,7 @@
 import test_tabs { BrowserTab, css, open_blank_tab, open_tab, role, wait }
 import ./helpers {
-  add_to_all, choose_backup, column, join_alee_to_ann, open_card, open_with, record,
+  add_to_all, choose_backup, column, join, open_card, open_with, pass_to_colleague, record,
+  save_backup,
 }
 
 with test_tabs
@@ -12,10 +13,9 @@ test "a backup carries the title and the answers to another browser" {
   tab.click("Project")
   tab.type("Title", "Heron 3")
   tab.click("Rename")
-  tab.click("Save a backup")
+  tab.press("escape")
 
-  other = open_tab("/", browser: "colleague")
-  choose_backup(other, tab.downloads()[0].body)
+  other = pass_to_colleague(tab)
   expect other.texts(css("h1")) == ["Heron 3"] and column(other, "refused") == ["Bo"]
 }
 
@@ -23,15 +23,12 @@ test "a backup carries standing employers and overwritten refusals" {
   set_time_limit(120s)
   tab = open_with("a.c,Ann,100\nb.c,alee,50")
   record(tab, "alee", "Refused")
-  join_alee_to_ann(tab)
+  join(tab, "Ann", "alee")
   tab.click(css(".answers button", text: "Agreed"))
   add_to_all(tab, "Acme")
   tab.click("Close")
-  tab.click("Project")
-  tab.click("Save a backup")
 
-  other = open_tab("/", browser: "colleague")
-  choose_backup(other, tab.downloads()[0].body)
+  other = pass_to_colleague(tab)
   open_card(other, "Ann")
   expect other.texts(css(".standing span")) == ["Later work needs Acme", "Later work needs Acme"]
   other.click("Separate alee")
@@ -68,9 +65,7 @@ test "when the storage is full, changes stay on the page and go into a backup" {
   record(tab, "Bo", "Refused")
   record(tab, "Cy", "Refused")
   expect tab.has_text(css(".alert"), "couldn't save") and column(tab, "refused") == ["Bo", "Cy"]
-  tab.click("Project")
-  tab.click("Save a backup")
-  expect tab.downloads()[0].text().contains("refused")
+  expect save_backup(tab).contains("refused")
 }
 
 // What each button for a damaged board under Project downloads.

@@ -1,7 +1,7 @@
 // What the page tests share.
 import csv
 import json
-import test_tabs { BrowserTab, css, open_blank_tab, role }
+import test_tabs { BrowserTab, css, open_blank_tab, open_tab, role }
 import ./rules/board { Board }
 import ./rules/fixtures { board_from }
 import ./rules/project { Project, read_project }
@@ -26,6 +26,11 @@ pub const round_table = """
   net/c.c,Cy <cy@y.example>,100
   cli/d.c,Di <di@x.example>,80
   """
+
+// The choices for what to do with a pasted table.
+pub const add_rows = "Add these rows, or update them"
+pub const replace_table = "Replace the table, but keep the answers"
+pub const new_board = "Start a new board, with no answers"
 
 // This is 09:00 on 2027-01-08, for a FakeClock.
 pub const january_8_ms = 1_799_398_800_000
@@ -81,14 +86,14 @@ pub fn record(tab: BrowserTab, title: Str, answer: Str) {
 
 pub fn open_section(tab: BrowserTab, label: Str) { tab.click(css("[role=tab] span", text: label)) }
 
-// This leaves Ann's sheet open.
-pub fn join_alee_to_ann(tab: BrowserTab) {
-  open_card(tab, "Ann")
-  tab.type("Join an alias", "alee")
+// This leaves the joined card's sheet open.
+pub fn join(tab: BrowserTab, kept: Str, other: Str) {
+  open_card(tab, kept)
+  tab.type("Join an alias", other)
   tab.click(role(:option))
 }
 
-pub fn paste(tab: BrowserTab, text: Str, choice: Str = "Add these rows, or update them") {
+pub fn paste(tab: BrowserTab, text: Str, choice: Str = add_rows) {
   tab.click("Paste a table")
   tab.type("Table", text)
   tab.type("What to do with it", choice)
@@ -144,8 +149,25 @@ pub fn downloaded(tab: BrowserTab, title: Str) -> List<Text> {
   rows[1..].map(cells => cells.join("|"))
 }
 
+// Returns the text of the backup.
+pub fn save_backup(tab: BrowserTab) -> Text {
+  tab.click("Project")
+  tab.click("Save a backup")
+  tab.press("escape")
+  (tab.downloads().last() else panic("it was downloaded")).text()
+}
+
 pub fn choose_backup(tab: BrowserTab, contents: [u8]) {
   tab.click("Project")
   tab.add_file("backup.json", "application/json", contents)
   tab.type(css("input[type=file]"), "backup.json")
+}
+
+// Saves a backup, and returns another browser in which it has been opened.
+pub fn pass_to_colleague(tab: BrowserTab) -> BrowserTab {
+  backup = save_backup(tab)
+  other = open_tab("/", browser: "colleague")
+  choose_backup(other, backup.bytes)
+  other.press("escape")
+  other
 }

@@ -1,7 +1,7 @@
 import json
 import test_tabs { BrowserTab, css, open_tab, wait }
 import ./helpers {
-  column, drag_card, open_card, open_with, paste, record, round_table, save_elsewhere,
+  column, drag_card, open_card, open_with, paste, record, round_table, save_backup, save_elsewhere,
   saved_answers,
 }
 import ./rules/fixtures { board_from }
@@ -91,10 +91,7 @@ test "the example can be changed on a later day, though it has never been saved"
 }
 
 fn backup_from(tab: BrowserTab) -> Project {
-  tab.click("Project")
-  tab.click("Save a backup")
-  tab.press("escape")
-  read_project(tab.downloads().last()?.text() else "") else panic("a backup can be read")
+  read_project(save_backup(tab)) else panic("a backup can be read")
 }
 
 const left_behind = "Another tab has changed the saved board, so that wasn't done."

@@ -1,7 +1,7 @@
 import test_tabs { BrowserTab, css, open_blank_tab, role, wait }
 import ../helpers {
-  add_to_all, column, file_statuses, forced_lines, open_section, join_alee_to_ann, open_card,
-  open_with, paste, record, save_elsewhere,
+  add_to_all, column, file_statuses, forced_lines, join, open_card, open_section, open_with, paste,
+  record, replace_table, save_elsewhere,
 }
 import ../rules/fixtures { board_from }
 import ../rules/project { read_project }
@@ -22,7 +22,7 @@ test "a join keeps the totals and flags a conflict, until an answer is chosen" {
   tab = open_with()
   record(tab, "Ann", "Agreed")
   record(tab, "alee", "Refused")
-  join_alee_to_ann(tab)
+  join(tab, "Ann", "alee")
   expect tab.has_text(css(".toast"), "Their answers conflict. That reopens 1 file.")
   expect tab.texts(css(".subtitle")) == ["Wrote 670 lines in 3 files"]
   expect tab.texts(css(".names .dot")) == ["Agreed today", "Refused today"]
@@ -37,7 +37,7 @@ test "a join keeps the totals and flags a conflict, until an answer is chosen" {
 test "reordering a column doesn't settle a conflict" {
   tab = open_with()
   record(tab, "alee", "Agreed")
-  join_alee_to_ann(tab)
+  join(tab, "Ann", "alee")
   tab.click("Close")
   tab.drag(css(".lane .title", text: "Ann"), css(".lane .title", text: "Cy"))
   expect column(tab, "unasked")[0] == "Bo" and tab.is_visible("Answers conflict")
@@ -45,7 +45,7 @@ test "reordering a column doesn't settle a conflict" {
 
 test "separating takes back a yes that the names shared" {
   tab = open_with()
-  join_alee_to_ann(tab)
+  join(tab, "Ann", "alee")
   tab.click(css(".answers button", text: "Agreed"))
   tab.click("Separate alee <ann@x.example>")
   expect tab.has_text(css(".toast"), "has to be recorded again")
@@ -148,7 +148,7 @@ test "a note doesn't undo the changes that a full storage couldn't take" {
 
 test "each name's standing employers are shown, and stopping one can be undone" {
   tab = open_with("a.c,Ann,100\nb.c,alee,50")
-  join_alee_to_ann(tab)
+  join(tab, "Ann", "alee")
   for employer in ["Acme", "Zed"] { add_to_all(tab, employer) }
   both: List<Text> = ["Later work needs Acme", "Later work needs Zed"]
   (ann, alee) = (css(".names li:first-child .standing span"), css(".names li + li .standing span"))
@@ -164,7 +164,7 @@ test "a standing employer can be stopped though the table has no work by either 
   open_card(tab, "Ann")
   add_to_all(tab, "Acme")
   tab.click("Close")
-  paste(tab, "a.c,Bo,5", choice: "Replace the table, but keep the answers")
+  paste(tab, "a.c,Bo,5", choice: replace_table)
   expect column(tab, "unasked") == ["Bo", "Ann"]
   open_card(tab, "Ann")
   tab.click("Stop Acme for Ann")
@@ -176,13 +176,6 @@ fn open_with_a_yes_and_a_no() -> BrowserTab {
   record(tab, "Ann", "Agreed")
   record(tab, "Bo", "Refused")
   tab
-}
-
-// This leaves the joined card's sheet open.
-fn join(tab: BrowserTab, kept: Str, other: Str) {
-  open_card(tab, kept)
-  tab.type("Join an alias", other)
-  tab.click(role(:option))
 }
 
 test "a refusal that a shared yes overwrote comes back, whether its name leaves or stays" {

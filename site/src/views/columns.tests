@@ -1,6 +1,7 @@
 import test_tabs { BrowserTab, css, open_tab, wait }
 import ../helpers {
-  column, drag_card, open_with, paste, record, round_table, save_elsewhere, saved_answers,
+  column, drag_card, new_board, open_with, paste, record, round_table, save_elsewhere,
+  saved_answers,
 }
 import ../rules/fixtures { board_from }
 
@@ -70,7 +71,6 @@ test "a card that's dropped last in a long column stays in sight" {
   expect column(tab, "unasked").last() == title
 }
 
-const new_board = "Start a new board, with no answers"
 const zed_table = "z/a.c,Zed,900\nz/b.c,Vi,4\nz/b.c,Wu,3\nz/b.c,Xi,2\nz/b.c,Yo,1"
 const not_moved = "The board changed while that card was being moved, so nothing was recorded."
 

@@ -2,8 +2,8 @@ import clock { FakeClock }
 import test_tabs { BrowserTab, css, open_blank_tab, open_tab, role, wait }
 import time
 import ../helpers {
-  add_to_all, choose_backup, column, correct, downloaded, file_statuses, january_8_ms,
-  join_alee_to_ann, open_board, open_card, open_section, open_with, paste, paste_replies,
+  add_rows, add_to_all, column, correct, downloaded, file_statuses, january_8_ms, join, open_board,
+  open_card, open_section, open_with, pass_to_colleague, paste, paste_replies, replace_table,
   round_table, save_elsewhere, saved_answers,
 }
 import ../rules/fixtures { board_from }
@@ -64,7 +64,7 @@ test "another name's text is refused, with whose it is and what to do" {
   var board = board_from("a.c,Ann,5\na.c,alee,4\na.c,Bo,3\na.c,Cy,2")
   expect board.join(0, 1) and board.correct(2, "Bob")
   tab = open_board(board)
-  paste(tab, "a.c,Ann,5\na.c,alee,4\na.c,Bo,3", choice: "Replace the table, but keep the answers")
+  paste(tab, "a.c,Ann,5\na.c,alee,4\na.c,Bo,3", choice: replace_table)
   saved = tab.stored(:local, "project")
   open_card(tab, "Ann")
   tab.click("Correct Ann")
@@ -170,7 +170,7 @@ test "a correction lasts through a reload and pastes, and rows under either text
   correct(tab, ann, ann_lee)
   add_to_all(tab, "Acme")
   tab.reload()
-  for choice in ["Add these rows, or update them", "Replace the table, but keep the answers"] {
+  for choice in [add_rows, replace_table] {
     paste(tab, round_table, choice: choice)
     expect column(tab, "unasked") == ["Acme", "Ann Lee", "Bo", "Cy", "Cy", "Di"]
     expect tab.is_visible("1,180 lines:")
@@ -188,12 +188,7 @@ fn open_backup_of_ann_lee() -> BrowserTab {
   open_card(tab, "Ann")
   correct(tab, ann, ann_lee)
   tab.click("Close")
-  tab.click("Project")
-  tab.click("Save a backup")
-  other = open_tab("/", browser: "colleague")
-  choose_backup(other, tab.downloads()[0].body)
-  other.press("escape")
-  other
+  pass_to_colleague(tab)
 }
 
 test "after a backup, a yes fits a corrected name by either address and either spelling" {
@@ -273,7 +268,7 @@ test "an alias with a long address can be corrected on a phone" {
   long = "someone.with.a.long.name@a.department.of.a.university.example"
   tab = open_with("a.c,Ann,100\nb.c,alee <{long}>,50\nc.c,Bo <2{long}>,5")
   tab.resize(360, 740)
-  join_alee_to_ann(tab)
+  join(tab, "Ann", "alee")
   correct(tab, "alee <{long}>", "Bo <2{long}>")
   expect tab.count(css(".correction .alert")) == 1 and not tab.overflows_horizontally(css("dialog"))
   expect tab.bounding_box("Name and address").width > 280

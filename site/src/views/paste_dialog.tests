@@ -1,7 +1,7 @@
 import test_tabs { css, open_tab }
 import ../helpers {
-  column, downloaded, drag_card, file_statuses, open_section, open_with, paste, paste_replies,
-  record, save_elsewhere,
+  add_rows, column, downloaded, drag_card, file_statuses, new_board, open_section, open_with, paste,
+  paste_replies, record, replace_table, save_elsewhere,
 }
 import ../rules/fixtures { board_from }
 
@@ -48,7 +48,7 @@ test "a dropped file can replace the table" {
   tab.click("Paste a table")
   tab.add_file("table.csv", "text/csv", "file,author,lines,firm\ncli/e.c,Di,45,Acme".bytes)
   tab.drop_files("Table", ["table.csv"])
-  tab.type("What to do with it", "Replace the table, but keep the answers")
+  tab.type("What to do with it", replace_table)
   expect tab.has_text(css(".alert.warning"), "Not used: firm.")
   tab.click("Use this table")
   expect column(tab, "unasked") == ["Di"]
@@ -56,8 +56,7 @@ test "a dropped file can replace the table" {
 
 test "replacing the table keeps a yes, and starting a new board doesn't" {
   set_time_limit(120s)
-  (choice, agreed) =
-    each(("Replace the table, but keep the answers", 1), ("Start a new board, with no answers", 0))
+  (choice, agreed) = each((replace_table, 1), (new_board, 0))
   tab = open_with()
   record(tab, "Di", "Agreed")
   tab.click("Paste a table")
@@ -82,10 +81,8 @@ test "a table of 20,000 rows loads, and is saved" {
 
 test "a paste warns of refused work that it would take off the board" {
   set_time_limit(120s)
-  (row, choice) = each(
-    ("a.c,Ann,60,Acme", "Add these rows, or update them"),
-    ("a.c,Ann,60,Acme\nmoved.c,Ann,900", "Replace the table, but keep the answers"),
-  )
+  (row, choice) =
+    each(("a.c,Ann,60,Acme", add_rows), ("a.c,Ann,60,Acme\nmoved.c,Ann,900", replace_table))
 
   tab = open_with("a.c,Ann,900\na.c,Ann,60,Acme")
   record(tab, "Ann", "Refused")
@@ -115,7 +112,7 @@ test "a paste's warning counts every line that would go, and the entries that it
   tab = open_with(List.filled_by(files, at => "f{at + 1}.c,Ann,{at + 1}00").join("\n"))
   tab.click("Paste a table")
   tab.type("Table", "z.c,Bo,1")
-  tab.type("What to do with it", "Replace the table, but keep the answers")
+  tab.type("What to do with it", replace_table)
   expect tab.has_text(css(".losses strong"), "This would drop {lines} lines still needing consent.")
 
   var listed = List.filled_by(5, at => "{files - at}00 lines by Ann in f{files - at}.c")
@@ -127,7 +124,7 @@ test "an address in angle brackets in the email column is written to, and a no f
   set_time_limit(120s)
   tab = open_with()
   table = "file,author,email,lines\ncore/a.c,Ann Lee,<ann@x.example>,500"
-  paste(tab, table, choice: "Start a new board, with no answers")
+  paste(tab, table, choice: new_board)
   open_section(tab, "Ask next")
   expect downloaded(tab, "Next batch") == ["Ann Lee|ann@x.example|500"]
 

@@ -3,8 +3,8 @@ import csv
 import test_tabs { BrowserTab, css, wait }
 import time
 import ../helpers {
-  file_statuses, january_8_ms, join_alee_to_ann, open_board, open_card, open_section, open_with,
-  paste_replies, preview_replies, record, round_table, save_elsewhere, saved_answers,
+  file_statuses, january_8_ms, join, open_board, open_card, open_section, open_with, paste_replies,
+  preview_replies, record, round_table, save_elsewhere, saved_answers,
 }
 import ../rules/fixtures { board_from }
 
@@ -217,7 +217,7 @@ test "rows for an address that's on two cards count once those are joined, from 
   expect set_aside(tab) == ["2 It fits several cards.", "3 It fits several cards."]
   tab.click("Cancel")
 
-  join_alee_to_ann(tab)
+  join(tab, "Ann", "alee")
   tab.click("Close")
   paste_replies(tab, headed)
   expect saved_answers(tab)[0] == "Agreed 2027-01-04"

@@ -1,13 +1,11 @@
 import test_tabs { BrowserTab, css }
 import ../helpers {
-  add_to_all, column, correct, file_statuses, forced_lines, join_alee_to_ann, open_card, open_with,
-  paste, record, round_table, save_elsewhere, verdicts,
+  add_to_all, column, correct, file_statuses, forced_lines, join, open_card, open_with, paste,
+  record, replace_table, round_table, save_elsewhere, verdicts,
 }
 import ../rules/fixtures { board_from }
 
 with test_tabs
-
-const replace_table = "Replace the table, but keep the answers"
 
 test "a file's tile opens its contributions, and a rewrite clears it" {
   tab = open_with()
@@ -47,7 +45,7 @@ test "an employer can be added to all of someone's work at once" {
 test "Add to all reaches the work of an alias, and nobody else's" {
   tab = open_with("core/a.c,Ann,300\nnet/b.c,alee,200\ncli/c.c,Bo,100")
   record(tab, "Bo", "Agreed")
-  join_alee_to_ann(tab)
+  join(tab, "Ann", "alee")
   tab.click(css(".answers button", text: "Agreed"))
   tab.type("Employer for all of this work", "Acme")
   tab.click("Add to all")
@@ -165,7 +163,7 @@ test "a join names a standing employer without passing them on, and separating k
   set_time_limit(120s)
   tab = open_with_acme()
   paste(tab, "net/b.c,alee,400")
-  join_alee_to_ann(tab)
+  join(tab, "Ann", "alee")
   expect tab.has_text(
     css(".toast"),
     "Only some of these names need Acme. “Add to all” would cover the rest.",
@@ -197,7 +195,7 @@ test "a join names a standing employer of either card, unless both have them" {
     tab.click("Close")
   }
 
-  join_alee_to_ann(tab)
+  join(tab, "Ann", "alee")
   warning = " Only some of these names need Zed and Acme. “Add to all” would cover the rest."
   expect tab.is_visible("Joined alee to Ann.{if is_on_both { "" } else { warning }}")
 }
