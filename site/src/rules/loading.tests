@@ -322,32 +322,13 @@ test "an employer who's typed in by an earlier text is the corrected one" {
   expect describe(board) == ["a.c Ann 10 @Zed", "b.c Bo 5 @Zed", "c.c Cy 1 @Zed"]
 }
 
-test "whatever names are corrected to, pasting the same table again changes nothing" (
-  rows: List<SmallRow>,
-  steps: List<Step>,
-  corrections: List<(u8, Few, Few)>,
-  mode: Mode,
-) {
-  var board = generated_board(rows, steps)
-  if rows.is_empty() { return }
-  files = copy board.files
-
-  // Many of these are texts that another name has, or had.
-  for (id, word, number) in corrections {
-    typed = "{["Person", "PERSON", "Firm", "Other"][word]} {number}"
-    _ = board.correct(id % board.roster.names.size, typed)
-  }
-
-  later = with_rows(board, rows_from(table_of(rows)), mode)
-  expect later.roster == board.roster and later.files == files
-}
-
 test "whatever is corrected and forgotten, pasting the first table again changes nothing" (
   rows: List<SmallRow>,
+  steps: List<Step>,
   edits: List<(u8, Few, Few, Bool)>,
   mode: Mode,
 ) {
-  var board = generated_board(rows, [])
+  var board = generated_board(rows, steps)
   if rows.is_empty() { return }
   files = copy board.files
   for (drawn, word, number, is_forgetting) in edits {
@@ -356,6 +337,7 @@ test "whatever is corrected and forgotten, pasting the first table again changes
       texts = board.name(id).texts()
       _ = board.forget(id, texts[number % texts.size])
     } else {
+      // Many of these are texts that another name has, or had.
       _ = board.correct(id, "{["Person", "PERSON", "Firm", "Other"][word]} {number}")
     }
   }

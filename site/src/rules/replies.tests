@@ -1,9 +1,7 @@
 import ./answer { Answer }
 import ./cards { cards_on }
-import ./fixtures { board_from }
+import ./fixtures { Day, Step, after_steps, board_from, january }
 import ./reply_table { read_replies }
-
-fn january(day: Int) -> time.Date { time.Date.of(2027, 1, day) else panic("January has it") }
 
 fn shown_on(board: Board) -> Set<NameId> { Set.of(cards_on(board).keys()) }
 
@@ -94,11 +92,8 @@ const whos: List<(Text, List<NameId>)> = [
 ]
 
 type Who = Int where 0 <= it < 8
-type Id = Int where 0 <= it < 5
-type Day = Int where 5 <= it <= 9
 type Said = yes | agreed | no | refused | maybe
 data Drawn { who: Who, said: Said, day: Day, flaw: u8 }
-type Event = record(Id, Answer, Day) | join(Id, Id) | separate(Id)
 
 fn Drawn.has_date(self) -> Bool { @flaw % 16 != 14 }
 fn Drawn.is_too_long(self) -> Bool { @flaw % 16 == 15 }
@@ -111,19 +106,6 @@ fn text_of(rows: [Drawn]) -> Text {
       "{whos[row.who].0},{row.said.name},{date}{if row.is_too_long() { ",x" } else { "" }}"
     })
     .join("\n")
-}
-
-fn board_after(events: [Event]) -> Board {
-  var board = new_board()
-  for event in events {
-    match event {
-      :record(id, answer, day) => board.record(board.name(id).card, answer, january(day))
-      :join(kept, other) => _ = board.join(kept, other)
-      :separate(id) => _ = board.separate(id)
-    }
-  }
-
-  board
 }
 
 // The ticket's words, a card at a time. This also gives the rows that count or are recorded
@@ -159,11 +141,11 @@ fn by_hand(board: Board, rows: [Drawn]) -> (Board, Int, Int) {
 }
 
 test "a paste does what dragging each card would, in any order, and a second does nothing" (
-  events: List<Event>,
+  steps: List<Step>,
   rows: List<Drawn>,
   turn: u8,
 ) {
-  (board, text) = (board_after(events), text_of(rows))
+  (board, text) = (after_steps(new_board(), steps), text_of(rows))
   (expected, counted, already) = by_hand(board, rows)
   expect pasted(board, text) == expected
   expect review_of(board, text).already_recorded == already
