@@ -6,6 +6,23 @@ import ./helpers {
 
 with test_tabs
 
+type Arrival = before_opening | heard | missed
+
+// What each button for a damaged board under Project downloads.
+fn rescued_texts(tab: BrowserTab) -> List<Text> {
+  // Downloads are held back after ten in a row, until some time has passed.
+  wait(2s)
+  earlier = tab.downloads().size
+  tab.click("Project")
+  expect tab.is_visible("Save a backup")
+  for label in tab.texts(css(".project-panel .damaged button")) {
+    tab.click(css(".project-panel button", text: label))
+  }
+
+  tab.press("escape")
+  tab.downloads()[earlier..].map(file => file.text())
+}
+
 test "a backup carries the title and the answers to another browser" {
   set_time_limit(120s)
   tab = open_with()
@@ -68,21 +85,6 @@ test "when the storage is full, changes stay on the page and go into a backup" {
   expect save_backup(tab).contains("refused")
 }
 
-// What each button for a damaged board under Project downloads.
-fn rescued_texts(tab: BrowserTab) -> List<Text> {
-  // Downloads are held back after ten in a row, until some time has passed.
-  wait(2s)
-  earlier = tab.downloads().size
-  tab.click("Project")
-  expect tab.is_visible("Save a backup")
-  for label in tab.texts(css(".project-panel .damaged button")) {
-    tab.click(css(".project-panel button", text: label))
-  }
-
-  tab.press("escape")
-  tab.downloads()[earlier..].map(file => file.text())
-}
-
 test "a board that can't be read can be downloaded as it was, even after a new one is saved" {
   set_time_limit(120s)
   tab = open_with("a.c,Zoë,100")
@@ -101,8 +103,6 @@ test "a board that can't be read can be downloaded as it was, even after a new o
   expect column(tab, "unasked") == ["Bo"] and tab.count(css(".alert")) == 0
   expect rescued_texts(tab) == [cut]
 }
-
-type Arrival = before_opening | heard | missed
 
 test "every damaged text is offered for as long as it's kept, however it came and whatever follows" {
   set_time_limit(300s)

@@ -8,6 +8,14 @@ import ./rules/fixtures { board_from }
 
 with test_tabs
 
+const left_behind = "Another tab has changed the saved board, so that wasn't done."
+
+type Attempt = answer | drag | undo | redo | note | table
+
+fn backup_from(tab: BrowserTab) -> Project {
+  read_project(save_backup(tab)) else panic("a backup can be read")
+}
+
 test "a move says what it cleared, and its toast undoes it" {
   set_time_limit(120s)
   tab = open_with()
@@ -90,12 +98,6 @@ test "the example can be changed on a later day, though it has never been saved"
   expect column(tab, "refused") == ["Orbital Freight"]
 }
 
-fn backup_from(tab: BrowserTab) -> Project {
-  read_project(save_backup(tab)) else panic("a backup can be read")
-}
-
-const left_behind = "Another tab has changed the saved board, so that wasn't done."
-
 test "a tab whose table was too large to save doesn't go on past another tab's refusal" {
   set_time_limit(600s)
   first = open_with(round_table)
@@ -118,8 +120,6 @@ test "a tab whose table was too large to save doesn't go on past another tab's r
   first.reload()
   expect first.is_visible("1,180 lines:") and column(first, "refused") == ["Ann"]
 }
-
-type Attempt = answer | drag | undo | redo | note | table
 
 test "whatever a tab that couldn't save tries after another's change, both boards stay as they are" {
   set_time_limit(600s)

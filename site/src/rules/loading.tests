@@ -2,6 +2,14 @@ import ./board { Place }
 import ./fixtures { Few, SmallRow, Step, board_from, generated_board, rows_from, table_of }
 import ./clearance { file_reports }
 
+type Event =
+  | paste(List<SmallRow>, Mode)
+  | add_to_all(u8, Few)
+  | stop(u8, Few)
+  | set_by_hand(u8, Few?)
+  | join(u8, u8)
+  | separate(u8)
+
 fn describe(board: Board) -> List<Text> {
   board.files.flat_map(file => file.contributions.map(work => {
     employers = work.employers.map(id => " @{board.name(id).text}").join("")
@@ -202,14 +210,6 @@ test "an alias whose work stays doesn't pass its employer on" {
   expect describe(with_rows(board, rows_from(text), mode))
     == ["a.c ann@old 1000 @Acme", "a.c Ann 9"]
 }
-
-type Event =
-  | paste(List<SmallRow>, Mode)
-  | add_to_all(u8, Few)
-  | stop(u8, Few)
-  | set_by_hand(u8, Few?)
-  | join(u8, u8)
-  | separate(u8)
 
 test "whatever happens later, a name's work needs each employer that was added to all of it" (
   events: List<Event>,

@@ -1,7 +1,20 @@
 import ./identity { address_in }
 
+// Cells that a reader could mistake for a separator, a quote or the end of a row.
+const awkward_cells: List<Text> = [
+  "a.c", "Li, Bo", "Ann \"A\" Lee", "x;y", "Zoë", "two\nlines", "#1",
+]
+
+type Cell = Int where 0 <= it < 7
+data DrawnRow { path: Cell, author: Cell, lines: u32, employer: Cell? }
+
 fn problems(text: Str) -> List<Text> {
   read_table(text).problems.map(problem => "{problem.line}: {problem.message}")
+}
+
+fn author_from(name: Str, email: Str) -> Text {
+  found = read_table("file\tauthor\temail\tlines\na.c\t{name}\t{email}\t1")
+  (found.rows.first() else panic("the row is good")).author
 }
 
 test "a table with no header is file, author, lines, employer and component" {
@@ -63,14 +76,6 @@ test "a quote that's never closed is a problem, and doesn't swallow rows" {
 test "any text is read without a panic" (text: Text) {
   expect read_table(text).rows.all(row => not row.author.is_empty())
 }
-
-// Cells that a reader could mistake for a separator, a quote or the end of a row.
-const awkward_cells: List<Text> = [
-  "a.c", "Li, Bo", "Ann \"A\" Lee", "x;y", "Zoë", "two\nlines", "#1",
-]
-
-type Cell = Int where 0 <= it < 7
-data DrawnRow { path: Cell, author: Cell, lines: u32, employer: Cell? }
 
 test "each row reads back as it was written, whatever the separator and the order of the columns" (
   drawn: List<DrawnRow>,
@@ -180,11 +185,6 @@ test "a header settles the separator, whatever the rows have in them" {
   cell = if separator == "," { "x;y" } else { "Li, Bo" }
   text = "lines|employer|file|author\n" + "0|{cell}|\"two\nlines\"|{cell}\n".repeat(each(1..6))
   expect problems(text.replace("|", separator)) == []
-}
-
-fn author_from(name: Str, email: Str) -> Text {
-  found = read_table("file\tauthor\temail\tlines\na.c\t{name}\t{email}\t1")
-  (found.rows.first() else panic("the row is good")).author
 }
 
 test "however its cells write a name and an address, an author is the same, and has that address" {

@@ -3,6 +3,16 @@ import ./cards { cards_on }
 import ./fixtures { Day, Step, after_steps, board_from, january }
 import ./reply_table { read_replies }
 
+// Each who, with the names in `new_board` that it means.
+const whos: List<(Text, List<NameId>)> = [
+  ("ANN@x", [0]), ("ann", [0]), ("Bo", [1]), ("Cy", [2, 3]), ("Cy <cy@x>", [2]), ("cy@y", [3]),
+  ("acme", [4]), ("An", []),
+]
+
+type Who = Int where 0 <= it < 8
+type Said = yes | agreed | no | refused | maybe
+data Drawn { who: Who, said: Said, day: Day, flaw: u8 }
+
 fn shown_on(board: Board) -> Set<NameId> { Set.of(cards_on(board).keys()) }
 
 fn review_of(board: Board, text: Str) -> Review {
@@ -20,6 +30,51 @@ fn reasons(board: Board, text: Str) -> List<Text> {
 // The ids are Ann 0, Bo 1, the Cys 2 and 3, and Acme 4.
 fn new_board() -> Board {
   board_from("a.c,Ann <ann@x>,5\nb.c,Bo <bo@x>,3,Acme\nc.c,Cy <cy@x>,2\nc.c,Cy <cy@y>,1")
+}
+
+fn Drawn.has_date(self) -> Bool { @flaw % 16 != 14 }
+fn Drawn.is_too_long(self) -> Bool { @flaw % 16 == 15 }
+fn Drawn.is_yes(self) -> Bool { @said is :yes | :agreed and not @is_too_long() }
+
+fn text_of(rows: [Drawn]) -> Text {
+  rows
+    .map(row => {
+      date: Text = if row.has_date() { "{january(row.day)}" } else { "" }
+      "{whos[row.who].0},{row.said.name},{date}{if row.is_too_long() { ",x" } else { "" }}"
+    })
+    .join("\n")
+}
+
+// The ticket's words, a card at a time. This also gives the rows that count or are recorded
+// already.
+fn by_hand(board: Board, rows: [Drawn]) -> (Board, Int, Int) {
+  var next = copy board, counted = 0, already = 0
+  for id, card in cards_on(board) {
+    fitting = rows.filter(row => whos[row.who].1.any(name => card.names.has(name)))
+    var days = List<Int>(), given = card.answer
+    for row in fitting {
+      if card.has_conflict or whos[row.who].1.any(name => not card.names.has(name)) { continue }
+      if row.said == :maybe or not row.has_date() or row.day > 8 or row.is_too_long() { continue }
+      answer = if row.is_yes() { Answer.agreed } else { :refused }
+      if answer == card.answer {
+        already += 1
+        continue
+      }
+
+      if row.is_yes() and (card.answer == :refused or fitting.any(it => not it.is_yes())) {
+        continue
+      }
+
+      if card.answer == :agreed and card.since is some(day) and day.day > row.day { continue }
+      given = answer
+      days.push(row.day)
+    }
+
+    if days.min() is some(day) { next.record(id, given, january(day)) }
+    counted += days.size
+  }
+
+  (next, counted, already)
 }
 
 test "each bad row has its own reason, with the refusals first, and the others still count" {
@@ -83,61 +138,6 @@ test "a reply for a joined card is shared, and separating brings back a refusal 
   board = pasted(board, "cy@x,yes,2027-01-05")
   expect board.roster.standings()[2..4] == [:agreed, :agreed] and board.separate(3)
   expect board.roster.standings()[2..4] == [:unasked, :refused]
-}
-
-// Each who, with the names in `new_board` that it means.
-const whos: List<(Text, List<NameId>)> = [
-  ("ANN@x", [0]), ("ann", [0]), ("Bo", [1]), ("Cy", [2, 3]), ("Cy <cy@x>", [2]), ("cy@y", [3]),
-  ("acme", [4]), ("An", []),
-]
-
-type Who = Int where 0 <= it < 8
-type Said = yes | agreed | no | refused | maybe
-data Drawn { who: Who, said: Said, day: Day, flaw: u8 }
-
-fn Drawn.has_date(self) -> Bool { @flaw % 16 != 14 }
-fn Drawn.is_too_long(self) -> Bool { @flaw % 16 == 15 }
-fn Drawn.is_yes(self) -> Bool { @said is :yes | :agreed and not @is_too_long() }
-
-fn text_of(rows: [Drawn]) -> Text {
-  rows
-    .map(row => {
-      date: Text = if row.has_date() { "{january(row.day)}" } else { "" }
-      "{whos[row.who].0},{row.said.name},{date}{if row.is_too_long() { ",x" } else { "" }}"
-    })
-    .join("\n")
-}
-
-// The ticket's words, a card at a time. This also gives the rows that count or are recorded
-// already.
-fn by_hand(board: Board, rows: [Drawn]) -> (Board, Int, Int) {
-  var next = copy board, counted = 0, already = 0
-  for id, card in cards_on(board) {
-    fitting = rows.filter(row => whos[row.who].1.any(name => card.names.has(name)))
-    var days = List<Int>(), given = card.answer
-    for row in fitting {
-      if card.has_conflict or whos[row.who].1.any(name => not card.names.has(name)) { continue }
-      if row.said == :maybe or not row.has_date() or row.day > 8 or row.is_too_long() { continue }
-      answer = if row.is_yes() { Answer.agreed } else { :refused }
-      if answer == card.answer {
-        already += 1
-        continue
-      }
-
-      if row.is_yes() and (card.answer == :refused or fitting.any(it => not it.is_yes())) {
-        continue
-      }
-
-      if card.answer == :agreed and card.since is some(day) and day.day > row.day { continue }
-      given = answer
-      days.push(row.day)
-    }
-
-    if days.min() is some(day) { next.record(id, given, january(day)) }
-    counted += days.size
-  }
-
-  (next, counted, already)
 }
 
 test "a paste does what dragging each card would, in any order, and a second does nothing" (

@@ -1,3 +1,6 @@
+type Person = Int where 0 <= it <= 3
+type Event = record(Person, Answer) | join(Person, Person) | separate(Person)
+
 // People who have given these answers, each on a card of their own.
 fn people(answers: [Answer]) -> Roster {
   var roster = Roster()
@@ -110,9 +113,6 @@ test "standing employers differ only if some name lacks them, under any of their
   expect roster.join(3, 4)
   expect roster.uneven_employers([0, 1, 2]).keys() == [5]
 }
-
-type Person = Int where 0 <= it <= 3
-type Event = record(Person, Answer) | join(Person, Person) | separate(Person)
 
 test "after a separation, each refusal stands that its name hasn't withdrawn alone" (
   events: List<Event>,

@@ -8,6 +8,16 @@ import ../rules/project { read_project }
 
 with test_tabs
 
+type Ending = pause | escape | reload | hide | close
+type OtherTab = idle | heard | missed
+
+fn open_with_a_yes_and_a_no() -> BrowserTab {
+  tab = open_with("a.c,Ann,100\nb.c,Bo,300")
+  record(tab, "Ann", "Agreed")
+  record(tab, "Bo", "Refused")
+  tab
+}
+
 test "a sheet says what a yes would clear, and records it" {
   tab = open_with()
   open_card(tab, "Di")
@@ -93,9 +103,6 @@ test "a note isn't given to someone else, when another tab has started a new boa
   expect tab.has_text(css(".toast"), "Said yes by phone")
 }
 
-type Ending = pause | escape | reload | hide | close
-type OtherTab = idle | heard | missed
-
 test "however typing ends, and whatever another tab has saved, a note reaches just its person" {
   set_time_limit(300s)
   (ending, other_tab) = (Ending.all[each(0..5)], OtherTab.all[each(0..3)])
@@ -169,13 +176,6 @@ test "a standing employer can be stopped though the table has no work by either 
   open_card(tab, "Ann")
   tab.click("Stop Acme for Ann")
   expect column(tab, "unasked") == ["Bo"]
-}
-
-fn open_with_a_yes_and_a_no() -> BrowserTab {
-  tab = open_with("a.c,Ann,100\nb.c,Bo,300")
-  record(tab, "Ann", "Agreed")
-  record(tab, "Bo", "Refused")
-  tab
 }
 
 test "a refusal that a shared yes overwrote comes back, whether its name leaves or stays" {

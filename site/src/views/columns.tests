@@ -7,6 +7,36 @@ import ../rules/fixtures { board_from }
 
 with test_tabs
 
+const zed_table = "z/a.c,Zed,900\nz/b.c,Vi,4\nz/b.c,Wu,3\nz/b.c,Xi,2\nz/b.c,Yo,1"
+const not_moved = "The board changed while that card was being moved, so nothing was recorded."
+
+// A press that hasn't moved yet has chosen its card too.
+type Grip = keys | drag | press | handle
+type Upset = nothing | undo | stranger | gone | joined
+
+fn pick_up(tab: BrowserTab, title: Str, grip: Grip) {
+  match grip {
+    :keys => tab.press_in("Move {title}", "space")
+    :handle => tab.click("Move {title}")
+    :drag | :press => {
+      tab.point_at(css(".lane .title", text: title), 4.0, 4.0)
+      tab.pointer_down()
+      if grip == :drag { tab.point_at(css(".lane.is-asked ul"), 60.0, 40.0) }
+    }
+  }
+}
+
+fn drop_on_agreed(tab: BrowserTab, grip: Grip) {
+  match grip {
+    :keys => for key in ["right", "right", "space"] { tab.press(key) }
+    :handle => tab.click(css(".lane.is-agreed ul"))
+    :drag | :press => {
+      for x in [50.0, 60.0] { tab.point_at(css(".lane.is-agreed ul"), x, 40.0) }
+      tab.pointer_up()
+    }
+  }
+}
+
 test "everyone begins unasked, with the most lines first" {
   tab = open_with()
   expect column(tab, "unasked") == ["Ann", "Bo", "Acme", "Cy", "alee", "Di"]
@@ -71,9 +101,6 @@ test "a card that's dropped last in a long column stays in sight" {
   expect column(tab, "unasked").last() == title
 }
 
-const zed_table = "z/a.c,Zed,900\nz/b.c,Vi,4\nz/b.c,Wu,3\nz/b.c,Xi,2\nz/b.c,Yo,1"
-const not_moved = "The board changed while that card was being moved, so nothing was recorded."
-
 test "a card that's held while another tab starts a new board gives nobody its answer" {
   set_time_limit(120s)
   tab = open_with(round_table)
@@ -96,33 +123,6 @@ test "an undo during a drag gives nobody its answer" {
   tab.pointer_up()
   expect column(tab, "unasked").size == 6 and tab.is_visible(not_moved)
   expect saved_answers(tab).all(answer => answer == "Unasked")
-}
-
-// A press that hasn't moved yet has chosen its card too.
-type Grip = keys | drag | press | handle
-type Upset = nothing | undo | stranger | gone | joined
-
-fn pick_up(tab: BrowserTab, title: Str, grip: Grip) {
-  match grip {
-    :keys => tab.press_in("Move {title}", "space")
-    :handle => tab.click("Move {title}")
-    :drag | :press => {
-      tab.point_at(css(".lane .title", text: title), 4.0, 4.0)
-      tab.pointer_down()
-      if grip == :drag { tab.point_at(css(".lane.is-asked ul"), 60.0, 40.0) }
-    }
-  }
-}
-
-fn drop_on_agreed(tab: BrowserTab, grip: Grip) {
-  match grip {
-    :keys => for key in ["right", "right", "space"] { tab.press(key) }
-    :handle => tab.click(css(".lane.is-agreed ul"))
-    :drag | :press => {
-      for x in [50.0, 60.0] { tab.point_at(css(".lane.is-agreed ul"), x, 40.0) }
-      tab.pointer_up()
-    }
-  }
 }
 
 test "however a card is held, and whatever replaces the board, a drop is for that card or for none" {

@@ -13,9 +13,25 @@ with test_tabs
 
 const ann = "Ann <ann@x.example>"
 const ann_lee = "Ann Lee <ann@new.example>"
+const bo = "Bo <bo@x.example>"
 
 fn earlier_texts(tab: BrowserTab) -> List<Text> {
   tab.texts(css(".earlier")).map(line => line.replace("Earlier: ", ""))
+}
+
+// Each card in a column, such as "unasked", with its lines and files.
+fn shares(tab: BrowserTab, answer: Str) -> List<Text> {
+  (titles, sizes) = (column(tab, answer), tab.texts(css(".lane.is-{answer} .share")))
+  List.filled_by(titles.size, at => "{titles[at]}: {sizes[at]}")
+}
+
+// Another browser, in which a backup of the board has been opened.
+fn open_backup_of_ann_lee() -> BrowserTab {
+  tab = open_with(round_table)
+  open_card(tab, "Ann")
+  correct(tab, ann, ann_lee)
+  tab.click("Close")
+  pass_to_colleague(tab)
 }
 
 test "a correction starts from the whole text, and the sheet stays open on the new one" {
@@ -120,12 +136,6 @@ test "a tab that missed another's change corrects nobody, and keeps the draft fo
   if is_kept { expect tab.value("Name and address") == "A. Lee" }
 }
 
-// Each card in a column, such as "unasked", with its lines and files.
-fn shares(tab: BrowserTab, answer: Str) -> List<Text> {
-  (titles, sizes) = (column(tab, answer), tab.texts(css(".lane.is-{answer} .share")))
-  List.filled_by(titles.size, at => "{titles[at]}: {sizes[at]}")
-}
-
 test "an employer who's given an address joins the batch, and their reply outlasts a paste" {
   set_time_limit(120s)
   tab = open_with(round_table)
@@ -180,15 +190,6 @@ test "a correction lasts through a reload and pastes, and rows under either text
   expect shares(tab, "unasked")[1] == "Ann Lee: 630 lines · 3 files"
   expect file_statuses(tab)[3..5]
     == ["doc/e.md Waiting (Ann Lee, Acme)", "doc/f.md Waiting (Ann Lee, Acme)"]
-}
-
-// Another browser, in which a backup of the board has been opened.
-fn open_backup_of_ann_lee() -> BrowserTab {
-  tab = open_with(round_table)
-  open_card(tab, "Ann")
-  correct(tab, ann, ann_lee)
-  tab.click("Close")
-  pass_to_colleague(tab)
 }
 
 test "after a backup, a yes fits a corrected name by either address and either spelling" {
@@ -279,8 +280,6 @@ test "an alias with a long address can be corrected on a phone" {
     expect box.x >= 0 and box.x + box.width <= 360
   }
 }
-
-const bo = "Bo <bo@x.example>"
 
 test "a correction on the wrong card can be forgotten after a reload, on a phone" {
   set_time_limit(180s)

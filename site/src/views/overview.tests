@@ -4,6 +4,31 @@ import ../rules/fixtures { board_from }
 
 with test_tabs
 
+// 3,000 files of 60 to 3,000 lines, in 24 components. A third of each one's files are Blocked.
+fn open_large_board() -> BrowserTab {
+  // The components differ in their number of files, and in how many of those are large.
+  rows = List.filled_by(
+    24,
+    part => List
+      .filled_by(part * 6 + if part < 8 { 54 } else { 57 }, n => {
+        lines = 60 + 2940 / (1 + n * part / 8)
+        "part{part}/a-long file-name {n}.c,{if n % 3 == 0 { "Bo" } else { "Ann" }},{lines}"
+      })
+      .join("\n"),
+  )
+
+  var board = board_from(rows.join("\n"))
+  board.record(0, :refused, none)
+  open_board(board)
+}
+
+fn encloses(outer: BoundingBox, inner: BoundingBox) -> Bool {
+  outer.x <= inner.x
+    and outer.y <= inner.y
+    and inner.x + inner.width <= outer.x + outer.width
+    and inner.y + inner.height <= outer.y + outer.height
+}
+
 test "the example's figures match sums worked out from its table" {
   tab = open_tab("/")
   expect tab.texts(css(".headline")) == ["1 of 7 components cleared 9 of 26 files"]
@@ -53,31 +78,6 @@ test "a file with three times the lines has three times the tile" {
   [large, small] = tab.bounding_boxes(css(".tile")) else panic("there are two files")
   expect (large.width - 3.0 * small.width).abs() < 1.0 and large.height == small.height
   expect (large.x + large.width - small.x).abs() < 1.0
-}
-
-// 3,000 files of 60 to 3,000 lines, in 24 components. A third of each one's files are Blocked.
-fn open_large_board() -> BrowserTab {
-  // The components differ in their number of files, and in how many of those are large.
-  rows = List.filled_by(
-    24,
-    part => List
-      .filled_by(part * 6 + if part < 8 { 54 } else { 57 }, n => {
-        lines = 60 + 2940 / (1 + n * part / 8)
-        "part{part}/a-long file-name {n}.c,{if n % 3 == 0 { "Bo" } else { "Ann" }},{lines}"
-      })
-      .join("\n"),
-  )
-
-  var board = board_from(rows.join("\n"))
-  board.record(0, :refused, none)
-  open_board(board)
-}
-
-fn encloses(outer: BoundingBox, inner: BoundingBox) -> Bool {
-  outer.x <= inner.x
-    and outer.y <= inner.y
-    and inner.x + inner.width <= outer.x + outer.width
-    and inner.y + inner.height <= outer.y + outer.height
 }
 
 // A label's text is cut off at the label's own box, and tiles don't overlap.

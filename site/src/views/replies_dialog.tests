@@ -39,6 +39,12 @@ fn set_aside(tab: BrowserTab) -> List<Text> {
   rows
 }
 
+fn join_the_cys(tab: BrowserTab) {
+  open_section(tab, "Aliases")
+  tab.click("Join Cy to Cy")
+  open_section(tab, "Board")
+}
+
 test "replies are previewed, recorded once however often they're pasted, and undone" {
   set_time_limit(120s)
   tab = open_with(round_table)
@@ -177,12 +183,6 @@ test "a yes that isn't plain, dated and for one card is set aside" {
     == ["2 It fits several cards.", "1 Another row for this card doesn't say yes."]
   tab.click("Record these replies")
   expect saved_answers(tab).all(answer => answer == "Unasked")
-}
-
-fn join_the_cys(tab: BrowserTab) {
-  open_section(tab, "Aliases")
-  tab.click("Join Cy to Cy")
-  open_section(tab, "Board")
 }
 
 test "a reply for a joined card is a shared answer, and never settles a conflict" {

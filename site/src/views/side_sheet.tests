@@ -4,6 +4,16 @@ import ../rules/fixtures { board_from }
 
 with test_tabs
 
+// Whatever the open sheet and its messages show is on the screen, and nothing cuts it off. A field
+// is left out, since its text scrolls, and so is the header's own box, since Close overhangs it.
+fn expect_all_readable(tab: BrowserTab, width: Int) {
+  parts = ":is(.sheet, .sheet *, .toast, .toast *):not(input, header)"
+  expect not tab.overflows_horizontally(css(parts))
+  for box in tab.bounding_boxes(css(parts)) {
+    expect box.x >= 0 and box.x + box.width <= F64(width)
+  }
+}
+
 test "a standing employer's whole text shows, and Stop can be tapped or clicked" {
   set_time_limit(120s)
   width = each(390, 1440)
@@ -22,16 +32,6 @@ test "a standing employer's whole text shows, and Stop can be tapped or clicked"
   stop = "Stop {long} for Ann <ann@x.example>"
   if width == 390 { tab.tap(stop) } else { tab.click(stop) }
   expect tab.count(css(".standing")) == 0
-}
-
-// Whatever the open sheet and its messages show is on the screen, and nothing cuts it off. A field
-// is left out, since its text scrolls, and so is the header's own box, since Close overhangs it.
-fn expect_all_readable(tab: BrowserTab, width: Int) {
-  parts = ":is(.sheet, .sheet *, .toast, .toast *):not(input, header)"
-  expect not tab.overflows_horizontally(css(parts))
-  for box in tab.bounding_boxes(css(parts)) {
-    expect box.x >= 0 and box.x + box.width <= F64(width)
-  }
 }
 
 test "every sheet can be read in full, however long each of its texts is" {

@@ -7,6 +7,17 @@ import ../rules/fixtures { board_from }
 
 with test_tabs
 
+// Ann has agreed, but Acme was added to all of her work, and has refused.
+fn open_with_acme() -> BrowserTab {
+  tab = open_with("core/a.c,Ann,100")
+  open_card(tab, "Ann")
+  add_to_all(tab, "Acme")
+  tab.click("Close")
+  record(tab, "Ann", "Agreed")
+  record(tab, "Acme", "Refused")
+  tab
+}
+
 test "a file's tile opens its contributions, and a rewrite clears it" {
   tab = open_with()
   record(tab, "Ann", "Agreed")
@@ -110,17 +121,6 @@ test "an employer that's refused because of another tab can be tried again" {
   tab.click("Add to all")
   expect tab.texts(css(".need .name")) == ["Ann", "Acme"]
   expect tab.value("Employer for all of this work") == ""
-}
-
-// Ann has agreed, but Acme was added to all of her work, and has refused.
-fn open_with_acme() -> BrowserTab {
-  tab = open_with("core/a.c,Ann,100")
-  open_card(tab, "Ann")
-  add_to_all(tab, "Acme")
-  tab.click("Close")
-  record(tab, "Ann", "Agreed")
-  record(tab, "Acme", "Refused")
-  tab
 }
 
 test "an employer that was added to all is needed for a new file, and for a renamed one" {
