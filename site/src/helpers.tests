@@ -86,6 +86,11 @@ pub fn record(tab: BrowserTab, title: Str, answer: Str) {
 
 pub fn open_section(tab: BrowserTab, label: Str) { tab.click(css("[role=tab] span", text: label)) }
 
+pub fn set_number(tab: BrowserTab, label: Str, number: Int) {
+  tab.type(label, "{number}")
+  tab.press("enter")
+}
+
 // This leaves the joined card's sheet open.
 pub fn join(tab: BrowserTab, kept: Str, other: Str) {
   open_card(tab, kept)

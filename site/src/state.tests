@@ -1,8 +1,8 @@
 import json
 import test_tabs { BrowserTab, css, open_tab, wait }
 import ./helpers {
-  column, drag_card, open_card, open_with, paste, record, round_table, save_backup, save_elsewhere,
-  saved_answers,
+  column, drag_card, open_card, open_section, open_with, paste, record, round_table, save_backup,
+  save_elsewhere, saved_answers, set_number,
 }
 import ./rules/fixtures { board_from }
 
@@ -58,6 +58,21 @@ test "several changes are undone, the latest first" {
   tab.click("Undo the last change")
   tab.reload()
   expect column(tab, "agreed") == []
+}
+
+test "just the last 50 changes can be undone" {
+  set_time_limit(300s)
+  limit = "Most lines that are cheaper to rewrite"
+  tab = open_with(round_table)
+  tab.reload()
+  open_section(tab, "Files")
+  for lines in 101..=151 { set_number(tab, limit, lines) }
+  for lines in reverse 101..151 {
+    tab.click("Undo the last change")
+    expect tab.value(limit) == "{lines}"
+  }
+
+  expect tab.is_disabled("Undo the last change") and tab.value(limit) == "101"
 }
 
 test "a tab that missed another's change doesn't give its yes or its tick to someone else" {

@@ -3,17 +3,12 @@ import test_tabs { BrowserTab, css, wait }
 import time
 import ../helpers {
   downloaded, january_8_ms, open_board, open_section, open_with, round_table, save_elsewhere,
-  saved_answers,
+  saved_answers, set_number,
 }
 import ../rules/fixtures { board_from }
 
 with Clock = FakeClock { ms: january_8_ms }
 with test_tabs
-
-fn set_number(tab: BrowserTab, label: Str, number: Int) {
-  tab.type(label, "{number}")
-  tab.press("enter")
-}
 
 fn headings(tab: BrowserTab) -> List<Text> { tab.texts(css(".mailing h2")) }
 

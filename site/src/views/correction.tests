@@ -14,6 +14,7 @@ with test_tabs
 const ann = "Ann <ann@x.example>"
 const ann_lee = "Ann Lee <ann@new.example>"
 const bo = "Bo <bo@x.example>"
+const bob = "Bob <bo@x.example>"
 
 fn earlier_texts(tab: BrowserTab) -> List<Text> {
   tab.texts(css(".earlier")).map(line => line.replace("Earlier: ", ""))
@@ -264,6 +265,30 @@ test "a name that's corrected twice gets the rows under the text in between" {
   expect cards.size == 6 and cards[1] == "Robert: 390 lines · 2 files"
 }
 
+test "the cards, a sheet and a paste's warning all give a corrected name's title" {
+  set_time_limit(120s)
+  tab = open_with(round_table)
+  for (title, from, to) in [("Acme", "Acme", "<legal@acme.example>"), ("Bo", bo, bob)] {
+    open_card(tab, title)
+    correct(tab, from, to)
+    tab.click("Close")
+  }
+
+  expect tab.texts(css(".face:has(.badge.warning) :is(.title, .badge)"))
+    == ["Bob", "Needs legal@acme.example"]
+  expect tab.texts(css(".face:has(.badge.primary) :is(.title, .badge)"))
+    == ["Di", "Unlocks the most"]
+
+  open_card(tab, "Bob")
+  expect tab.texts(css(".outlook")) == ["Their yes is needed, but wouldn't clear a file by itself."]
+  expect tab.attribute(css(".work input"), "aria-label") == "Rewritten: Bob in core/b.c"
+  tab.click("Close")
+
+  tab.click("Paste a table")
+  tab.type("Table", "core/b.c,{bo},200,Acme")
+  expect tab.texts(css(".losses li")) == ["100 lines by Bob in core/b.c"]
+}
+
 test "an alias with a long address can be corrected on a phone" {
   set_time_limit(120s)
   long = "someone.with.a.long.name@a.department.of.a.university.example"
@@ -336,4 +361,28 @@ test "a correction that's refused says so if the text could be forgotten" {
   (typed, is_said) = each((" anne ", true), ("Bo", false), ("Bob", false))
   correct(tab, "Ann", typed)
   expect tab.has_text(css(".correction .alert"), "forget it on their sheet") == is_said
+}
+
+test "adding a table again counts a forgotten text's lines twice, and replacing it doesn't" {
+  set_time_limit(180s)
+  six_rows = "{round_table}\ndoc/e.md,{ann_lee},60"
+  tab = open_with(round_table)
+  open_card(tab, "Bo")
+  for (from, to) in [(bo, ann_lee), (ann_lee, bo)] { correct(tab, from, to) }
+  tab.click("Close")
+  paste(tab, six_rows)
+  open_card(tab, "Bo")
+  tab.click("Forget {ann_lee}")
+  tab.click("Close")
+  expect tab.is_visible("1,240 lines:") and shares(tab, "unasked").has("Bo: 360 lines · 2 files")
+  expect not column(tab, "unasked").has("Ann Lee")
+
+  paste(tab, six_rows)
+  expect tab.is_visible("1,300 lines:") and shares(tab, "unasked").has("Bo: 360 lines · 2 files")
+  expect shares(tab, "unasked").has("Ann Lee: 60 lines · 1 file")
+
+  tab.click("Undo the last change")
+  paste(tab, six_rows, choice: replace_table)
+  expect tab.is_visible("1,240 lines:") and shares(tab, "unasked").has("Bo: 300 lines · 1 file")
+  expect shares(tab, "unasked").has("Ann Lee: 60 lines · 1 file")
 }

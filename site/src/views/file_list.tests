@@ -1,5 +1,5 @@
 import test_tabs
-import ../helpers { cells, open_section, open_with, record, verdicts }
+import ../helpers { cells, open_section, open_with, record, round_table, verdicts }
 
 with test_tabs
 
@@ -21,6 +21,13 @@ test "a component's name leads to its files" {
   tab = open_with()
   tab.click("net")
   expect cells(tab, 1) == ["net/c.c", "net/d.c"]
+}
+
+test "the download has just the files that are listed" {
+  tab = open_with(round_table)
+  tab.click("net")
+  tab.click("Download CSV")
+  expect tab.downloads()[0].text().lines()[1..] == [`net/c.c,net,Waiting,300,300,"Cy, Cy"`]
 }
 
 test "the limit decides what's cheaper to rewrite, and clears nothing" {

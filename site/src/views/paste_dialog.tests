@@ -1,7 +1,7 @@
 import test_tabs { css, open_tab }
 import ../helpers {
   add_rows, column, downloaded, drag_card, file_statuses, new_board, open_section, open_with, paste,
-  paste_replies, record, replace_table, save_elsewhere,
+  paste_replies, record, replace_table, round_table, save_elsewhere,
 }
 import ../rules/fixtures { board_from }
 
@@ -28,6 +28,16 @@ test "a bad row stops the paste, and closing the dialog keeps the text" {
   tab.click("Cancel")
   tab.click("Paste a table")
   expect tab.value("Table") == "a.c,Ann,5\na.c,Bo,lots"
+}
+
+test "the first five bad rows are listed, and the rest are counted" {
+  set_time_limit(120s)
+  tab = open_with(round_table)
+  tab.click("Paste a table")
+  tab.type("Table", List.filled_by(7, at => "f{at + 1}.c,Ann,many").join("\n"))
+  listed = List.filled_by(5, at => "Line {at + 1}: “many” isn't a number of lines.")
+  expect tab.texts(css(".problems li")) == listed + ["And 2 more."]
+  expect tab.is_disabled("Use this table")
 }
 
 test "a new author reopens a cleared file" {

@@ -31,6 +31,15 @@ test "a file's tile opens its contributions, and a rewrite clears it" {
   expect verdicts(tab)[0] == "Cleared"
 }
 
+test "a long list of work is shown a part at a time, with the largest first" {
+  set_time_limit(120s)
+  tab = open_with(List.filled_by(30, at => "core/f{at + 1}.c,Ann,{at + 1}").join("\n"))
+  open_card(tab, "Ann")
+  expect tab.texts(css(".work .lines")) == List.filled_by(25, at => "{30 - at} lines")
+  tab.click("Show more (5 left)")
+  expect tab.texts(css(".work .lines")) == List.filled_by(29, at => "{30 - at} lines") + ["1 line"]
+}
+
 test "naming an employer reopens a file, and removing them clears it again" {
   tab = open_with()
   record(tab, "Di", "Agreed")
