@@ -13,7 +13,7 @@ import ./views/sections { Sections }
 import ./views/masthead { Masthead }
 import ./views/overview { Overview }
 import ./views/side_sheet { SideSheet }
-import ./views/paste_dialog { PasteDialog }
+import ./views/table_dialog { TableDialog }
 import ./views/replies_dialog { RepliesDialog }
 import ./views/set_aside { KeptLists }
 
@@ -59,7 +59,7 @@ view Page() {
     <KeptLists/>
     <Overview/>
     <Sections/>
-    <PasteDialog/>
+    <TableDialog/>
     <RepliesDialog/>
     <SideSheet/>
     <dialog.ConfirmDialog/>

@@ -6,7 +6,6 @@ import widgets/toasts
 import ./rules/answer { Answer }
 import ./rules/cards { Card, arranged }
 import ./rules/employers { employer_meant }
-import ./rules/identity { display_name }
 import ./rules/roster { NameId }
 import ./state
 import ./rules/project { Project }
@@ -14,14 +13,12 @@ import ./wording { counted }
 import ./rules/board { Board, Place }
 import ./rules/loading { with_rows }
 import ./rules/merging { Mode }
-import ./rules/paste { Row }
+import ./rules/work_table { Row }
 import ./rules/replies { review, with_replies }
 import ./rules/reply_table { Reply }
 
-fn title_of(id: NameId) -> Text { display_name(state.board.name(id).text) }
-
 fn announcement(card: NameId, answer: Answer) -> Text {
-  "Moved {title_of(card)} to {answer.label}."
+  "Moved {state.board.name(card).title()} to {answer.label}."
 }
 
 pub fn record(card: NameId, answer: Answer) {
@@ -81,7 +78,7 @@ pub fn correct(id: NameId, typed: Str) -> Bool {
 
 pub fn forget(id: NameId, text: Str) {
   advice = "Answers and work that came in under it stay, so check them."
-  state.change("Forgot {text} for {title_of(id)}. {advice}", project => {
+  state.change("Forgot {text} for {state.board.name(id).title()}. {advice}", project => {
     _ = project.board.forget(id, text)
   })
 }
@@ -104,12 +101,12 @@ pub fn join(kept: Card, other: Card) {
 fn employer_warning(names: [NameId]) -> Text {
   uneven = state.board.roster.uneven_employers(names).keys()
   if uneven.is_empty() { return "" }
-  employers = uneven.map(id => title_of(id)).join(" and ")
+  employers = uneven.map(id => state.board.name(id).title()).join(" and ")
   " Only some of these names need {employers}. “Add to all” would cover the rest."
 }
 
 pub fn separate(card: Card, alias: NameId) {
-  var message: Text = "Separated {title_of(alias)} from {card.title}."
+  var message: Text = "Separated {state.board.name(alias).title()} from {card.title}."
   var is_taken_back = false
   for id in card.names {
     name = state.board.name(id)
@@ -159,7 +156,7 @@ pub fn set_employers(place: Place, typed: [Text]) {
 
 pub fn add_employer(card: Card, typed: Str) -> Bool {
   employer = whole_text_of(typed) else return false
-  known = state.board.roster.find(employer, :employer).map(id => title_of(id))
+  known = state.board.roster.find(employer, :employer).map(id => state.board.name(id).title())
   state.change(
     "All work by {card.title} now needs {known else employer} too, and so will later work.",
     project => { project.board.add_employer(card.id, employer) },
@@ -167,8 +164,9 @@ pub fn add_employer(card: Card, typed: Str) -> Bool {
 }
 
 pub fn stop_employer(id: NameId, employer: NameId) {
+  (stopped, author) = (state.board.name(employer).title(), state.board.name(id).title())
   state.change(
-    "Stopped {title_of(employer)} for later work by {title_of(id)}. Existing work is unchanged.",
+    "Stopped {stopped} for later work by {author}. Existing work is unchanged.",
     project => project.board.stop_employer(id, employer),
   )
 }

@@ -284,7 +284,7 @@ pub fn Board.correct(edit self, id: NameId, typed: Str) -> Bool {
   spec before = old @roster.names
   spec was = before[id]
   spec text = unicode.trim(typed)
-  spec holder = (old @roster).id_of(text, was.kind)
+  spec holder = (old @roster).holder_of(text, was.kind)
 
   // Just a blank is refused, and a text that leads to another name.
   claim result == (not text.is_empty() and (holder == id or holder == before.size))
@@ -299,7 +299,7 @@ pub fn Board.correct(edit self, id: NameId, typed: Str) -> Bool {
     }
 
   // A row under the new text is that name's.
-  claim if result { @roster.id_of(text, was.kind) == id }
+  claim if result { @roster.holder_of(text, was.kind) == id }
 
   @roster.correct(id, typed)
 }
@@ -327,7 +327,7 @@ pub fn Board.forget(edit self, id: NameId, text: Str) -> Bool {
   claim every kind: Kind {
     every other: Text {
       if kind != was.kind or unicode.name_key(other) != key {
-        @roster.id_of(other, kind) == before.id_of(other, kind)
+        @roster.holder_of(other, kind) == before.holder_of(other, kind)
       }
     }
   }

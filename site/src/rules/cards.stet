@@ -3,7 +3,7 @@ import text_search
 import time
 import ./answer { Answer }
 import ./board { Board, Place }
-import ./identity { address_in, display_name }
+import ./identity { address_in }
 import ./roster { Kind, NameId, Roster }
 
 pub data Card {
@@ -65,7 +65,7 @@ fn named_cards(board: Board) -> List<Card> {
   lines = board.lines_by_author()
   var cards = List.filled_by(standings.size, id => Card {
     id,
-    title: display_name(board.name(id).text),
+    title: board.name(id).title(),
     address: address_in(board.name(id).text),
     kind: board.name(id).kind,
     answer: standings[id],

@@ -1,6 +1,5 @@
 // Which employer staff mean by what they type. A pasted row doesn't come this way.
 import unicode
-import ./identity { display_name }
 import ./roster { NameId, Roster }
 
 // `shown` has the cards that are on the board.
@@ -8,7 +7,7 @@ spec fn has_title(card: NameId, typed: Str, names: Roster, shown: Set<NameId>) -
   shown.has(card)
     and card < names.names.size
     and names.names[card].kind == :employer
-    and unicode.name_key(display_name(names.names[card].text)) == unicode.name_key(typed)
+    and unicode.name_key(names.names[card].title()) == unicode.name_key(typed)
 }
 
 // The whole text of the employer who's meant, who may be new. It's none if that can't be told.
@@ -41,7 +40,7 @@ pub fn employer_meant(typed: Str, names: Roster, shown: Set<NameId>) -> Text? {
     invariant if found is some(seen) { seen < card }
 
     is_employer = shown.has(card) and name.kind == :employer
-    if is_employer and unicode.name_key(display_name(name.text)) == key {
+    if is_employer and unicode.name_key(name.title()) == key {
       prove if found is some(seen) { seen != card and has_title(seen, typed, names, shown) }
       if found is not none { return none }
       found = card

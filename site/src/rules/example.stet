@@ -3,7 +3,7 @@ import time
 import ./answer { Answer }
 import ./board { Board, Place }
 import ./loading { with_rows }
-import ./paste { read_table }
+import ./work_table { read_table }
 import ./roster { NameId }
 
 const table_text: Str = embed "example.csv"
@@ -28,18 +28,18 @@ const answers: List<(Text, Answer, Int)> = [
 
 pub fn example_board(today: time.Date?) -> Board {
   var board = with_rows(Board.empty(), read_table(table_text).rows, :add)
-  _ = board.join(id_of(board, "mira@larkspur"), id_of(board, "mira@laptop"))
+  _ = board.join(name_containing(board, "mira@larkspur"), name_containing(board, "mira@laptop"))
   for (part, answer, days_ago) in answers {
-    board.record(id_of(board, part), answer, today?.plus_days(-days_ago))
+    board.record(name_containing(board, part), answer, today?.plus_days(-days_ago))
   }
 
-  board.set_note(id_of(board, "Viktor"), "Wants his work to stay under the GPL.")
-  board.set_note(id_of(board, "Northgate Systems"), "Their legal team has the letter.")
+  board.set_note(name_containing(board, "Viktor"), "Wants his work to stay under the GPL.")
+  board.set_note(name_containing(board, "Northgate Systems"), "Their legal team has the letter.")
   ast = board.files.find_where(file => file.path == "parser/ast.c") else panic("it's in the table")
   board.set_rewritten(Place { file: ast, row: 1 }, true)
   board
 }
 
-fn id_of(board: Board, part: Str) -> NameId {
+fn name_containing(board: Board, part: Str) -> NameId {
   board.roster.names.find_where(name => name.text.contains(part)) else panic("it's in the table")
 }

@@ -1,6 +1,6 @@
 // Which cards a reply's "who" may mean.
 import unicode
-import ./identity { address_in, display_name }
+import ./identity { address_in, title_in }
 import ./roster { Name, NameId, Roster }
 
 type Key = address(Text) | name(Text)
@@ -17,7 +17,7 @@ fn keys_of(name: Name) -> List<Key> {
 }
 
 fn keys_of_text(text: Str) -> List<Key> {
-  var keys: List<Key> = [:name(unicode.name_key(text)), :name(unicode.name_key(display_name(text)))]
+  var keys: List<Key> = [:name(unicode.name_key(text)), :name(unicode.name_key(title_in(text)))]
   if address_in(text) is some(address) { keys.push(:address(unicode.name_key(address))) }
   keys
 }

@@ -3,7 +3,7 @@ import time
 import ./answer { Answer }
 import ./board { Board }
 import ./loading { with_rows }
-import ./paste { Row, read_table }
+import ./work_table { Row, read_table }
 
 pub fn rows_from(text: Str) -> List<Row> {
   found = read_table(text)

@@ -1,6 +1,7 @@
 // The parts of a name that's written as git writes it: "Ann Lee <ann@example.com>".
 
-pub fn display_name(text: Str) -> Str {
+// What comes before the address, or the address if nothing does.
+pub fn title_in(text: Str) -> Str {
   (before, _) = text.cut('<')
   if before.is_blank() { address_in(text) else text } else { before.trim() }
 }
@@ -17,8 +18,8 @@ pub fn address_in(text: Str) -> Str? {
   if address.has('@') and not address.has(' ') { address } else { none }
 }
 
-expect display_name("Ann Lee <ann@x.example>") == "Ann Lee"
-expect display_name("<ann@x.example>") == "ann@x.example"
+expect title_in("Ann Lee <ann@x.example>") == "Ann Lee"
+expect title_in("<ann@x.example>") == "ann@x.example"
 expect address_in("Ann Lee <ann@x.example>") == "ann@x.example"
 expect address_in("ann@x.example") == "ann@x.example"
 expect address_in("Ann <>") is none

@@ -5,7 +5,7 @@ import ./merging {
   Mode, adding_clears_nothing, has_no_more_lines, has_open_work, is_merge, merged_work,
   merging_again_adds_nothing,
 }
-import ./paste { Row }
+import ./work_table { Row }
 import ./roster { Kind, Name, NameId, Roster }
 
 // Folders that hold a whole product, and so don't name a component.
@@ -16,9 +16,9 @@ const general_folders: List<Text> = [
 // The contribution that a row stands for.
 spec fn work_of(row: Row, names: Roster) -> Contribution {
   Contribution {
-    author: names.id_of(row.author, :person),
+    author: names.holder_of(row.author, :person),
     lines: row.lines,
-    employers: if row.employer is some(text) { [names.id_of(text, :employer)] } else { [] },
+    employers: if row.employer is some(text) { [names.holder_of(text, :employer)] } else { [] },
   }
 }
 
@@ -165,9 +165,9 @@ proof fn same_names_same_work(path: Str, rows: [Row], names: Roster, later: Rost
 }
 
 spec fn has_names_of(row: Row, names: Roster) -> Bool {
-  names.is_called(names.id_of(row.author, :person), row.author, :person)
+  names.is_called(names.holder_of(row.author, :person), row.author, :person)
     and if row.employer is some(text) {
-      names.is_called(names.id_of(text, :employer), text, :employer)
+      names.is_called(names.holder_of(text, :employer), text, :employer)
     }
 }
 
@@ -257,9 +257,9 @@ fn pasted_files(rows: [Row], names: Roster) -> Map<Text, PastedFile> {
 
     invariant every path, file in files { file.contributions == pasted_to(path, rows[..at], names) }
 
-    author = id_of(ids, :person, row.author)
+    author = pasted_id(ids, :person, row.author)
     var employers = List<NameId>()
-    if row.employer is some(text) { employers.push(id_of(ids, :employer, text)) }
+    if row.employer is some(text) { employers.push(pasted_id(ids, :employer, text)) }
     prove Contribution { author, lines: row.lines, employers } == work_of(row, names)
     edit file = files.get_or_insert(row.path, PastedFile {})
     if row.component is not none { file.component = row.component }
@@ -269,7 +269,7 @@ fn pasted_files(rows: [Row], names: Roster) -> Map<Text, PastedFile> {
   files
 }
 
-fn id_of(ids: Map<(Kind, Text), NameId>, kind: Kind, text: Str) -> NameId {
+fn pasted_id(ids: Map<(Kind, Text), NameId>, kind: Kind, text: Str) -> NameId {
   ids.get((kind, unicode.name_key(text))) else panic("every pasted name is in the roster by now")
 }
 

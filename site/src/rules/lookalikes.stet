@@ -2,7 +2,7 @@
 import text_search
 import ./board { Board }
 import ./cards { Card }
-import ./identity { address_in, display_name }
+import ./identity { address_in }
 import ./roster { Kind, Name, NameId }
 
 pub table Clue | label: Str {
@@ -51,7 +51,7 @@ fn clues_in(name: Name) -> List<(Clue, Text)> {
 
 // "Ann Lée", "ann.lee" and "ann_lee@example.com" all come to "annlee".
 fn bare_spelling(name: Name) -> Text {
-  (before_host, _) = display_name(name.text).cut('@')
+  (before_host, _) = name.title().cut('@')
   var text = text_search.fold(before_host)
   for mark in [".", ",", "-", "_"] { text = text.replace(mark, " ") }
   text.words().list().filter(word => name.kind == :person or not company_endings.has(word)).join("")

@@ -1,27 +1,26 @@
-// What a paste of replies has to do, in the ticket's terms. None of this runs. replies.stet is
-// proved to do it.
+// What a paste of replies has to do. None of this runs. replies.stet is proved to do it.
 import time
 import ./fitting { fits }
 import ./reply_table { Reply }
 import ./roster { DatedAnswer, NameId, Roster }
 
 // `shown` has the cards that are on the board.
-pub spec data Paste { names: Roster, replies: [Reply], shown: Set<NameId>, today: time.Date }
+pub spec data ReplyPaste { names: Roster, replies: [Reply], shown: Set<NameId>, today: time.Date }
 
 pub spec fn is_plain_yes(reply: Reply) -> Bool { reply.word == :yes and not reply.has_extra_cells }
 
-pub spec fn Paste.fits(self, reply: Reply, card: NameId) -> Bool {
+pub spec fn ReplyPaste.fits(self, reply: Reply, card: NameId) -> Bool {
   fits(reply.who, card, @names, @shown)
 }
 
-pub spec fn Paste.fits_alone(self, reply: Reply, card: NameId) -> Bool {
+pub spec fn ReplyPaste.fits_alone(self, reply: Reply, card: NameId) -> Bool {
   @fits(reply, card) and every other: NameId {
     if @fits(reply, other) { other == card }
   }
 }
 
 // A well-formed row that gives this answer for just this card, which has no conflict.
-pub spec fn Paste.gives(self, reply: Reply, card: NameId, given: DatedAnswer) -> Bool {
+pub spec fn ReplyPaste.gives(self, reply: Reply, card: NameId, given: DatedAnswer) -> Bool {
   card < @names.names.size
     and @fits_alone(reply, card)
     and not @names.has_conflict(card)
@@ -31,18 +30,19 @@ pub spec fn Paste.gives(self, reply: Reply, card: NameId, given: DatedAnswer) ->
     and given.day <= @today
 }
 
-pub spec fn Paste.is_doubted(self, card: NameId) -> Bool {
+pub spec fn ReplyPaste.is_doubted(self, card: NameId) -> Bool {
   any reply in @replies { @fits(reply, card) and not is_plain_yes(reply) }
 }
 
-pub spec fn Paste.agreed_after(self, card: NameId, day: time.Date) -> Bool {
+pub spec fn ReplyPaste.agreed_after(self, card: NameId, day: time.Date) -> Bool {
   any name in @names.names {
     name.card == card and name.answer == :agreed and name.since is some(since) and since > day
   }
 }
 
-// The answer is news to the card, and passes the ticket's last two tests.
-pub spec fn Paste.may_take(self, card: NameId, given: DatedAnswer) -> Bool {
+// The answer is news to the card. A yes mustn't come over a refusal or be doubted by another row,
+// and a no mustn't be older than the card's yes.
+pub spec fn ReplyPaste.may_take(self, card: NameId, given: DatedAnswer) -> Bool {
   if card >= @names.names.size or @names.names[card].answer == given.answer { return false }
   if given.answer == :agreed {
     @names.names[card].answer != :refused and not @is_doubted(card)
@@ -52,13 +52,13 @@ pub spec fn Paste.may_take(self, card: NameId, given: DatedAnswer) -> Bool {
 }
 
 // The row gives the answer that its card has already.
-pub spec fn Paste.repeats(self, reply: Reply) -> Bool {
+pub spec fn ReplyPaste.repeats(self, reply: Reply) -> Bool {
   reply.word is some(word) and reply.day is some(day) and any card, name in @names.names {
     @gives(reply, card, DatedAnswer { answer: word.answer, day }) and name.answer == word.answer
   }
 }
 
-pub spec fn Paste.sets_aside(self, reply: Reply) -> Bool {
+pub spec fn ReplyPaste.sets_aside(self, reply: Reply) -> Bool {
   every card: NameId {
     every given: DatedAnswer {
       if @gives(reply, card, given) {
@@ -68,22 +68,22 @@ pub spec fn Paste.sets_aside(self, reply: Reply) -> Bool {
   }
 }
 
-pub spec fn Paste.counts(self, card: NameId, given: DatedAnswer) -> Bool {
+pub spec fn ReplyPaste.counts(self, card: NameId, given: DatedAnswer) -> Bool {
   @may_take(card, given) and any reply in @replies { @gives(reply, card, given) }
 }
 
 // The rows that count for a card all give one answer, and this has the earliest of their dates.
-pub spec fn Paste.moves(self, card: NameId, given: DatedAnswer) -> Bool {
+pub spec fn ReplyPaste.moves(self, card: NameId, given: DatedAnswer) -> Bool {
   @counts(card, given) and every other: DatedAnswer {
     if @counts(card, other) { given.answer == other.answer and given.day <= other.day }
   }
 }
 
-pub spec fn Paste.leaves(self, card: NameId) -> Bool {
+pub spec fn ReplyPaste.leaves(self, card: NameId) -> Bool {
   every given: DatedAnswer { not @counts(card, given) }
 }
 
-pub spec fn Paste.results_in(self, after: Roster) -> Bool {
+pub spec fn ReplyPaste.results_in(self, after: Roster) -> Bool {
   after.names.size == @names.names.size and every id, was in @names.names {
     (@leaves(was.card) and after.names[id] == was) or any given: DatedAnswer {
       @moves(was.card, given) and after.names[id] == @names.as_recorded(id, given)
@@ -97,7 +97,12 @@ spec fn has_rows_of(replies: [Reply], others: [Reply]) -> Bool {
   }
 }
 
-proof fn counts_in_any_order(paste: Paste, other: Paste, card: NameId, given: DatedAnswer) {
+proof fn counts_in_any_order(
+  paste: ReplyPaste,
+  other: ReplyPaste,
+  card: NameId,
+  given: DatedAnswer,
+) {
   require other.names == paste.names
     and identical(other.shown, paste.shown)
     and other.today == paste.today
@@ -106,8 +111,13 @@ proof fn counts_in_any_order(paste: Paste, other: Paste, card: NameId, given: Da
 }
 
 // The same rows give the same answers, in whatever order they come and however often each does.
-pub proof fn any_order_does_the_same(paste: Paste, replies: [Reply], one: Roster, two: Roster) {
-  spec other = Paste { ..paste, replies }
+pub proof fn any_order_does_the_same(
+  paste: ReplyPaste,
+  replies: [Reply],
+  one: Roster,
+  two: Roster,
+) {
+  spec other = ReplyPaste { ..paste, replies }
 
   require has_rows_of(paste.replies, replies) and has_rows_of(replies, paste.replies)
   require paste.results_in(one) and other.results_in(two)
@@ -123,8 +133,8 @@ pub proof fn any_order_does_the_same(paste: Paste, replies: [Reply], one: Roster
   }
 }
 
-proof fn nothing_counts_twice(paste: Paste, once: Roster, card: NameId, given: DatedAnswer) {
-  spec again = Paste { ..paste, names: once }
+proof fn nothing_counts_twice(paste: ReplyPaste, once: Roster, card: NameId, given: DatedAnswer) {
+  spec again = ReplyPaste { ..paste, names: once }
 
   require paste.results_in(once)
 
@@ -164,8 +174,8 @@ proof fn nothing_counts_twice(paste: Paste, once: Roster, card: NameId, given: D
   }
 }
 
-pub proof fn a_second_paste_changes_nothing(paste: Paste, once: Roster, twice: Roster) {
-  spec again = Paste { ..paste, names: once }
+pub proof fn a_second_paste_changes_nothing(paste: ReplyPaste, once: Roster, twice: Roster) {
+  spec again = ReplyPaste { ..paste, names: once }
 
   require paste.results_in(once) and again.results_in(twice)
 

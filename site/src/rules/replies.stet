@@ -2,7 +2,7 @@
 import time
 import ./board { Board }
 import ./fitting { fitting_cards }
-import ./outcome { Paste, is_plain_yes }
+import ./outcome { ReplyPaste, is_plain_yes }
 import ./reply_table { Reply }
 import ./roster { DatedAnswer, NameId, Roster }
 
@@ -44,7 +44,7 @@ data Facts {
 // `shown` has the cards that are on the board.
 pub fn with_replies(board: Board, replies: [Reply], shown: Set<NameId>, today: time.Date) -> Board {
   spec names = board.roster
-  spec paste = Paste { names, replies, shown, today }
+  spec paste = ReplyPaste { names, replies, shown, today }
   claim result.files == board.files and paste.results_in(result.roster)
 
   // A yes needs a plain one that fits that card alone, and no row that may be that card's no. It
@@ -71,7 +71,7 @@ pub fn with_replies(board: Board, replies: [Reply], shown: Set<NameId>, today: t
 }
 
 pub fn review(names: Roster, replies: [Reply], shown: Set<NameId>, today: time.Date) -> Review {
-  spec paste = Paste { names, replies, shown, today }
+  spec paste = ReplyPaste { names, replies, shown, today }
   claim every card: NameId {
     if result.answers.get(card) is some(given) {
       paste.moves(card, given)
@@ -104,7 +104,7 @@ pub fn review(names: Roster, replies: [Reply], shown: Set<NameId>, today: time.D
   }
 }
 
-spec fn suits(verdict: Verdict, reply: Reply, paste: Paste) -> Bool {
+spec fn suits(verdict: Verdict, reply: Reply, paste: ReplyPaste) -> Bool {
   match verdict {
     :counts(card, given) => paste.gives(reply, card, given) and paste.may_take(card, given)
     :already_recorded => paste.repeats(reply)
@@ -112,7 +112,7 @@ spec fn suits(verdict: Verdict, reply: Reply, paste: Paste) -> Bool {
   }
 }
 
-spec fn Facts.are_true_of(self, paste: Paste) -> Bool {
+spec fn Facts.are_true_of(self, paste: ReplyPaste) -> Bool {
   every card: NameId {
     @conflicts.has(card) == paste.names.has_conflict(card)
       and @doubted.has(card) == paste.is_doubted(card)
@@ -128,7 +128,7 @@ fn verdicts(
   shown: Set<NameId>,
   today: time.Date,
 ) -> List<Verdict> {
-  spec paste = Paste { names, replies, shown, today }
+  spec paste = ReplyPaste { names, replies, shown, today }
   claim result.size == replies.size
   claim every at, reply in replies { suits(result[at], reply, paste) }
 
@@ -157,7 +157,7 @@ fn verdict_on(
   facts: Facts,
   today: time.Date,
 ) -> Verdict {
-  claim every paste: Paste {
+  claim every paste: ReplyPaste {
     is_this = paste.names == names and paste.today == today and facts.are_true_of(paste)
     if is_this and every card: NameId { cards.has(card) == paste.fits(reply, card) } {
       suits(result, reply, paste)

@@ -45,8 +45,8 @@ fn text_of(rows: [Drawn]) -> Text {
     .join("\n")
 }
 
-// The ticket's words, a card at a time. This also gives the rows that count or are recorded
-// already.
+// A slow model of `with_replies`, which follows README.md's rules on replies a card at a time. It
+// also gives the number of rows that count, and of those that are recorded already.
 fn by_hand(board: Board, rows: [Drawn]) -> (Board, Int, Int) {
   var next = copy board, counted = 0, already = 0
   for id, card in cards_on(board) {

@@ -3,7 +3,7 @@ import csv
 import time
 import unicode
 import ./answer { Answer }
-import ./columns { Layout, reply_form }
+import ./headings { Layout, reply_form }
 import ./splitting { Cells, Problem, cell_in, has_extra_cells, header_separator, split_rows }
 
 pub table Word | answer: Answer {

@@ -4,6 +4,7 @@ import json { Json }
 import time
 import unicode
 import ./answer { Answer, weightier }
+import ./identity { title_in }
 
 pub type Kind = person | employer
 
@@ -34,6 +35,9 @@ pub data Name {
   // The employers who were added to all of this name's work, and so are needed for its later work.
   standing_employers: List<NameId> = [],
 }
+
+// What the page calls a name, where it doesn't give the whole text.
+pub fn Name.title(self) -> Str { title_in(@text) }
 
 pub fn Name.texts(self) -> List<Text> { @earlier_texts + [@text] }
 
@@ -159,7 +163,7 @@ pub spec fn Roster.is_called(self, id: NameId, text: Str, kind: Kind) -> Bool {
 }
 
 // The first name that's called this, or an id past the end if there's none.
-pub spec fn Roster.id_of(self, text: Str, kind: Kind) -> NameId {
+pub spec fn Roster.holder_of(self, text: Str, kind: Kind) -> NameId {
   @names.find_where(name => name.has_key(kind, unicode.name_key(text))) else @names.size
 }
 
@@ -182,8 +186,8 @@ pub spec fn Roster.has_first_texts_of(self, before: Roster) -> Bool {
 pub spec fn Roster.keeps_holders(self, before: Roster) -> Bool {
   @names.size >= before.names.size and every kind: Kind {
     every text: Text {
-      if before.id_of(text, kind) < before.names.size {
-        @id_of(text, kind) == before.id_of(text, kind)
+      if before.holder_of(text, kind) < before.names.size {
+        @holder_of(text, kind) == before.holder_of(text, kind)
       }
     }
   }

@@ -2,7 +2,7 @@
 // way.
 import csv
 import unicode
-import ./columns { Column, Form, Layout }
+import ./headings { Column, Form, Layout }
 
 pub data Problem { line: Size, message: Text }
 pub data Cells { line: Size, texts: List<Text> }

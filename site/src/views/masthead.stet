@@ -2,7 +2,7 @@
 import icons { Icon }
 import ../backups
 import ../state
-import ./paste_dialog
+import ./table_dialog
 import ./project_panel { ProjectPanel }
 import ./replies_dialog
 
@@ -38,7 +38,7 @@ pub view Masthead() {
       <ProjectPanel/>
       <div class="row">
         <button on.click={replies_dialog.open()}><Icon name={icons.reply}/>"Paste replies"</button>
-        <button class="primary" on.click={paste_dialog.open()}>
+        <button class="primary" on.click={table_dialog.open()}>
           <Icon name={icons.clipboard_paste}/>"Paste a table"
         </button>
       </div>

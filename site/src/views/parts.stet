@@ -10,7 +10,6 @@ import ../rules/answer { Answer }
 import ../state
 import ../commands
 import ../rules/board { Place }
-import ../rules/identity { display_name }
 import ../details
 import ../wording { how_long_ago }
 
@@ -73,7 +72,7 @@ pub view PlainTable<T: fields.Fields + Owned + Copy>(table: data_table.table<T>,
 
 pub view RewrittenBox(place: Place) {
   work = state.board.at(place)
-  author = display_name(state.board.name(work.author).text)
+  author = state.board.name(work.author).title()
 
   <input
     type="checkbox"

@@ -14,7 +14,7 @@ import ../rules/roster { NameId }
 import ../state
 import ../wording { counted }
 import ./parts { PlainTable }
-import ./paste_dialog { marks_on, text_in }
+import ./table_dialog { marks_on, text_in }
 import ./set_aside { SetAsideList, keep }
 
 const sample_rows = """

@@ -6,7 +6,7 @@ import ./file_list { FileList }
 import ../wording { counted }
 import ./aliases { Aliases }
 import ./ask_next { AskNext }
-import ./columns { Columns }
+import ./lanes { Lanes }
 import ./rewrite_list { RewriteList }
 
 pub view Sections() {
@@ -24,7 +24,7 @@ pub view Sections() {
   </tabs.Tabs>
   <tabs.Panel id="sections" class="section">
     match navigation.section {
-      :board => <Columns/>
+      :board => <Lanes/>
       :ask_next => <AskNext/>
       :files => <FileList/>
       :rewrites => <RewriteList/>

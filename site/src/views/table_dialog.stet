@@ -5,11 +5,10 @@ import widgets/dialog
 import widgets/toasts
 import ../commands
 import ../rules/board { Board }
-import ../rules/identity { display_name }
 import ../rules/loading { with_rows }
 import ../rules/losses { Loss, losses }
 import ../rules/merging { Mode }
-import ../rules/paste { Table, read_table }
+import ../rules/work_table { WorkTable, read_table }
 import ../rules/splitting { Problem }
 import ../state
 import ../wording { counted }
@@ -52,15 +51,15 @@ pub fn text_in(file: File) -> Text? {
   contents
 }
 
-pub view PasteDialog() {
+pub view TableDialog() {
   if @is_open {
     <dialog.Dialog aria-label="Who wrote what" class="paste" on.close={@is_open = false}>
-      <PasteForm/>
+      <TableForm/>
     </dialog.Dialog>
   }
 }
 
-view PasteForm() {
+view TableForm() {
   var destination = Destination.add
 
   live found = read_table(@text)
@@ -128,7 +127,7 @@ fn size_of(board: Board) -> Text {
   "{counted(board.lines_by_author().sum(), "line")} in {counted(board.files.size, "file")}"
 }
 
-view Preview(found: Table, mode: Mode?) {
+view Preview(found: WorkTable, mode: Mode?) {
   live next = if mode is some(chosen) {
     with_rows(state.board, found.rows, chosen)
   } else {
@@ -160,7 +159,7 @@ view Losses(lost: List<Loss>) {
       </strong>
       <ul class="problems">
         for loss in lost.first_items(losses_shown) key (loss.path, loss.card) {
-          author = display_name(state.board.name(loss.card).text)
+          author = state.board.name(loss.card).title()
           <li>"{counted(loss.lines, "line")} by {author} in {loss.path}"</li>
         }
         if lost.size > losses_shown { <li>"And {lost.size - losses_shown} more."</li> }

@@ -18,7 +18,7 @@ fn author_from(name: Str, email: Str) -> Text {
 }
 
 test "a table with no header is file, author, lines, employer and component" {
-  expect read_table("./a.c, Ann, 10\n\nb.c, \"Li, Bo\", 0, Acme, core\n") == Table {
+  expect read_table("./a.c, Ann, 10\n\nb.c, \"Li, Bo\", 0, Acme, core\n") == WorkTable {
     rows: [
       Row { path: "a.c", author: "Ann", lines: 10 },
       Row { path: "b.c", author: "Li, Bo", lines: 0, employer: "Acme", component: "core" },
@@ -28,7 +28,7 @@ test "a table with no header is file, author, lines, employer and component" {
 
 test "a spreadsheet's columns are found by their headings" {
   text = "LOC\tCompany\tCommits\tName\tE-mail\tFile_path\r\n1,200\tN/A\t7\tAnn \"A\" Lee\tann@x.example\ta.c\r\n\t\t\t\t\t\r\n"
-  expect read_table(text) == Table {
+  expect read_table(text) == WorkTable {
     rows: [Row { path: "a.c", author: "Ann \"A\" Lee <ann@x.example>", lines: 1200 }],
     unused_headings: ["Commits"],
   }
@@ -96,7 +96,7 @@ test "each row reads back as it was written, whatever the separator and the orde
   for separator in ",;\t".bytes {
     var writer = csv.Writer.for_people(separator)
     for cells in table { writer.write_row(cells[turn % 4..] + cells[..turn % 4]) }
-    expect read_table(writer.take_text()) == Table { rows }
+    expect read_table(writer.take_text()) == WorkTable { rows }
   }
 }
 
@@ -156,7 +156,7 @@ test "a cell that only looks like the end of another is accepted" {
 
 test "a table with tabs is read, though its names have commas or begin with a quote" {
   name = each("Li, Bo", "\"Bo\" Li <bo@x.example>")
-  expect read_table("a.c\t{name}\t200\nb.c\tLee, Ann\t300\tAcme") == Table {
+  expect read_table("a.c\t{name}\t200\nb.c\tLee, Ann\t300\tAcme") == WorkTable {
     rows: [
       Row { path: "a.c", author: name, lines: 200 },
       Row { path: "b.c", author: "Lee, Ann", lines: 300, employer: "Acme" },
@@ -177,7 +177,7 @@ test "rows with tabs read back, with no header, no added quotes and no empty las
 
   lines =
     rows.map(row => Text("{row.path}\t{row.author}\t{row.lines}\t{row.employer else ""}".trim()))
-  expect read_table(lines.join("\n")) == Table { rows }
+  expect read_table(lines.join("\n")) == WorkTable { rows }
 }
 
 test "a header settles the separator, whatever the rows have in them" {

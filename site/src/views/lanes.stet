@@ -1,4 +1,4 @@
-// The board itself: a column of cards for each answer.
+// The board itself: a lane of cards for each answer. Staff know a lane as a column.
 import extra/sortable
 import widgets/toasts
 import ../commands
@@ -6,7 +6,6 @@ import ../details
 import ../navigation
 import ../rules/answer { Answer }
 import ../rules/cards { Card, arranged }
-import ../rules/identity { display_name }
 import ../rules/project { Project }
 import ../rules/roster { NameId }
 import ../state
@@ -24,7 +23,7 @@ table hint(answer: Answer) -> Str {
   :unreachable => "For those you can't find."
 }
 
-pub view Columns() {
+pub view Lanes() {
   var search = ""
   var limit = cards_at_a_time
 
@@ -117,7 +116,7 @@ view CardFace(card: Card) {
       if card.kind == :employer { <span class="badge">"Employer"</span> }
       if card.names.size > 1 { <span class="badge">"{card.names.size} names"</span> }
       for id in card.missing_employers {
-        <span class="badge warning">"Needs {display_name(state.board.name(id).text)}"</span>
+        <span class="badge warning">"Needs {state.board.name(id).title()}"</span>
       }
       if card.answer == :asked and card.since is some(day) and state.today is some(today) {
         <span class="badge">"Asked {how_long_ago(day, today)}"</span>

@@ -1,6 +1,6 @@
-// Reads the table that staff paste, from a spreadsheet or a CSV file.
+// Reads the table of who wrote what, which staff paste from a spreadsheet or a CSV file.
 import csv
-import ./columns { Layout, work_form }
+import ./headings as columns { Layout, work_form }
 import ./identity { inside_brackets }
 import ./splitting { Problem, cell_in, has_extra_cells, header_separator, split_rows }
 
@@ -13,7 +13,7 @@ pub data Row {
 }
 
 // A table with any problem mustn't be used, since leaving out a row could clear its file.
-pub data Table {
+pub data WorkTable {
   rows: List<Row> = [],
   problems: List<Problem> = [],
   unused_headings: List<Text> = [],
@@ -29,7 +29,7 @@ const company_endings: List<Text> = [
   "Inc", "INC", "Ltd", "LTD", "LLC", "LLP", "GmbH", "Corp", "Co", "S.A",
 ]
 
-pub fn read_table(text: Str) -> Table {
+pub fn read_table(text: Str) -> WorkTable {
   guessed = read_with(text, header_separator(text, work_form) else csv.guess_separator(text))
   if guessed.problems.is_empty() { return guessed }
 
@@ -38,13 +38,13 @@ pub fn read_table(text: Str) -> Table {
   if with_tabs.problems.is_empty() { with_tabs } else { guessed }
 }
 
-fn read_with(text: Str, separator: csv.Separator) -> Table {
+fn read_with(text: Str, separator: csv.Separator) -> WorkTable {
   // If a cell that has run on has few separators, its row has too many cells.
   split = split_rows(text, separator, work_form, (cell, _, _) => {
     cell.bytes.count(byte => byte == separator) >= 2
   })
 
-  var found = Table { unused_headings: split.unused_headings }, components = Map<Text, Text>()
+  var found = WorkTable { unused_headings: split.unused_headings }, components = Map<Text, Text>()
   for cells in split.rows {
     {
       row = read_row(cells.texts, split.layout)
