@@ -1,4 +1,7 @@
 // Who wrote how much of each file, together with the roster of their answers.
+//
+// Each edit of a board is a method here, and its claims are the whole of its rule, even where the
+// roster does the work. The rules that no edit may break are on the type.
 import json { Json }
 import time
 import unicode
@@ -138,19 +141,28 @@ pub fn Board.lines_by_author(self) -> List<Int> {
   totals
 }
 
-// Joins two cards, as `Roster.join` does.
+// Moves every name on the card of `other` to the card of `kept`. Returns false, and does nothing,
+// if they already share a card, or if one is a person and the other an employer.
 pub fn Board.join(edit self, kept: NameId, other: NameId) -> Bool {
   require kept < @roster.names.size and other < @roster.names.size
   claim @files == old @files
 
-  // A join clears nothing by itself.
+  // A join never makes a yes out of anything else, so it clears nothing by itself.
+  claim every id in 0..@roster.names.size {
+    if @roster.has_agreed(id) { (old @roster).has_agreed(id) }
+  }
+
   claim every file in @files {
     every each in file.contributions {
       if is_covered(each, @roster) { is_covered(each, old @roster) }
     }
   }
 
-  // Nor does it hide a refusal.
+  // Nor does it hide a refusal, whether of a name or of its work.
+  claim every id in 0..@roster.names.size {
+    if (old @roster).has_refused(id) { @roster.has_refused(id) }
+  }
+
   claim every file in @files {
     every each in file.contributions {
       if is_refused(each, old @roster) { is_refused(each, @roster) }
@@ -162,6 +174,7 @@ pub fn Board.join(edit self, kept: NameId, other: NameId) -> Bool {
   spec to = before[kept].card
   spec from = before[other].card
   claim result == (to != from and before[kept].kind == before[other].kind)
+  claim if not result { identical(self, old self) }
   claim @roster.names.size == before.size
   claim every id, was in before {
     @roster.names[id]
@@ -185,7 +198,10 @@ pub fn Board.join(edit self, kept: NameId, other: NameId) -> Bool {
   @roster.join(kept, other)
 }
 
-// Gives an alias a card of its own again, as `Roster.separate` does.
+// Gives an alias a card of its own again. Nobody can tell which of two different people gave an
+// answer that was recorded for the whole card. So a refusal that one overwrote comes back, and any
+// other shared agreement is taken back. Returns false, and does nothing, for the name that leads
+// its card.
 pub fn Board.separate(edit self, alias: NameId) -> Bool {
   require alias < @roster.names.size
   spec before = old @roster.names
@@ -210,30 +226,23 @@ pub fn Board.separate(edit self, alias: NameId) -> Bool {
   @roster.separate(alias)
 }
 
+// Records an answer for every name on a card, which settles any conflict among them.
 pub fn Board.record(edit self, card: NameId, answer: Answer, today: time.Date?) {
-  spec before = old @roster.names
-  claim @files == old @files and @roster.names.size == before.size
+  spec before = old @roster
+  claim @files == old @files and @roster.names.size == before.names.size
 
-  // Each name on the card gets the answer. One that had it already, or is elsewhere, is untouched.
-  claim every id, was in before {
-    is_shared = before.count(name => name.card == card) > 1
-    is_news = was.card == card and was.answer != answer
-    overwritten_refusal = if is_shared { was.refusal() } else { none }
-    @roster.names[id]
-      == if is_news {
-        Name { ..was, answer, is_shared, since: today, overwritten_refusal }
-      } else {
-        was
-      }
+  // Each name on the card gets the answer, and no other name changes.
+  claim every id, was in before.names {
+    @roster.names[id] == if was.card == card { before.as_recorded(id, answer, today) } else { was }
   }
 
   // Work is only cleared by a yes, and only by one from its author or one of its employers.
   claim every file in @files {
     every work in file.contributions {
-      if is_covered(work, @roster) and not is_covered(work, old @roster) {
+      if is_covered(work, @roster) and not is_covered(work, before) {
         answer == :agreed
-          and (before[work.author].card == card
-            or any id in work.employers { before[id].card == card })
+          and (before.names[work.author].card == card
+            or any id in work.employers { before.names[id].card == card })
       }
     }
   }
@@ -247,13 +256,18 @@ pub fn Board.record_each(edit self, answers: Map<NameId, DatedAnswer>) {
   claim @files == old @files and @roster.names.size == before.names.size
   claim every id, was in before.names {
     @roster.names[id]
-      == if answers.get(was.card) is some(given) { before.as_recorded(id, given) } else { was }
+      == if answers.get(was.card) is some(given) {
+        before.as_recorded(id, given.answer, given.day)
+      } else {
+        was
+      }
   }
 
   @roster.record_each(answers)
 }
 
-// Marks a list of cards as Asked today, as `Roster.mark_asked` does.
+// Records that these cards were written to, which restarts the wait of one that's asked already.
+// Any other answer stays, and so does a conflict.
 pub fn Board.mark_asked(edit self, cards: Set<NameId>, today: time.Date?) {
   spec before = old @roster
   claim @files == old @files and @roster.names.size == before.names.size
@@ -278,7 +292,7 @@ pub fn Board.mark_asked(edit self, cards: Set<NameId>, today: time.Date?) {
   @roster.mark_asked(cards, today)
 }
 
-// Corrects a name's text, as `Roster.correct` does.
+// Gives a name a new text. Returns false, and does nothing, if there's an objection to that.
 pub fn Board.correct(edit self, id: NameId, typed: Str) -> Bool {
   require id < @roster.names.size
   spec before = old @roster.names
@@ -304,7 +318,8 @@ pub fn Board.correct(edit self, id: NameId, typed: Str) -> Bool {
   @roster.correct(id, typed)
 }
 
-// Takes an earlier text from a name. Returns false, and does nothing, if that can't be forgotten.
+// Takes an earlier text from a name, in each case that it was typed in. Returns false, and does
+// nothing, if it can't be forgotten.
 pub fn Board.forget(edit self, id: NameId, text: Str) -> Bool {
   require id < @roster.names.size
   spec before = old @roster

@@ -86,7 +86,7 @@ pub spec fn ReplyPaste.leaves(self, card: NameId) -> Bool {
 pub spec fn ReplyPaste.results_in(self, after: Roster) -> Bool {
   after.names.size == @names.names.size and every id, was in @names.names {
     (@leaves(was.card) and after.names[id] == was) or any given: DatedAnswer {
-      @moves(was.card, given) and after.names[id] == @names.as_recorded(id, given)
+      @moves(was.card, given) and after.names[id] == @names.as_recorded(id, given.answer, given.day)
     }
   }
 }

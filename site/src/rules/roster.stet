@@ -1,5 +1,7 @@
 // Everyone whose consent may be needed. Each name keeps an answer of its own, and a card is just
 // the names that have been joined. So a join loses nothing, and a conflict can't go stale.
+//
+// Staff edit a roster only through a Board, so each edit's rule is claimed there, in board.stet.
 import json { Json }
 import time
 import unicode
@@ -234,7 +236,6 @@ pub fn Roster.objection_to(self, id: NameId, typed: Str) -> Objection? {
   if holder == id { none } else { :taken(holder) }
 }
 
-// Gives a name a new text. Returns false, and does nothing, if there's an objection to that.
 pub fn Roster.correct(edit self, id: NameId, typed: Str) -> Bool {
   if @objection_to(id, typed) is not none { return false }
   text = unicode.trim(typed)
@@ -243,8 +244,6 @@ pub fn Roster.correct(edit self, id: NameId, typed: Str) -> Bool {
   true
 }
 
-// Takes an earlier text from a name, in each case that it was typed in. Returns false, and does
-// nothing, if it can't be forgotten.
 pub fn Roster.forget(edit self, id: NameId, text: Str) -> Bool {
   if not @names[id].can_forget(text) { return false }
   key = unicode.name_key(text)
@@ -252,23 +251,7 @@ pub fn Roster.forget(edit self, id: NameId, text: Str) -> Bool {
   true
 }
 
-// Records an answer for every name on a card, which settles any conflict among them.
 pub fn Roster.record(edit self, card: NameId, answer: Answer, today: time.Date?) {
-  claim @names.size == old @names.size
-  claim every id, was in old @names {
-    @names[id].card == was.card
-      and @names[id].answer == if was.card == card { answer } else { was.answer }
-  }
-
-  // An answer that's new to a name is marked as shared if any other name is on its card.
-  claim every id, was in old @names {
-    if @names[id].answer != was.answer {
-      @names[id].is_shared == ((old @names).count(name => name.card == card) > 1)
-    } else {
-      @names[id] == was
-    }
-  }
-
   is_shared = @names.count(name => name.card == card) > 1
   @names = @names.map(name => {
     if name.card == card { name.with_answer(answer, is_shared, today) } else { name }
@@ -285,16 +268,17 @@ fn Roster.card_sizes(self) -> List<Int> {
   sizes
 }
 
-// A name, once an answer has been recorded for its card.
-pub spec fn Roster.as_recorded(self, id: NameId, given: DatedAnswer) -> Name {
+// A name, once an answer has been recorded for its card. One that had it already is untouched. This
+// is the rule that `Name.with_answer` is checked against, so keep the two apart.
+pub spec fn Roster.as_recorded(self, id: NameId, answer: Answer, since: time.Date?) -> Name {
   was = @names[id]
-  if was.answer == given.answer { return was }
+  if was.answer == answer { return was }
   is_shared = @names.count(name => name.card == was.card) > 1
   overwritten_refusal = if is_shared { was.refusal() } else { none }
-  Name { ..was, answer: given.answer, is_shared, since: given.day, overwritten_refusal }
+  Name { ..was, answer, is_shared, since, overwritten_refusal }
 }
 
-// Records an answer for each of several cards, as `record` would, in one pass over the names.
+// This takes one pass over the names, however many cards there are.
 pub fn Roster.record_each(edit self, answers: Map<NameId, DatedAnswer>) {
   sizes = @card_sizes()
   @names = @names.map(name => match answers.get(name.card) {
@@ -303,8 +287,6 @@ pub fn Roster.record_each(edit self, answers: Map<NameId, DatedAnswer>) {
   })
 }
 
-// Records that these cards were written to, which restarts the wait of one that's asked already.
-// Any other answer stays, and so does a conflict.
 pub fn Roster.mark_asked(edit self, cards: Set<NameId>, today: time.Date?) {
   (sizes, conflicts) = (@card_sizes(), @conflicts())
   @names = @names.map(name => {
@@ -409,28 +391,8 @@ pub fn Roster.conflicts(self) -> Set<NameId> {
   cards
 }
 
-// Moves every name on the card of `other` to the card of `kept`. Returns false, and does nothing,
-// if they already share a card, or if one is a person and the other an employer.
 pub fn Roster.join(edit self, kept: NameId, other: NameId) -> Bool {
   require kept < @names.size and other < @names.size
-  spec before = old @names
-  claim result
-    == (before[kept].card != before[other].card and before[kept].kind == before[other].kind)
-  claim if not result { identical(self, old self) }
-  claim @names.size == before.size
-  claim every id, was in before {
-    is_moved = result and was.card == before[other].card
-    @names[id] == Name { ..was, card: if is_moved { before[kept].card } else { was.card } }
-  }
-
-  // A join never makes a yes out of anything else, and never hides a no.
-  claim every id in 0..@names.size {
-    if @has_agreed(id) { (old self).has_agreed(id) }
-  }
-
-  claim every id in 0..@names.size {
-    if (old self).has_refused(id) { @has_refused(id) }
-  }
 
   (to, from) = (@names[kept].card, @names[other].card)
   if to == from or @names[kept].kind != @names[other].kind { return false }
@@ -440,30 +402,8 @@ pub fn Roster.join(edit self, kept: NameId, other: NameId) -> Bool {
 
 pub fn Name.has_shared_agreement(self) -> Bool { @is_shared and @answer == :agreed }
 
-// Gives an alias a card of its own again. Nobody can tell which of two different people gave an
-// answer that was recorded for the whole card. So a refusal that one overwrote comes back, and any
-// other shared agreement is taken back. Returns false, and does nothing, for the name that leads
-// its card.
 pub fn Roster.separate(edit self, alias: NameId) -> Bool {
   require alias < @names.size
-  spec before = old @names
-  claim result == (before[alias].card != alias)
-  claim @names.size == before.size
-  claim every id, was in before {
-    @names[id].card == if id == alias { alias } else { was.card }
-  }
-
-  claim every id, was in before {
-    is_on_card = result and was.card == before[alias].card
-    @names[id].answer
-      == if is_on_card and was.overwritten_refusal is not none {
-        :refused
-      } else if is_on_card and was.is_shared and was.answer == :agreed {
-        :unasked
-      } else {
-        was.answer
-      }
-  }
 
   card = @names[alias].card
   if card == alias { return false }
