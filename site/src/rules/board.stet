@@ -141,6 +141,85 @@ pub fn Board.lines_by_author(self) -> List<Int> {
   totals
 }
 
+// --- Answers and notes ---
+
+// Records an answer for every name on a card, which settles any conflict among them.
+pub fn Board.record(edit self, card: NameId, answer: Answer, today: time.Date?) {
+  spec before = old @roster
+  claim @files == old @files and @roster.names.size == before.names.size
+
+  // Each name on the card gets the answer, and no other name changes.
+  claim every id, was in before.names {
+    @roster.names[id] == if was.card == card { before.as_recorded(id, answer, today) } else { was }
+  }
+
+  // Work is only cleared by a yes, and only by one from its author or one of its employers.
+  claim every file in @files {
+    every work in file.contributions {
+      if is_covered(work, @roster) and not is_covered(work, before) {
+        answer == :agreed
+          and (before.names[work.author].card == card
+            or any id in work.employers { before.names[id].card == card })
+      }
+    }
+  }
+
+  @roster.record(card, answer, today)
+}
+
+// Records an answer for each of several cards, as `record` would.
+pub fn Board.record_each(edit self, answers: Map<NameId, DatedAnswer>) {
+  spec before = old @roster
+  claim @files == old @files and @roster.names.size == before.names.size
+  claim every id, was in before.names {
+    @roster.names[id]
+      == if answers.get(was.card) is some(given) {
+        before.as_recorded(id, given.answer, given.day)
+      } else {
+        was
+      }
+  }
+
+  @roster.record_each(answers)
+}
+
+// Records that these cards were written to, which restarts the wait of one that's asked already.
+// Any other answer stays, and so does a conflict.
+pub fn Board.mark_asked(edit self, cards: Set<NameId>, today: time.Date?) {
+  spec before = old @roster
+  claim @files == old @files and @roster.names.size == before.names.size
+
+  // Just the listed cards that are Unasked or Asked, and have no conflict, become Asked today.
+  claim every id, was in before.names {
+    now = @roster.names[id]
+    if cards.has(was.card)
+        and was.answer is :unasked | :asked
+        and not before.has_conflict(was.card) {
+      now.answer == :asked and now.since == today and now.card == was.card
+    } else {
+      now == was
+    }
+  }
+
+  // Writing to people clears no work, and reopens none.
+  claim every file in @files {
+    every work in file.contributions { is_covered(work, @roster) == is_covered(work, before) }
+  }
+
+  @roster.mark_asked(cards, today)
+}
+
+pub fn Board.set_note(edit self, id: NameId, note: Str) {
+  require id < @roster.names.size
+  spec before = old @roster.names
+  claim @files == old @files
+  claim @roster.names == before.with_item_at(id, Name { ..before[id], note })
+
+  @roster.set_note(id, note)
+}
+
+// --- Joins ---
+
 // Moves every name on the card of `other` to the card of `kept`. Returns false, and does nothing,
 // if they already share a card, or if one is a person and the other an employer.
 pub fn Board.join(edit self, kept: NameId, other: NameId) -> Bool {
@@ -226,71 +305,7 @@ pub fn Board.separate(edit self, alias: NameId) -> Bool {
   @roster.separate(alias)
 }
 
-// Records an answer for every name on a card, which settles any conflict among them.
-pub fn Board.record(edit self, card: NameId, answer: Answer, today: time.Date?) {
-  spec before = old @roster
-  claim @files == old @files and @roster.names.size == before.names.size
-
-  // Each name on the card gets the answer, and no other name changes.
-  claim every id, was in before.names {
-    @roster.names[id] == if was.card == card { before.as_recorded(id, answer, today) } else { was }
-  }
-
-  // Work is only cleared by a yes, and only by one from its author or one of its employers.
-  claim every file in @files {
-    every work in file.contributions {
-      if is_covered(work, @roster) and not is_covered(work, before) {
-        answer == :agreed
-          and (before.names[work.author].card == card
-            or any id in work.employers { before.names[id].card == card })
-      }
-    }
-  }
-
-  @roster.record(card, answer, today)
-}
-
-// Records an answer for each of several cards, as `record` would.
-pub fn Board.record_each(edit self, answers: Map<NameId, DatedAnswer>) {
-  spec before = old @roster
-  claim @files == old @files and @roster.names.size == before.names.size
-  claim every id, was in before.names {
-    @roster.names[id]
-      == if answers.get(was.card) is some(given) {
-        before.as_recorded(id, given.answer, given.day)
-      } else {
-        was
-      }
-  }
-
-  @roster.record_each(answers)
-}
-
-// Records that these cards were written to, which restarts the wait of one that's asked already.
-// Any other answer stays, and so does a conflict.
-pub fn Board.mark_asked(edit self, cards: Set<NameId>, today: time.Date?) {
-  spec before = old @roster
-  claim @files == old @files and @roster.names.size == before.names.size
-
-  // Just the listed cards that are Unasked or Asked, and have no conflict, become Asked today.
-  claim every id, was in before.names {
-    now = @roster.names[id]
-    if cards.has(was.card)
-        and was.answer is :unasked | :asked
-        and not before.has_conflict(was.card) {
-      now.answer == :asked and now.since == today and now.card == was.card
-    } else {
-      now == was
-    }
-  }
-
-  // Writing to people clears no work, and reopens none.
-  claim every file in @files {
-    every work in file.contributions { is_covered(work, @roster) == is_covered(work, before) }
-  }
-
-  @roster.mark_asked(cards, today)
-}
+// --- Texts ---
 
 // Gives a name a new text. Returns false, and does nothing, if there's an objection to that.
 pub fn Board.correct(edit self, id: NameId, typed: Str) -> Bool {
@@ -350,26 +365,7 @@ pub fn Board.forget(edit self, id: NameId, text: Str) -> Bool {
   @roster.forget(id, text)
 }
 
-pub fn Board.set_note(edit self, id: NameId, note: Str) {
-  require id < @roster.names.size
-  spec before = old @roster.names
-  claim @files == old @files
-  claim @roster.names == before.with_item_at(id, Name { ..before[id], note })
-
-  @roster.set_note(id, note)
-}
-
-pub fn Board.set_rewritten(edit self, place: Place, is_rewritten: Bool) {
-  claim @roster == old @roster
-  claim every file, was in old @files {
-    every row, work in was.contributions {
-      @files[file].contributions[row]
-        == if place == Place { file, row } { Contribution { ..work, is_rewritten } } else { work }
-    }
-  }
-
-  @files[place.file].contributions[place.row].is_rewritten = is_rewritten
-}
+// --- Employers ---
 
 // Says whose consent a contribution needs besides its author's. A new name begins unasked.
 pub fn Board.set_employers(edit self, place: Place, employers: [Text]) {
@@ -468,4 +464,18 @@ spec fn only_adds(employer: NameId, was: Contribution, now: Contribution) -> Boo
 
 spec fn only_gains(employer: NameId, was: [NameId], now: [NameId]) -> Bool {
   if was.has(employer) { now == was } else { now == was + [employer] }
+}
+
+// --- Rewrites ---
+
+pub fn Board.set_rewritten(edit self, place: Place, is_rewritten: Bool) {
+  claim @roster == old @roster
+  claim every file, was in old @files {
+    every row, work in was.contributions {
+      @files[file].contributions[row]
+        == if place == Place { file, row } { Contribution { ..work, is_rewritten } } else { work }
+    }
+  }
+
+  @files[place.file].contributions[place.row].is_rewritten = is_rewritten
 }
