@@ -1,4 +1,7 @@
 // Brings pasted rows onto a board, without losing what staff have already recorded.
+//
+// The claims of `with_rows` say what a paste promises, along with loading/promises.stet and
+// merging/promises.stet. The proofs are in loading/proofs.stet.
 import unicode
 import ./board { Board, Contribution, SourceFile }
 import ./merging {
@@ -8,37 +11,12 @@ import ./merging {
 import ./work_table { Row }
 import ./roster { Kind, Name, NameId, Roster }
 
+part loading/promises, loading/proofs
+
 // Folders that hold a whole product, and so don't name a component.
 const general_folders: List<Text> = [
   "", ".", "..", "src", "lib", "pkg", "packages", "crates", "internal",
 ]
-
-// The contribution that a row stands for.
-spec fn work_of(row: Row, names: Roster) -> Contribution {
-  Contribution {
-    author: names.holder_of(row.author, :person),
-    lines: row.lines,
-    employers: if row.employer is some(text) { [names.holder_of(text, :employer)] } else { [] },
-  }
-}
-
-spec fn pasted_to(path: Str, rows: [Row], names: Roster) -> [Contribution] {
-  rows.filter(row => row.path == path).map(row => work_of(row, names))
-}
-
-spec fn work_in(path: Str, files: [SourceFile]) -> [Contribution] {
-  if files.find_where(file => file.path == path) is some(at) { files[at].contributions } else { [] }
-}
-
-spec fn has_row(contributions: [Contribution], row: Row, names: Roster) -> Bool {
-  any work in contributions {
-    names.is_called(work.author, row.author, :person)
-      and work.lines >= row.lines
-      and if row.employer is some(text) {
-        any id in work.employers { names.is_called(id, text, :employer) }
-      }
-  }
-}
 
 pub fn with_rows(board: Board, rows: [Row], mode: Mode) -> Board {
   // A paste changes nobody's answer or card, and each new name begins unasked.
@@ -57,19 +35,7 @@ pub fn with_rows(board: Board, rows: [Row], mode: Mode) -> Board {
   }
 
   // Each file has its rows merged with the work that it had, and no other file appears.
-  claim every file in result.files {
-    if any row in rows { row.path == file.path } {
-      is_merge(
-        file.contributions,
-        work_in(file.path, board.files),
-        pasted_to(file.path, rows, result.roster),
-        result.roster,
-        mode,
-      )
-    } else {
-      mode == :add and board.files.has(file)
-    }
-  }
+  claim merges_each_file(result.files, board.files, rows, result.roster, mode)
 
   // Adding keeps each file that no row mentions, just as it was.
   claim every was in board.files {
@@ -87,103 +53,27 @@ pub fn with_rows(board: Board, rows: [Row], mode: Mode) -> Board {
   pasted = pasted_files(rows, names)
   files = merged_files(board.files, pasted, names, mode)
   prove every row in rows { pasted.has(row.path) }
-
-  prove every row in rows {
-    every file in files {
-      if file.path == row.path { has_row(file.contributions, row, names) }
-    }
-  } by {
-    merge_has_row(file.contributions, work_in(file.path, board.files), rows, row, names, mode)
-  }
-
-  prove every file in files {
-    if mode == :add and has_open_work(work_in(file.path, board.files), board.roster) {
-      has_open_work(file.contributions, names)
-    }
-  } by {
-    earlier = work_in(file.path, board.files)
-    if pasted.has(file.path) {
-      adding_clears_nothing(file.contributions, earlier, pasted_to(file.path, rows, names), names)
-    }
-  }
-
+  proof merges_keep_rows(files, board.files, rows, names, mode)
+  proof adding_clears_no_file(files, board, rows, names, mode)
   Board(names, files)
 }
 
-// `later` is `once` after any number of corrections, and of forgettings of texts that no row gives.
-// Each of those keeps the files, and the names that the rows' texts lead to.
-pub proof fn pasting_again_counts_nothing_twice(
-  board: Board,
-  rows: [Row],
-  first_mode: Mode,
-  later: Board,
-  mode: Mode,
-) {
-  spec once = with_rows(board, rows, first_mode)
-  spec again = with_rows(later, rows, mode)
+fn with_new_names(known: Roster, rows: [Row]) -> Roster {
+  claim result.only_adds_to(known)
+  claim if every row in rows { has_names_of(row, known) } { result == known }
 
-  require with_rows(board, rows, first_mode) returns _ and with_rows(later, rows, mode) returns _
-  require later.files == once.files and later.roster.names.size >= once.roster.names.size
-  require every row in rows { work_of(row, later.roster) == work_of(row, once.roster) }
-
-  claim again.roster == later.roster
-  claim every file in again.files {
-    has_no_more_lines(file.contributions, work_in(file.path, once.files))
+  var names = copy known, ids = ids_by_key(known)
+  for (kind, text) in names_in(rows) {
+    key = (kind, unicode.name_key(text))
+    if not ids.has(key) { ids[key] = names.add(text, kind) }
   }
 
-  prove every row in rows { has_names_of(row, later.roster) }
-
-  prove again.roster == later.roster
-  prove every file in again.files {
-    has_no_more_lines(file.contributions, work_in(file.path, once.files))
-  } by {
-    had = work_in(file.path, once.files)
-    if any row in rows { row.path == file.path } {
-      same_names_same_work(file.path, rows, once.roster, again.roster)
-      pasted = pasted_to(file.path, rows, once.roster)
-      first = work_in(file.path, board.files)
-      prove any was in once.files { was.path == file.path }
-      prove is_merge(had, first, pasted, once.roster, first_mode)
-      prove is_merge(file.contributions, had, pasted, again.roster, mode)
-      merging_again_adds_nothing(
-        first,
-        had,
-        file.contributions,
-        pasted,
-        (once.roster, again.roster),
-        (first_mode, mode),
-      )
-    } else {
-      prove file.contributions == had
-    }
-  }
+  names
 }
 
-proof fn same_names_same_work(path: Str, rows: [Row], names: Roster, later: Roster) {
-  require every row in rows { work_of(row, later) == work_of(row, names) }
-  claim pasted_to(path, rows, later) == pasted_to(path, rows, names)
-}
-
-spec fn has_names_of(row: Row, names: Roster) -> Bool {
-  names.is_called(names.holder_of(row.author, :person), row.author, :person)
-    and if row.employer is some(text) {
-      names.is_called(names.holder_of(text, :employer), text, :employer)
-    }
-}
-
-proof fn merge_has_row(
-  now: [Contribution],
-  earlier: [Contribution],
-  rows: [Row],
-  row: Row,
-  names: Roster,
-  mode: Mode,
-) {
-  require rows.has(row) and has_names_of(row, names)
-  require is_merge(now, earlier, pasted_to(row.path, rows, names), names, mode)
-  claim has_row(now, row, names)
-
-  prove pasted_to(row.path, rows, names).has(work_of(row, names))
+fn names_in(rows: [Row]) -> List<(Kind, Text)> {
+  authors = rows.map(row => (Kind.person, row.author))
+  authors + rows.filter_map(row => row.employer.map(text => (Kind.employer, text)))
 }
 
 fn ids_by_key(names: Roster) -> Map<(Kind, Text), NameId> {
@@ -216,24 +106,6 @@ fn add_keys(edit ids: Map<(Kind, Text), NameId>, name: Name, id: NameId) {
 
     _ = ids.get_or_insert((name.kind, unicode.name_key(text)), id)
   }
-}
-
-fn names_in(rows: [Row]) -> List<(Kind, Text)> {
-  authors = rows.map(row => (Kind.person, row.author))
-  authors + rows.filter_map(row => row.employer.map(text => (Kind.employer, text)))
-}
-
-fn with_new_names(known: Roster, rows: [Row]) -> Roster {
-  claim result.only_adds_to(known)
-  claim if every row in rows { has_names_of(row, known) } { result == known }
-
-  var names = copy known, ids = ids_by_key(known)
-  for (kind, text) in names_in(rows) {
-    key = (kind, unicode.name_key(text))
-    if not ids.has(key) { ids[key] = names.add(text, kind) }
-  }
-
-  names
 }
 
 data PastedFile { component: Text? = none, contributions: List<Contribution> = [] }
