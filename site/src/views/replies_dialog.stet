@@ -1,8 +1,6 @@
 // Where staff paste the replies from their form, and see what they would do first.
 import fields
 import time
-import uploads
-import extra/code_view
 import extra/data_table { column }
 import widgets/dialog
 import ../commands
@@ -14,7 +12,7 @@ import ../rules/roster { NameId }
 import ../state
 import ../wording { counted }
 import ./parts { PlainTable }
-import ./table_dialog { marks_on, text_in }
+import ./paste_field { ChooseFile, PasteField, file_reader }
 import ./set_aside { SetAsideList, keep }
 
 const sample_rows = """
@@ -30,17 +28,12 @@ var is_open = false
 
 // The text outlasts the dialog, so that closing it by mistake loses nothing.
 var text = ""
+live reader = file_reader(on.read: @text = value)
 
 // Just after midnight, a reply from today mustn't be taken for one from the future.
 pub fn open() {
   _ = state.read_date()
   @is_open = true
-}
-
-action read_file(file: File) {
-  restart if running
-
-  if await text_in(file) is some(contents) { @text = contents }
 }
 
 pub view RepliesDialog() {
@@ -68,15 +61,14 @@ view RepliesForm(today: time.Date) {
       "Paste your form's whole export, or drop a CSV file. Each row has who, an answer of yes or no, "
       "and a date. Columns in another order have to be headed “who”, “answer” and “date”."
     </p>
-    <div class="drop" on.drop={if event.files.first() is some(file) { read_file(file) }}>
-      <code_view.CodeField
-        aria-label="Replies"
-        placeholder={sample_rows}
-        autofocus
-        marks={if @found.problem is some(problem) { marks_on([problem], @text) } else { [] }}
-        value={edit @text}
-      />
-    </div>
+    <PasteField
+      class="drop"
+      label="Replies"
+      sample={sample_rows}
+      problems={if @found.problem is some(problem) { [problem] } else { [] }}
+      reader={@reader}
+      text={edit @text}
+    />
     if @found.problem is some(problem) {
       <p class="alert danger" role="alert">
         "Line {problem.line}: {problem.message} No reply can be recorded until that's mended."
@@ -91,13 +83,7 @@ view RepliesForm(today: time.Date) {
       <Preview replies={@found.replies} reviewed={@reviewed} today={today}/>
     }
     <footer class="row">
-      <uploads.FileButton
-        accept=".csv,.tsv,.txt"
-        multiple={false}
-        on.files={for file in value { read_file(file) }}
-      >
-        "Choose a file"
-      </uploads.FileButton>
+      <ChooseFile reader={@reader}/>
       <button class="end" on.click={@is_open = false}>"Cancel"</button>
       <button class="primary" disabled={@found.replies.is_empty()} on.click={submit()}>
         "Record these replies"

@@ -1,8 +1,6 @@
 // Where staff paste the table of who wrote what, and see what it would do first.
-import uploads
 import extra/code_view
 import widgets/dialog
-import widgets/toasts
 import ../commands
 import ../rules/board { Board }
 import ../rules/loading { with_rows }
@@ -12,6 +10,7 @@ import ../rules/work_table { WorkTable, read_table }
 import ../rules/splitting { Problem }
 import ../state
 import ../wording { counted }
+import ./paste_field { ChooseFile, PasteField, file_reader }
 
 const blame_script: Str = embed "blame.sh"
 const problems_shown = 5
@@ -32,24 +31,9 @@ var is_open = false
 
 // The text outlasts the dialog, so that closing it by mistake loses nothing.
 var text = ""
+live reader = file_reader(on.read: @text = value)
 
 pub fn open() { @is_open = true }
-
-action read_file(file: File) {
-  restart if running
-
-  if await text_in(file) is some(contents) { @text = contents }
-}
-
-// Says so if the file can't be read.
-pub fn text_in(file: File) -> Text? {
-  contents = await Files.read_text(file)
-  if contents is none {
-    toasts.show("That file isn't UTF-8 text. Save it as CSV first.", kind: :error)
-  }
-
-  contents
-}
 
 pub view TableDialog() {
   if @is_open {
@@ -77,16 +61,14 @@ view TableForm() {
       "Paste from a spreadsheet, or drop a CSV file. Each row has a file, an author and a number of "
       "lines, and may add an employer and a component. A file's folder is its component otherwise."
     </p>
-    // A DropZone takes pasted files too, and a spreadsheet copies a picture along with its cells.
-    <div class="drop" on.drop={if event.files.first() is some(file) { read_file(file) }}>
-      <code_view.CodeField
-        aria-label="Table"
-        placeholder={sample_rows}
-        autofocus
-        marks={marks_on(@found.problems, @text)}
-        value={edit @text}
-      />
-    </div>
+    <PasteField
+      class="drop"
+      label="Table"
+      sample={sample_rows}
+      problems={@found.problems.first_items(problems_shown)}
+      reader={@reader}
+      text={edit @text}
+    />
     <details>
       <summary>"Make the table from a git repository, in bash"</summary>
       <code_view.Code text={blame_script} language="sh" line_numbers={false}/>
@@ -102,25 +84,11 @@ view TableForm() {
     if @is_usable { <Preview found={@found} mode={@mode}/> }
     if not @found.problems.is_empty() { <Problems problems={@found.problems}/> }
     <footer>
-      <uploads.FileButton
-        class="choose"
-        accept=".csv,.tsv,.txt"
-        multiple={false}
-        on.files={for file in value { read_file(file) }}
-      >
-        "Choose a file"
-      </uploads.FileButton>
+      <ChooseFile class="choose" reader={@reader}/>
       <button type="button" on.click={@is_open = false}>"Cancel"</button>
       <button class="primary" disabled={not @is_usable}>"Use this table"</button>
     </footer>
   </form>
-}
-
-pub fn marks_on(problems: [Problem], pasted: Str) -> List<code_view.Mark> {
-  lines = pasted.lines()
-  problems.first_items(problems_shown).filter_map(problem => {
-    code_view.Mark { line: problem.line, start: 0, end: (try lines.get(problem.line - 1)).size }
-  })
 }
 
 fn size_of(board: Board) -> Text {
