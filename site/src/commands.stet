@@ -8,11 +8,9 @@ import ./rules/cards { Card, arranged }
 import ./rules/employers { employer_meant }
 import ./rules/roster { NameId }
 import ./state
-import ./rules/project { Project }
+import ./rules/project { Destination }
 import ./wording { counted }
-import ./rules/board { Board, Place }
-import ./rules/loading { with_rows }
-import ./rules/merging { Mode }
+import ./rules/board { Place }
 import ./rules/work_table { Row }
 import ./rules/replies { review, with_replies }
 import ./rules/reply_table { Reply }
@@ -49,11 +47,9 @@ pub fn mark_asked(cards: Set<NameId>) {
   )
 }
 
-// With no mode, the rows start a new project.
-pub fn load_rows(rows: [Row], mode: Mode?) -> Bool {
+pub fn load_rows(rows: [Row], destination: Destination) -> Bool {
   state.change("Loaded {counted(rows.size, "row")}.", project => {
-    if mode is none { project = Project { board: Board.empty() } }
-    project.board = with_rows(project.board, rows, mode else :add)
+    project = project.with_table(rows, destination)
   })
 }
 

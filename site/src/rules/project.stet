@@ -3,7 +3,16 @@ import json { Json }
 import time
 import ./board { Board }
 import ./example { example_board }
+import ./loading { with_rows }
 import ./roster { NameId }
+import ./work_table { Row }
+
+// Where a pasted table goes.
+pub table Destination | label: Str {
+  add                 | "Add these rows, or update them"
+  replace             | "Replace the table, but keep the answers"
+  fresh               | "Start a new board, with no answers"
+}
 
 pub data Project {
   title: Text = "Our license change",
@@ -27,6 +36,15 @@ pub fn Project.example(today: time.Date?) -> Project {
     title: "Larkspur DB: from GPL to Apache 2.0",
     board: example_board(today),
     is_example: true,
+  }
+}
+
+// A paste and its preview both go by this.
+pub fn Project.with_table(self, rows: [Row], destination: Destination) -> Project {
+  match destination {
+    :add => Project { ..copy self, board: with_rows(@board, rows, :add) }
+    :replace => Project { ..copy self, board: with_rows(@board, rows, :replace) }
+    :fresh => Project { board: with_rows(Board.empty(), rows, :add) }
   }
 }
 

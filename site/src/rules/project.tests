@@ -1,8 +1,19 @@
-import ./fixtures { SmallRow, Step, board_from, generated_board }
+import ./fixtures { SmallRow, Step, board_from, generated_board, rows_from }
 
 test "a project reads back as it was saved" (rows: List<SmallRow>, steps: List<Step>) {
   project = Project { board: generated_board(rows, steps) }
   expect read_project(json.encode(project)) == project
+}
+
+test "a table keeps the project's title and limits, unless it starts a new board" {
+  project = Project { title: "Heron", board: board_from("a.c,Ann,5"), rewrite_limit: 7 }
+  rows = rows_from("b.c,Bo,3")
+  expect project.with_table(rows, :add)
+    == Project { ..project, board: board_from("a.c,Ann,5\nb.c,Bo,3") }
+  replaced = project.with_table(rows, :replace)
+  expect replaced == Project { ..project, board: replaced.board }
+  expect replaced.board.lines_by_author() == [0, 3]
+  expect project.with_table(rows, :fresh) == Project { board: board_from("b.c,Bo,3") }
 }
 
 test "standing employers read back, unless one is missing or is a person" {

@@ -3,9 +3,8 @@ import extra/code_view
 import widgets/dialog
 import ../commands
 import ../rules/board { Board }
-import ../rules/loading { with_rows }
 import ../rules/losses { Loss, losses }
-import ../rules/merging { Mode }
+import ../rules/project { Destination }
 import ../rules/work_table { WorkTable, read_table }
 import ../rules/splitting { Problem }
 import ../state
@@ -20,12 +19,6 @@ const sample_rows = """
   storage/btree.c,Ann Lee <ann@example.com>,1200
   storage/btree.c,Bo Chen,340,Acme
   """
-
-table Destination | label: Str                                | mode: Mode? {
-  add             | "Add these rows, or update them"          | :add
-  replace         | "Replace the table, but keep the answers" | :replace
-  fresh           | "Start a new board, with no answers"      | none
-}
 
 var is_open = false
 
@@ -44,15 +37,15 @@ pub view TableDialog() {
 }
 
 view TableForm() {
-  var destination = Destination.add
+  var chosen = Destination.add
 
   live found = read_table(@text)
   live is_usable = @found.problems.is_empty() and not @found.rows.is_empty()
-  live mode = if state.project.is_example { none } else { @destination.mode }
+  live destination = if state.project.is_example { Destination.fresh } else { @chosen }
 
   fn submit() {
     if not @is_usable { return }
-    if commands.load_rows(@found.rows, @mode) { (@text, @is_open) = ("", false) }
+    if commands.load_rows(@found.rows, @destination) { (@text, @is_open) = ("", false) }
   }
 
   <form on.submit={submit()}>
@@ -76,12 +69,12 @@ view TableForm() {
     if not state.project.is_example {
       <label>
         "What to do with it"
-        <select value={edit @destination}>
+        <select value={edit @chosen}>
           for choice in Destination.all { <option value={choice.name}>{choice.label}</option> }
         </select>
       </label>
     }
-    if @is_usable { <Preview found={@found} mode={@mode}/> }
+    if @is_usable { <Preview found={@found} destination={@destination}/> }
     if not @found.problems.is_empty() { <Problems problems={@found.problems}/> }
     <footer>
       <ChooseFile class="choose" reader={@reader}/>
@@ -95,15 +88,10 @@ fn size_of(board: Board) -> Text {
   "{counted(board.lines_by_author().sum(), "line")} in {counted(board.files.size, "file")}"
 }
 
-view Preview(found: WorkTable, mode: Mode?) {
-  live next = if mode is some(chosen) {
-    with_rows(state.board, found.rows, chosen)
-  } else {
-    with_rows(Board.empty(), found.rows, :add)
-  }
-
-  live lost: List<Loss> = if mode is none { [] } else { losses(state.board, @next) }
-  live outcome = if mode is none {
+view Preview(found: WorkTable, destination: Destination) {
+  live next = state.project.with_table(found.rows, destination).board
+  live lost: List<Loss> = if destination == :fresh { [] } else { losses(state.board, @next) }
+  live outcome = if destination == :fresh {
     "A new board of {size_of(@next)} will take this one's place."
   } else {
     "The board will go from {size_of(state.board)} to {size_of(@next)}."
