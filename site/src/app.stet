@@ -4,11 +4,12 @@ import widgets/shortcuts
 import widgets/toasts
 import widgets/tooltips
 import ./commands
+import ./history
 import ./rules/board { Board }
 import ./rules/example { example_board }
 import ./rules/replies { with_replies }
 import ./rules/roster { Roster }
-import ./state
+import ./saving
 import ./views/sections { Sections }
 import ./views/masthead { Masthead }
 import ./views/overview { Overview }
@@ -37,6 +38,9 @@ claim never uses Roster.forget except [Board.forget]
 claim never uses Board.add_employer except [commands.add_employer]
 claim never uses Board.set_employers except [commands.set_employers]
 
+// A change is saved only by way of the history, so that it can be undone.
+claim never uses saving.save except [history.change, history.step_back, history.redo_change]
+
 type Shortcut = undo | redo
 
 const keys: List<shortcuts.Command<Shortcut>> = [
@@ -49,8 +53,8 @@ view Page() {
 
   fn hear(key: KeyEvent) {
     match @listener.press(key, keys) else return {
-      :undo => state.undo_change()
-      :redo => state.redo_change()
+      :undo => history.undo_change()
+      :redo => history.redo_change()
     }
   }
 

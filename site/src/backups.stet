@@ -3,11 +3,14 @@ import browser
 import json
 import widgets/dialog
 import widgets/toasts
+import ./calendar
+import ./history
 import ./rules/project { Project, read_project }
+import ./saving
 import ./state
 
 pub fn save() {
-  state.look_for_other_tab()
+  saving.check_if_left_behind()
   Files.download(File([json.encode(state.project)], "consent-board.json"))
 }
 
@@ -27,7 +30,7 @@ pub action open(file: File) {
 pub action open_example() {
   skip if running
 
-  await replace_with(Project.example(state.today))
+  await replace_with(Project.example(calendar.today))
 }
 
 fn replace_with(next: Project) {
@@ -40,6 +43,6 @@ fn replace_with(next: Project) {
     )
 
   if is_wanted {
-    state.change("Opened “{next.title}”.", project => project = next)
+    history.change("Opened “{next.title}”.", project => project = next)
   }
 }

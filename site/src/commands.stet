@@ -3,6 +3,8 @@ import time
 import unicode
 import extra/sortable
 import widgets/toasts
+import ./calendar
+import ./history
 import ./rules/answer { Answer }
 import ./rules/cards { Card, arranged }
 import ./rules/employers { employer_meant }
@@ -20,8 +22,8 @@ fn announcement(card: NameId, answer: Answer) -> Text {
 }
 
 pub fn record(card: NameId, answer: Answer) {
-  today = state.read_date()
-  state.change(announcement(card, answer), project => project.board.record(card, answer, today))
+  today = calendar.read_date()
+  history.change(announcement(card, answer), project => project.board.record(card, answer, today))
 }
 
 // A move within a column records nothing, so tidying the board can't settle a conflict.
@@ -29,26 +31,26 @@ pub fn move_card(move: sortable.Move<NameId>) {
   var order = arranged(state.cards.values(), state.project.card_order).map(card => card.id)
   move.apply(edit order, id => id)
   if move.to.list == move.from.list {
-    return state.change(none, project => project.card_order = order)
+    return history.change(none, project => project.card_order = order)
   }
 
-  (answer, today) = (Answer.all[move.to.list], state.read_date())
-  state.change(announcement(move.id, answer), project => {
+  (answer, today) = (Answer.all[move.to.list], calendar.read_date())
+  history.change(announcement(move.id, answer), project => {
     project.card_order = order
     project.board.record(move.id, answer, today)
   })
 }
 
 pub fn mark_asked(cards: Set<NameId>) {
-  today = state.read_date()
-  state.change(
+  today = calendar.read_date()
+  history.change(
     "Marked {counted(cards.size, "card")} as Asked today.",
     project => project.board.mark_asked(cards, today),
   )
 }
 
 pub fn load_rows(rows: [Row], destination: Destination) -> Bool {
-  state.change("Loaded {counted(rows.size, "row")}.", project => {
+  history.change("Loaded {counted(rows.size, "row")}.", project => {
     project = project.with_table(rows, destination)
   })
 }
@@ -57,24 +59,24 @@ pub fn load_rows(rows: [Row], destination: Destination) -> Bool {
 pub fn record_replies(replies: [Reply], today: time.Date) -> Bool {
   shown = copy state.shown_cards
   moved = review(state.board.roster, replies, shown, today).answers.size
-  state.change("Recorded replies for {counted(moved, "card")}.", project => {
+  history.change("Recorded replies for {counted(moved, "card")}.", project => {
     project.board = with_replies(project.board, replies, shown, today)
   })
 }
 
 pub fn set_note(id: NameId, note: Str) -> Bool {
-  state.change(none, project => project.board.set_note(id, note))
+  history.change(none, project => project.board.set_note(id, note))
 }
 
 pub fn correct(id: NameId, typed: Str) -> Bool {
-  state.change("Corrected {state.board.name(id).text} to {unicode.trim(typed)}.", project => {
+  history.change("Corrected {state.board.name(id).text} to {unicode.trim(typed)}.", project => {
     _ = project.board.correct(id, typed)
   })
 }
 
 pub fn forget(id: NameId, text: Str) {
   advice = "Answers and work that came in under it stay, so check them."
-  state.change("Forgot {text} for {state.board.name(id).title()}. {advice}", project => {
+  history.change("Forgot {text} for {state.board.name(id).title()}. {advice}", project => {
     _ = project.board.forget(id, text)
   })
 }
@@ -88,9 +90,10 @@ pub fn join(kept: Card, other: Card) {
     "{other.title} to {kept.title}"
   }
 
-  state.change("Joined {cards}.{warning}{employer_warning(kept.names + other.names)}", project => {
-    _ = project.board.join(kept.id, other.id)
-  })
+  history.change(
+    "Joined {cards}.{warning}{employer_warning(kept.names + other.names)}",
+    project => { _ = project.board.join(kept.id, other.id) },
+  )
 }
 
 // A join doesn't pass an employer on, since work under another address may be private.
@@ -117,13 +120,13 @@ pub fn separate(card: Card, alias: NameId) {
     message.add(" The yes that they shared has to be recorded again.")
   }
 
-  state.change(message, project => { _ = project.board.separate(alias) })
+  history.change(message, project => { _ = project.board.separate(alias) })
 }
 
 pub fn set_rewritten(place: Place, is_rewritten: Bool) {
   lines = counted(state.board.at(place).lines, "line")
   mark = if is_rewritten { "rewritten" } else { "not rewritten" }
-  state.change(
+  history.change(
     "Marked {lines} as {mark}.",
     project => project.board.set_rewritten(place, is_rewritten),
   )
@@ -144,7 +147,7 @@ pub fn set_employers(place: Place, typed: [Text]) {
   var employers = List<Text>()
   for text in typed { employers.push(whole_text_of(text) else return) }
   path = state.board.files[place.file].path
-  state.change(
+  history.change(
     "Changed the employers for {path}.",
     project => project.board.set_employers(place, employers),
   )
@@ -153,7 +156,7 @@ pub fn set_employers(place: Place, typed: [Text]) {
 pub fn add_employer(card: Card, typed: Str) -> Bool {
   employer = whole_text_of(typed) else return false
   known = state.board.roster.find(employer, :employer).map(id => state.board.name(id).title())
-  state.change(
+  history.change(
     "All work by {card.title} now needs {known else employer} too, and so will later work.",
     project => { project.board.add_employer(card.id, employer) },
   )
@@ -161,24 +164,24 @@ pub fn add_employer(card: Card, typed: Str) -> Bool {
 
 pub fn stop_employer(id: NameId, employer: NameId) {
   (stopped, author) = (state.board.name(employer).title(), state.board.name(id).title())
-  state.change(
+  history.change(
     "Stopped {stopped} for later work by {author}. Existing work is unchanged.",
     project => project.board.stop_employer(id, employer),
   )
 }
 
 pub fn set_rewrite_limit(lines: u32) {
-  state.change(none, project => project.rewrite_limit = lines)
+  history.change(none, project => project.rewrite_limit = lines)
 }
 
-pub fn set_batch_size(cards: u32) { state.change(none, project => project.batch_size = cards) }
+pub fn set_batch_size(cards: u32) { history.change(none, project => project.batch_size = cards) }
 
-pub fn set_overdue_days(days: u32) { state.change(none, project => project.overdue_days = days) }
+pub fn set_overdue_days(days: u32) { history.change(none, project => project.overdue_days = days) }
 
 pub fn keep_apart(first: Card, second: Card) {
-  state.change("Kept {second.title} apart from {first.title}.", project => {
+  history.change("Kept {second.title} apart from {first.title}.", project => {
     project.different_people.push((first.id, second.id))
   })
 }
 
-pub fn rename(title: Str) { state.change(none, project => project.title = title) }
+pub fn rename(title: Str) { history.change(none, project => project.title = title) }

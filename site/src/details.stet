@@ -2,6 +2,7 @@
 import widgets/toasts
 import ./commands
 import ./rules/roster { Kind, Name, NameId }
+import ./saving
 import ./state
 
 // Nothing here is kept by its id, which another tab's new board could give to someone else.
@@ -46,7 +47,7 @@ task save_before_leaving {
 
 pub fn save_note() {
   UnsavedNote { about, text } = replace(edit @unsaved_note, none) else return
-  state.catch_up()
+  saving.catch_up()
   id = state.board.roster.find(about.first_text(), about.kind) else {
     message = "{about.text} is no longer on the board, so this note wasn't saved: {text}"
     return toasts.show(message, kind: :error, duration: 0s)

@@ -2,6 +2,7 @@
 import fields
 import icons { Icon }
 import extra/data_table { column }
+import ../calendar
 import ../commands
 import ../downloads { download_table }
 import ../rules/batches { Mailing, Recipient, next_batch, overdue }
@@ -32,7 +33,7 @@ fn download(file_name: Str, rows: [Row]) {
 pub view BatchLists() {
   live ranked = state.prospects.map(it => Recipient(state.card_of(it.card), it.lines, state.board))
   live batch = next_batch(@ranked, state.project.batch_size)
-  live late = overdue(@ranked, state.project.overdue_days, state.today)
+  live late = overdue(@ranked, state.project.overdue_days, calendar.today)
 
   <div class="mailings">
     <MailingList title="Next batch" file_name="next-batch.csv" mailing={@batch}>

@@ -1,6 +1,7 @@
 // The board itself: a lane of cards for each answer. Staff know a lane as a column.
 import extra/sortable
 import widgets/toasts
+import ../calendar
 import ../commands
 import ../details
 import ../navigation
@@ -118,7 +119,7 @@ view CardFace(card: Card) {
       for id in card.missing_employers {
         <span class="badge warning">"Needs {state.board.name(id).title()}"</span>
       }
-      if card.answer == :asked and card.since is some(day) and state.today is some(today) {
+      if card.answer == :asked and card.since is some(day) and calendar.today is some(today) {
         <span class="badge">"Asked {how_long_ago(day, today)}"</span>
       }
     </div>

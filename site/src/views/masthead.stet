@@ -1,6 +1,9 @@
 // The project's title, and the buttons that act on all of it.
 import icons { Icon }
 import ../backups
+import ../damaged
+import ../history
+import ../saving
 import ../state
 import ./table_dialog
 import ./project_panel { ProjectPanel }
@@ -21,8 +24,8 @@ pub view Masthead() {
         class="ghost icon"
         aria-label="Undo the last change"
         data-tip="Undo"
-        disabled={not state.can_undo}
-        on.click={state.undo_change()}
+        disabled={not history.can_undo}
+        on.click={history.undo_change()}
       >
         <Icon name={icons.undo_2}/>
       </button>
@@ -30,8 +33,8 @@ pub view Masthead() {
         class="ghost icon"
         aria-label="Redo"
         data-tip="Redo"
-        disabled={not state.can_redo}
-        on.click={state.redo_change()}
+        disabled={not history.can_redo}
+        on.click={history.redo_change()}
       >
         <Icon name={icons.redo_2}/>
       </button>
@@ -44,14 +47,14 @@ pub view Masthead() {
       </div>
     </div>
   </header>
-  if state.is_unreadable { <Unreadable/> }
-  if state.is_left_behind {
+  if saving.is_unreadable { <Unreadable/> }
+  if saving.is_left_behind {
     <p class="alert danger" role="alert">
       "This browser couldn't save this board, and another tab has since changed the saved one. What "
       "you see here lacks that change, and so will a backup. Save one under Project if you need it, "
       "and then reload."
     </p>
-  } else if state.has_save_failed {
+  } else if saving.has_failed {
     <p class="alert danger" role="alert">
       "This browser couldn't save the board. Save a backup, under Project, before you leave."
     </p>
@@ -59,7 +62,7 @@ pub view Masthead() {
 }
 
 view Unreadable() {
-  var text = state.unreadable_text()
+  var text = damaged.unreadable_text()
 
   <p class="alert danger unreadable" role="alert">
     "The saved board couldn't be read, so this is the example."

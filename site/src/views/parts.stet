@@ -4,6 +4,7 @@ import fields
 import icons { Icon }
 import time
 import extra/data_table
+import ../calendar
 import ../rules/cards { Card }
 import ../rules/clearance { Status }
 import ../rules/answer { Answer }
@@ -48,7 +49,7 @@ pub view Who(card: Card) {
 pub view AnswerLabel(answer: Answer, since: time.Date? = none) {
   <span class="dot is-{answer.name}">
     {answer.label}
-    if answer != :unasked and since is some(day) and state.today is some(today) {
+    if answer != :unasked and since is some(day) and calendar.today is some(today) {
       <span class="muted">" {how_long_ago(day, today)}"</span>
     }
   </span>

@@ -4,6 +4,7 @@ import uploads
 import widgets/menus
 import ../backups
 import ../commands
+import ../damaged
 import ../state
 
 pub view ProjectPanel() {
@@ -41,7 +42,7 @@ view TitleForm() {
 
 // This reads the browser's storage each time that the panel opens.
 view DamagedBoards() {
-  var texts = state.damaged_texts()
+  var texts = damaged.kept_texts()
 
   if @texts.is_empty() { return }
   <p class="muted">"This browser still has the text of a board that couldn't be read."</p>

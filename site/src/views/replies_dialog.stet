@@ -3,6 +3,7 @@ import fields
 import time
 import extra/data_table { column }
 import widgets/dialog
+import ../calendar
 import ../commands
 import ../news { consequences }
 import ../rules/clearance { component_reports, file_reports }
@@ -32,12 +33,12 @@ live reader = file_reader(on.read: @text = value)
 
 // Just after midnight, a reply from today mustn't be taken for one from the future.
 pub fn open() {
-  _ = state.read_date()
+  _ = calendar.read_date()
   @is_open = true
 }
 
 pub view RepliesDialog() {
-  if @is_open and state.today is some(today) {
+  if @is_open and calendar.today is some(today) {
     <dialog.Dialog aria-label="Replies to record" class="replies" on.close={@is_open = false}>
       <RepliesForm today={today}/>
     </dialog.Dialog>

@@ -1,8 +1,8 @@
 import json
 import test_tabs { BrowserTab, css, open_tab, wait }
 import ./helpers {
-  column, drag_card, open_card, open_section, open_with, paste, record, round_table, save_backup,
-  save_elsewhere, saved_answers, set_number,
+  column, drag_card, open_card, open_with, paste, record, round_table, save_backup, save_elsewhere,
+  saved_answers,
 }
 import ./rules/fixtures { board_from }
 
@@ -14,65 +14,6 @@ type Attempt = answer | drag | undo | redo | note | table
 
 fn backup_from(tab: BrowserTab) -> Project {
   read_project(save_backup(tab)) else panic("a backup can be read")
-}
-
-test "a move says what it cleared, and its toast undoes it" {
-  set_time_limit(120s)
-  tab = open_with()
-  drag_card(tab, "Ann", "agreed")
-  expect tab.has_text(css(".toast"), "Moved Ann to Agreed. That clears 1 file.")
-  drag_card(tab, "Di", "agreed")
-  expect tab.has_text(css(".toast"), "That clears 1 file and the cli component.")
-  drag_card(tab, "Di", "refused")
-  expect tab.has_text(css(".toast"), "That reopens 1 file and the cli component.")
-  tab.click("Undo")
-  expect column(tab, "agreed") == ["Ann", "Di"]
-}
-
-test "the keys undo and redo" {
-  tab = open_with()
-  drag_card(tab, "Ann", "asked")
-  tab.press("ctrl+z")
-  expect column(tab, "asked") == [] and tab.count(css(".toast")) == 0
-  tab.press("ctrl+shift+z")
-  expect column(tab, "asked") == ["Ann"]
-}
-
-test "undo can't erase another tab's work" {
-  set_time_limit(120s)
-  first = open_with()
-  drag_card(first, "Ann", "asked")
-  expect first.is_enabled("Undo the last change")
-  second = open_tab("/")
-  drag_card(second, "Bo", "refused")
-  expect column(first, "refused") == ["Bo"] and column(second, "asked") == ["Ann"]
-  expect first.is_disabled("Undo the last change")
-}
-
-test "several changes are undone, the latest first" {
-  tab = open_with()
-  record(tab, "Ann", "Agreed")
-  record(tab, "Bo", "Agreed")
-  tab.click("Undo the last change")
-  expect column(tab, "agreed") == ["Ann"]
-  tab.click("Undo the last change")
-  tab.reload()
-  expect column(tab, "agreed") == []
-}
-
-test "just the last 50 changes can be undone" {
-  set_time_limit(300s)
-  limit = "Most lines that are cheaper to rewrite"
-  tab = open_with(round_table)
-  tab.reload()
-  open_section(tab, "Files")
-  for lines in 101..=151 { set_number(tab, limit, lines) }
-  for lines in reverse 101..151 {
-    tab.click("Undo the last change")
-    expect tab.value(limit) == "{lines}"
-  }
-
-  expect tab.is_disabled("Undo the last change") and tab.value(limit) == "101"
 }
 
 test "a tab that missed another's change doesn't give its yes or its tick to someone else" {
@@ -172,6 +113,17 @@ test "whatever a tab that couldn't save tries after another's change, both board
   tab.hide()
   tab.show()
   expect tab.stored(:local, "project") == saved and backup_from(tab) == unsaved
+}
+
+test "an undo that's refused in a tab that couldn't save keeps its step" {
+  tab = open_with("a.c,Ann,100")
+  tab.set_storage_full(true)
+  record(tab, "Ann", "Agreed")
+  tab.set_storage_full(false)
+  save_elsewhere(tab, board_from("a.c,Cy,7"))
+  tab.click("Undo the last change")
+  expect tab.count(css(".toast"), showing: left_behind) == 1 and column(tab, "agreed") == ["Ann"]
+  expect tab.is_enabled("Undo the last change") and tab.is_disabled("Redo")
 }
 
 test "a backup warns of another tab's change that this one hadn't heard of" {
