@@ -1,11 +1,47 @@
+import clock { FakeClock }
 import test_tabs { css, open_tab, wait }
-import ./helpers { column, open_section, open_with, preview_replies, record }
+import ./helpers {
+  column, january_8_ms, open_section, open_with, paste_replies, preview_replies, record, verdicts,
+}
 
 with test_tabs
+
+const readme_table = """
+  file,author,lines,employer
+  core/a.c,Ann Lee <ann@x.example>,500
+  net/b.c,Bo Chen <bo@x.example>,300,Acme
+  doc/c.md,Cy Diaz <cy@x.example>,200
+  cli/d.c,Di Roy <di@x.example>,40
+  """
+
+const readme_replies = """
+  who,answer,date
+  ann@x.example,yes,2027-01-05
+  bo@x.example,yes,2027-01-06
+  Acme,no,2027-01-07
+  """
 
 test "a first visit shows the example" {
   tab = open_tab("/")
   expect column(tab, "refused") == ["Viktor Hale", "Orbital Freight"]
+}
+
+test "README.md's example runs as it's shown" with Clock = FakeClock { ms: january_8_ms } {
+  set_time_limit(120s)
+  tab = open_tab("/")
+  tab.click("Paste a table")
+  tab.type("Table", readme_table)
+  tab.click("Use this table")
+  paste_replies(tab, readme_replies)
+  expect tab.texts(css(".component h2")) == ["core", "net", "doc", "cli"]
+  expect verdicts(tab) == ["Cleared", "Blocked", "Waiting", "Cheaper to rewrite"]
+
+  open_section(tab, "Ask next")
+  expect tab.texts(css("tbody .name")) == ["Cy Diaz", "Di Roy"]
+  open_section(tab, "Rewrites")
+  expect tab.texts(css(".stats dd")) == ["300 lines", "0 lines", "40 lines", "0 lines"]
+  tab.click("Rewritten: Bo Chen in net/b.c")
+  expect verdicts(tab) == ["Cleared", "Cleared", "Waiting", "Cheaper to rewrite"]
 }
 
 test "a week of silence isn't a yes" {
