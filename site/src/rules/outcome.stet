@@ -140,8 +140,10 @@ proof fn nothing_counts_twice(paste: ReplyPaste, once: Roster, card: NameId, giv
 
   claim not again.counts(card, given)
 
-  // No name's card or texts have changed, so each row fits the same cards.
+  // No name's card has changed.
   prove every id, was in paste.names.names { once.names[id].card == was.card }
+
+  // Nor have its texts, so each row fits the same cards.
   prove once.has_texts_of(paste.names)
   prove every reply: Reply {
     every other: NameId { again.fits(reply, other) == paste.fits(reply, other) }

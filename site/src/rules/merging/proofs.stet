@@ -60,7 +60,6 @@ proof fn parts_make_a_merge(
 
   // Everyone else's work is all in the first.
   prove others_in(carried, pasted) == []
-  prove if mode == :add { kept == others_in(earlier, pasted) }
 
   // An employer who loses their share is given to every row, and one who keeps it still does.
   prove every was in earlier {
@@ -70,7 +69,6 @@ proof fn parts_make_a_merge(
       }
     }
   } by {
-    authors_keep_lines(carried, fresh, was.author)
     employers_keep_work(carried, fresh, was.author, id)
   }
 
@@ -78,9 +76,7 @@ proof fn parts_make_a_merge(
 
   others_keep_employers(kept, carried, earlier, pasted)
   consents_stay_needed(carried, earlier, pasted)
-  prove has_no_stray_employer(carried, earlier, pasted, names)
   prove has_standing_employers(carried, earlier, pasted, names)
-  prove has_standing_employers(kept + carried, earlier, pasted, names)
   prove has_no_stray_employer(kept + carried, earlier, pasted, names)
   cards_keep_employers(kept, carried, earlier, names)
 }
